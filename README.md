@@ -1,0 +1,3 @@
+# Miniature Derby Cabinet
+
+Plans and shows a race for an arcade cabinet, as SPEC.md describes.

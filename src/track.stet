@@ -1,0 +1,99 @@
+// The cabinet's measurements, and what its motors can do.
+//
+// The floor under the turf is a grid, with lanes across it and cells along it. The field always
+// runs inside a window of 64 cells that travels down the track, so one lane at one tick is one u64.
+
+pub const lane_count = 16
+pub const window_cells = 64
+pub const tick_count = 320
+pub const max_horses = 8
+
+// A horse stands on one lane, and its carriage takes four. Both are this many cells long.
+pub const horse_length = 8
+pub const carriage_lanes = 4
+
+// A carriage also reserves some cells behind it, since a gap can close by two cells in a tick.
+const clearance = 3
+pub const reserved_cells = horse_length + clearance
+
+// The window's speed once the race is under way, in cells a tick. It gains one a tick until then.
+pub const pace = 3
+
+pub const last_lane = lane_count - carriage_lanes
+pub const min_offset = reserved_cells - 1
+pub const max_offset = window_cells - 1
+
+// Horses count from 0 here, and from 1 wherever a person sees them.
+pub type Horse = Int where 0 <= it < max_horses
+pub type Tick = Int where 0 <= it < tick_count
+
+// The first of the lanes that a carriage covers.
+pub type Lane = Int where 0 <= it <= last_lane
+
+// The cell of the window that holds a horse's nose, which is also the front of its carriage.
+pub type Offset = Int where min_offset <= it <= max_offset
+
+pub data Pose { lane: Lane, offset: Offset }
+
+// Where one carriage is at each tick.
+pub type Route = [Pose; tick_count]
+
+// How far down the track the window has traveled.
+pub fn window_start(tick: Tick) -> Int {
+  if tick < pace { tick * (tick + 1) / 2 } else { pace * tick - pace * (pace - 1) / 2 }
+}
+
+// The cell of the track that holds the horse's nose.
+pub fn position(route: Route, tick: Tick) -> Int { window_start(tick) + route[tick].offset }
+
+// The cells covered since the tick before.
+pub fn speed(route: Route, tick: Tick) -> Int {
+  if tick == 0 { 0 } else { position(route, tick) - position(route, tick - 1) }
+}
+
+// How many lanes a carriage may cross on its way to this tick. It can steer on every other one.
+pub fn steering(tick: Tick) -> Int { tick % 2 }
+
+// Whether the motors can follow a route.
+pub fn is_drivable(route: Route) -> Bool {
+  every tick in 1..tick_count { can_reach(route, tick) }
+}
+
+fn can_reach(route: Route, tick: Tick) -> Bool {
+  require tick > 0
+
+  speed(route, tick) > 0
+    and (speed(route, tick) - speed(route, tick - 1)).abs() <= 1
+    and (route[tick].offset - route[tick - 1].offset).abs() <= 1
+    and (route[tick].lane - route[tick - 1].lane).abs() <= steering(tick)
+}
+
+pub fn Pose.reserves(self, lane: Int, cell: Int) -> Bool {
+  @lane <= lane < @lane + carriage_lanes and @offset - reserved_cells < cell <= @offset
+}
+
+pub fn are_apart(a: Pose, b: Pose) -> Bool {
+  (a.lane - b.lane).abs() >= carriage_lanes or (a.offset - b.offset).abs() >= reserved_cells
+}
+
+// Two carriages are apart exactly when there's no space that both reserve.
+pub proof fn apart_means_no_shared_space(a: Pose, b: Pose, lane: Int, cell: Int) {
+  claim if are_apart(a, b) { not (a.reserves(lane, cell) and b.reserves(lane, cell)) }
+  claim if not are_apart(a, b) and lane == max(a.lane, b.lane) and cell == min(a.offset, b.offset) {
+    a.reserves(lane, cell) and b.reserves(lane, cell)
+  }
+}
+
+// The table only knows about whole ticks, but carriages glide from one pose to the next. At each
+// hundredth of the way, they're in different lanes or have a whole cell between them.
+pub proof fn no_touch_between_ticks(a: Route, b: Route, tick: Tick, percent: Int) {
+  require is_drivable(a), is_drivable(b), tick > 0, 0 <= percent <= 100
+  require are_apart(a[tick - 1], b[tick - 1]), are_apart(a[tick], b[tick])
+  claim gap(a[tick - 1].lane - b[tick - 1].lane, a[tick].lane - b[tick].lane, percent)
+      >= 100 * carriage_lanes
+    or gap(a[tick - 1].offset - b[tick - 1].offset, a[tick].offset - b[tick].offset, percent)
+      >= 100 * (horse_length + 1)
+}
+
+// The size, in hundredths, of a difference that's part of the way from one value to another.
+spec fn gap(from: Int, to: Int, percent: Int) -> Int { (100 * from + percent * (to - from)).abs() }
