@@ -1,0 +1,56 @@
+// An accepted plan. Only `Race.accept` can make one, so whatever the planner tries, a race that's
+// shown keeps the rules below.
+import ./field { Order }
+import ./reservations { Table, never_meet }
+import ./track { Route, Tick, is_drivable, position, tick_count }
+
+// The winning post passes through the window, and is at this offset when the winner reaches it.
+pub const winning_tick = 300
+pub const winning_offset = 52
+pub const post = track.window_start(winning_tick) + winning_offset
+
+// `routes[horse]` is that horse's route.
+pub type Race { pub readonly order: Order, pub readonly routes: List<Route> }
+  claim @routes.size == @order.horses.size
+  claim every horse in 0..@routes.size {
+    every rival in 0..@routes.size { horse == rival or never_meet(@routes[horse], @routes[rival]) }
+  }
+  claim every route in @routes { is_drivable(route) }
+  claim finishes_in_order(@routes, @order)
+
+// Returns none unless the table has a drivable route for every horse, and they finish in order.
+pub fn Race.accept(order: Order, table: Table) -> Race? {
+  claim if result is some(race) { race.order == order }
+
+  var routes = List<Route>()
+  for horse in 0..order.horses.size {
+    invariant routes.size == horse
+      and every done in 0..horse { table.routes.get(done) == routes[done] }
+
+    routes.push(try table.routes.get(horse))
+  }
+
+  if not routes.all(route => is_drivable(route)) or not finishes_in_order(routes, order) {
+    return none
+  }
+
+  Race { order, routes }
+}
+
+pub fn is_home(route: Route, tick: Tick) -> Bool { position(route, tick) >= post }
+
+// Every horse gets home, at least a tick after each one that's meant to beat it.
+fn finishes_in_order(routes: [Route], order: Order) -> Bool {
+  require routes.size == order.horses.size
+
+  every place, horse in order.horses {
+    is_home(routes[horse], tick_count - 1)
+      and order.horses[..place].all(better => beats(routes[better], routes[horse]))
+  }
+}
+
+fn beats(first: Route, second: Route) -> Bool {
+  every tick in 0..tick_count {
+    not is_home(second, tick) or (tick > 0 and is_home(first, tick - 1))
+  }
+}
