@@ -9,6 +9,17 @@ pub inline fn only(cell: Int) -> Cells {
   u64(1) << cell
 }
 
+// The cells from low to high, including both, that are inside the window.
+pub fn span(low: Int, high: Int) -> Cells {
+  claim every cell in 0..64 { has(result, cell) == (low <= cell <= high) } by bits
+
+  first = max(low, 0)
+  last = min(high, window_cells - 1)
+  if first > last { return 0 }
+
+  (u64.max_value() <<% first) & (u64.max_value() >> (window_cells - 1 - last))
+}
+
 pub inline fn has(cells: Cells, cell: Int) -> Bool {
   0 <= cell < window_cells and (cells >> cell) & 1 == 1
 }

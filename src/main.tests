@@ -1,0 +1,22 @@
+// These tests run the real main on a simulated machine.
+import server/scenarios { run_command }
+
+fn with_tool(scene: fn()) { scenarios.run(main, autostart: false, scene) }
+
+test "it prints the result, or the motors' schedule" with scenarios {
+  with_tool(() => {
+    expect run_command("-o 2,1 -v commentary").stdout
+      .ends_with("Result:\n  1. Lodestone (#2)\n  2. Tin Lizzie (#1)\n")
+    expect run_command("-o 2,1 -v motors").stdout
+      .starts_with("tick,horse,lane,position,speed\n0,1,4,40,0\n0,2,8,40,0\n1,1,4,41,1\n")
+  })
+}
+
+test "a bad command line is refused" with scenarios {
+  with_tool(() => {
+    for arguments in ["", "-o 1", "-o 1,1", "-o 1,2 -s x", "-o 1,2 -v x"] {
+      ran = run_command(arguments)
+      expect ran.exit_code == 2 and ran.stdout == ""
+    }
+  })
+}
