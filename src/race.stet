@@ -2,12 +2,7 @@
 // shown keeps the rules below.
 import ./field { Order }
 import ./reservations { Table, never_meet }
-import ./track { Route, Tick, is_drivable, position, tick_count }
-
-// The winning post passes through the window, and is at this offset when the winner reaches it.
-pub const winning_tick = 300
-pub const winning_offset = 52
-pub const post = track.window_start(winning_tick) + winning_offset
+import ./track { Route, Tick, is_drivable, is_home, tick_count }
 
 // `routes[horse]` is that horse's route.
 pub type Race { pub readonly order: Order, pub readonly routes: List<Route> }
@@ -36,8 +31,6 @@ pub fn Race.accept(order: Order, table: Table) -> Race? {
 
   Race { order, routes }
 }
-
-pub fn is_home(route: Route, tick: Tick) -> Bool { position(route, tick) >= post }
 
 // Every horse gets home, at least a tick after each one that's meant to beat it.
 fn finishes_in_order(routes: [Route], order: Order) -> Bool {

@@ -3,10 +3,10 @@
 import random { Rng }
 import ./cells
 import ./field { Order }
-import ./race { winning_offset, winning_tick }
 import ./router { Corridor }
 import ./track {
   Horse, Lane, Offset, Pose, Route, Tick, carriage_lanes, lane_count, max_offset, pace, tick_count,
+  winning_offset, winning_tick,
 }
 
 // One horse's share of the script.

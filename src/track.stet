@@ -23,6 +23,11 @@ pub const last_lane = lane_count - carriage_lanes
 pub const min_offset = reserved_cells - 1
 pub const max_offset = window_cells - 1
 
+// The winning post passes through the window, and is at this offset when the winner reaches it.
+pub const winning_tick = 300
+pub const winning_offset = 52
+pub const post = window_start(winning_tick) + winning_offset
+
 // Horses count from 0 here, and from 1 wherever a person sees them.
 pub type Horse = Int where 0 <= it < max_horses
 pub type Tick = Int where 0 <= it < tick_count
@@ -45,6 +50,8 @@ pub fn window_start(tick: Tick) -> Int {
 
 // The cell of the track that holds the horse's nose.
 pub fn position(route: Route, tick: Tick) -> Int { window_start(tick) + route[tick].offset }
+
+pub fn is_home(route: Route, tick: Tick) -> Bool { position(route, tick) >= post }
 
 // The cells covered since the tick before.
 pub fn speed(route: Route, tick: Tick) -> Int {
