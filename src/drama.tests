@@ -1,0 +1,44 @@
+import ./track { Offset, Pose, tick_count }
+
+const order = Order { horses: [0, 1, 2] }
+
+fn steady(offsets: [Offset]) -> List<Route> {
+  offsets.map(offset => [Pose { lane: 0, offset }; tick_count])
+}
+
+fn shows(drama: Drama, offsets: [Offset]) -> Bool { drama.happens_in(steady(offsets), order) }
+
+test "a moment reads back as it was written" {
+  text =
+    each("fast-start:1", "stumble:8", "breakaway:2", "duel:1,2", "late-charge:3", "photo-finish")
+  expect "{Drama.read(text) else panic("not read")}" == text
+}
+
+expect Drama.read("duel:2,1") == Drama.read("duel:1,2")
+
+test "a malformed moment is refused" {
+  expect Drama.read(each("", "stumble", "stumble:0", "stumble:9", "stumble:1,2", "fall:1")) is none
+  expect Drama.read(each("duel:1", "duel:1,1", "photo-finish:1")) is none
+}
+
+test "each moment needs its whole margin" {
+  expect shows(:fast_start(1), [40, 44, 30]) and not shows(:fast_start(1), [30, 44, 41])
+  expect shows(:breakaway(2), [40, 30, 56]) and not shows(:breakaway(2), [40, 30, 55])
+  expect shows(:duel(0, 2), [50, 46, 51])
+  expect not shows(:duel(0, 2), [50, 47, 51]) and not shows(:duel(0, 2), [50, 46, 52])
+  expect shows(:photo_finish, [52, 51, 30]) and not shows(:photo_finish, [52, 50, 30])
+}
+
+test "a late charge starts from last, and doesn't end there" {
+  expect shows(:late_charge(0), [20, 24, 30])
+  expect not shows(:late_charge(0), [21, 24, 30])
+  expect not shows(:late_charge(2), [40, 30, 20])
+}
+
+test "a stumble loses ground for eight ticks running" {
+  var routes = steady([40, 40, 40])
+  for step in 1..=7 { routes[0][62 + step].offset = 40 - step }
+  expect not Drama.stumble(0).happens_in(routes, order)
+  routes[0][70].offset = 32
+  expect Drama.stumble(0).happens_in(routes, order)
+}
