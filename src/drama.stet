@@ -12,11 +12,11 @@ pub type Drama =
 
 // The stretches over which the field holds one running order.
 pub table Stage | from: Tick | to: Tick {
-  opening       | 45         | 55
-  settling      | 95         | 100
-  halfway       | 145        | 160
-  back_straight | 190        | 215
-  last_furlong  | 245        | 250
+  opening       | 40         | 50
+  settling      | 112        | 115
+  halfway       | 153        | 163
+  back_straight | 195        | 210
+  last_furlong  | 247        | 250
 }
 
 pub const half_length = horse_length / 2
@@ -24,7 +24,7 @@ pub const breakaway_margin = 2 * horse_length
 pub const stumble_ticks = 8
 
 // The last tick before a horse's stumble. Each has its own, so that several don't trip together.
-pub fn stumble_start(horse: Horse) -> Tick { 62 + 7 * horse }
+pub fn stumble_start(horse: Horse) -> Tick { 54 + 7 * horse }
 
 pub fn Drama.horses(self) -> List<Horse> {
   match self {
@@ -32,6 +32,10 @@ pub fn Drama.horses(self) -> List<Horse> {
     :duel(horse, rival) => [horse, rival]
     :photo_finish => []
   }
+}
+
+pub fn Drama.fits_field(self, order: Order) -> Bool {
+  @horses().all(horse => horse < order.horses.size)
 }
 
 // Whether a race with these routes shows the moment, given that it finishes in this order.

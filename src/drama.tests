@@ -37,8 +37,8 @@ test "a late charge starts from last, and doesn't end there" {
 
 test "a stumble loses ground for eight ticks running" {
   var routes = steady([40, 40, 40])
-  for step in 1..=7 { routes[0][62 + step].offset = 40 - step }
+  for step in 1..=7 { routes[0][54 + step].offset = 40 - step }
   expect not Drama.stumble(0).happens_in(routes, order)
-  routes[0][70].offset = 32
+  routes[0][62].offset = 32
   expect Drama.stumble(0).happens_in(routes, order)
 }

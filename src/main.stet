@@ -1,6 +1,8 @@
-// derby --order 3,1,2 [--seed N]
+// derby --order 3,1,2 [--seed N] [MOMENT...]
 import cli
 import io
+import system
+import ./drama { Drama }
 import ./field { Order }
 import ./planner
 import ./report
@@ -8,21 +10,39 @@ import ./report
 type View = commentary | motors
 
 // Plans a race for a miniature derby cabinet, and runs it.
+//
+// A MOMENT is one of these. If two can't both happen, the first is kept.
+//   fast-start:N    horse N takes an early lead
+//   stumble:N       it trips, and loses a length
+//   breakaway:N     it's two lengths clear at halfway
+//   duel:N,M        the two fight for the lead, neck and neck
+//   late-charge:N   it comes from last place in the final furlong
+//   photo-finish    the winner wins by a nose
 data Options {
+  moments: List<Drama>,
   order: Order,              // the finishing order, winner first, such as 3,1,4,2
   seed: Int = 0,             // the same seed gives the same race
   view: View = :commentary,  // what to show
 }
 
 Options is cli.Cli {
-  order as "-o --order HORSES", seed as "-s --seed", view as "-v --view"
+  moments as "MOMENT", order as "-o --order HORSES", seed as "-s --seed", view as "-v --view"
 }
 
 fn main() -> u8 {
   options = cli.read<Options>("derby") catch e { return cli.report(e) }
-  race = planner.plan(options.seed, options.order)
-    else return io.report(1, "derby: no plan was found for that order, so try another seed")
+  if options.moments.first_where(moment => not moment.fits_field(options.order)) is some(stray) {
+    return io.report(
+      2,
+      "derby: {system.unquoted_line("{stray}")} names a horse that isn't in the race",
+    )
+  }
 
+  plan = planner.plan(options.seed, options.order, options.moments)
+    else return io.report(1, "derby: no plan was found for that order, so try another seed")
+  for moment in plan.dropped { io.print_error("derby: {report.dropped(moment)}") }
+
+  race = plan.race
   match options.view {
     :commentary => Console.print(report.result(race))
     :motors => Console.print(report.motor_schedule(race))

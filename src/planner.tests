@@ -1,3 +1,5 @@
+import ./track { tick_count }
+
 fn shuffled_order(size: Int, edit rng: random.Rng) -> Order {
   var horses = List.filled_by(size, horse => Horse(horse))
   rng.shuffle(edit horses)
@@ -22,11 +24,74 @@ test "every size of field gets a close race, in the order asked for" {
   seed = each(0..6)
   var rng = random.new(seed)
   order = shuffled_order(each(2..9), edit rng)
-  expect_fair_and_close(plan(seed, order) else panic("no plan"), order)
+  expect_fair_and_close((plan(seed, order, []) else panic("no plan")).race, order)
 }
 
 test "a seed repeats its race, and another seed doesn't" {
   order = Order { horses: [2, 0, 1, 4, 3] }
-  expect plan(7, order)?.routes == plan(7, order)?.routes
-  expect plan(7, order)?.routes != plan(8, order)?.routes
+  expect plan(7, order, [])?.race.routes == plan(7, order, [])?.race.routes
+  expect plan(7, order, [])?.race.routes != plan(8, order, [])?.race.routes
 }
+
+// One of each kind of moment, for horses chosen at random, and a stumble for up to all of them.
+fn compatible_dramas(order: Order, edit rng: random.Rng) -> List<Drama> {
+  size = order.horses.size
+  pair = rng.sample(order.horses, 2).sorted()
+  var dramas: List<Drama> = [
+    :fast_start(rng.below(size)),
+    :breakaway(rng.below(size)),
+    :duel(pair[0], pair[1]),
+    :late_charge(order.horses[rng.below(size - 1)]),
+    :photo_finish,
+  ]
+  for horse in rng.sample(order.horses, rng.between(0, size)) { dramas.push(:stumble(horse)) }
+  rng.shuffle(edit dramas)
+  dramas
+}
+
+test "moments that don't contradict each other are all kept" {
+  seed = each(0..4)
+  var rng = random.new(seed)
+  order = shuffled_order(each(2, 5, 8), edit rng)
+  dramas = compatible_dramas(order, edit rng)
+  made = plan(seed, order, dramas) else panic("no plan")
+  expect made.dropped == [] and made.race.dramas == dramas
+  expect_fair_and_close(made.race, order)
+}
+
+test "a moment gives way to the order and to earlier moments, and a repeat counts once" {
+  order = Order { horses: [2, 0, 1] }
+  wanted: List<Drama> = [
+    :late_charge(1),
+    :breakaway(0),
+    :breakaway(2),
+    :breakaway(0),
+    :late_charge(1),
+    :late_charge(2),
+  ]
+  made = plan(1, order, wanted) else panic("no plan")
+  expect made.race.dramas == [:breakaway(0), :late_charge(2)]
+  expect made.dropped == [
+    Dropped { drama: :late_charge(1), reason: :contradicts_order },
+    Dropped { drama: :breakaway(2), reason: :clashes_with(:breakaway(0)) },
+  ]
+  expect_fair_and_close(made.race, order)
+}
+
+test "a moment that the search can't fit in is dropped, and the order is kept" {
+  // A full field with every kind of moment is hard enough that some seeds need a second start.
+  order = Order { horses: [0, 1, 2, 3, 4, 5, 6, 7] }
+  var dropped = List<Dropped>()
+  for seed in 0..6 {
+    var rng = random.new(seed)
+    wanted = compatible_dramas(order, edit rng)
+    made = plan(seed, order, wanted, starts: 1) else panic("no plan")
+    expect made.race.dramas.size + made.dropped.size == wanted.size
+    expect_fair_and_close(made.race, order)
+    dropped.extend(made.dropped)
+  }
+
+  expect dropped.size > 0 and dropped.all(moment => moment.reason == :no_route_found)
+}
+
+expect plan(0, Order { horses: [0, 1] }, [], starts: 0) is none

@@ -1,21 +1,28 @@
 // An accepted plan. Only `Race.accept` can make one, so whatever the planner tries, a race that's
 // shown keeps the rules below.
+import ./drama { Drama }
 import ./field { Order }
 import ./reservations { Table, never_meet }
 import ./track { Route, Tick, is_drivable, is_home, tick_count }
 
 // `routes[horse]` is that horse's route.
-pub type Race { pub readonly order: Order, pub readonly routes: List<Route> }
+pub type Race {
+  pub readonly order: Order,
+  pub readonly dramas: List<Drama>,
+  pub readonly routes: List<Route>,
+}
   claim @routes.size == @order.horses.size
   claim every horse in 0..@routes.size {
     every rival in 0..@routes.size { horse == rival or never_meet(@routes[horse], @routes[rival]) }
   }
   claim every route in @routes { is_drivable(route) }
   claim finishes_in_order(@routes, @order)
+  claim every shown in @dramas { shown.happens_in(@routes, @order) }
 
-// Returns none unless the table has a drivable route for every horse, and they finish in order.
-pub fn Race.accept(order: Order, table: Table) -> Race? {
-  claim if result is some(race) { race.order == order }
+// Returns none unless the table has a drivable route for every horse, and they finish in order and
+// show all of the moments.
+pub fn Race.accept(order: Order, dramas: [Drama], table: Table) -> Race? {
+  claim if result is some(race) { race.order == order and race.dramas == dramas }
 
   var routes = List<Route>()
   for horse in 0..order.horses.size {
@@ -29,7 +36,9 @@ pub fn Race.accept(order: Order, table: Table) -> Race? {
     return none
   }
 
-  Race { order, routes }
+  if not dramas.all(shown => shown.happens_in(routes, order)) { return none }
+
+  Race { order, dramas, routes }
 }
 
 // Every horse gets home, at least a tick after each one that's meant to beat it.

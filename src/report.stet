@@ -1,5 +1,6 @@
 // The plain text that's printed about a race.
 import ./field
+import ./planner { Dropped }
 import ./race { Race }
 import ./track { tick_count }
 
@@ -7,6 +8,16 @@ pub fn result(race: Race) -> Text {
   var text = "Result:"
   for place, horse in race.order.horses { text.add("\n  {place + 1}. {field.name(horse)}") }
   text
+}
+
+pub fn dropped(moment: Dropped) -> Text {
+  why: Text = match moment.reason {
+    :contradicts_order => "that horse has to finish last"
+    :clashes_with(kept) => "it clashes with {kept}"
+    :no_route_found => "no way was found to steer the carriages through it"
+  }
+
+  "dropped {moment.drama}, because {why}"
 }
 
 // What each motor does at each tick, as CSV.

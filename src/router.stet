@@ -1,53 +1,73 @@
 // Finds one carriage's way through the space that the reservation table has left.
 //
-// A sweep from the last tick back to the first works out every state from which the race can be
+// A sweep from a leg's last tick back to its first works out every state from which the leg can be
 // completed, 64 offsets at a time. A walk forward then stays inside those states, so it can follow
 // its wishes greedily and never reach a dead end.
 import ./cells { Cells }
 import ./reservations { Table }
 import ./track { Lane, Pose, Route, Tick, last_lane, pace, tick_count }
 
-// The offsets that a horse may have at each tick.
-pub type Corridor = [Cells; tick_count]
+// A stretch of the race. Every carriage runs at the window's speed at both ends of it.
+pub data Leg { from: Tick, to: Tick } where from < to
+
+// What's asked of one carriage.
+pub data Part {
+  // The route so far, and then where it would like to be, which needn't be drivable.
+  wish: Route,
+  // The offsets that it may have.
+  corridor: [Cells; tick_count] = [u64.max_value(); tick_count],
+  // The ticks at which it has to lose ground.
+  must_ease: [Bool; tick_count] = [false; tick_count],
+}
 
 // A carriage's speed, less the window's.
 type Drift = Int where -1 <= it <= 1
 
-// The offsets in one lane from which the race can be completed, for each way of arriving there.
+// The offsets in one lane from which the leg can be completed, for each way of arriving there.
 data Viable { easing: Cells = 0, steady: Cells = 0, gaining: Cells = 0 }
 
 type Layer = [Viable; last_lane + 1]
 
-// Returns a drivable route that starts at `wish[0]`, keeps to the corridor and meets no reserved
-// space, or none if there isn't one. It follows `wish` where it can, which needn't be drivable.
-pub fn find_route(table: Table, corridor: Corridor, wish: Route) -> Route? {
-  var layers = [[Viable {}; last_lane + 1]; tick_count]
-  for tick in reverse 0..tick_count {
+// Extends the route so far through a leg, and has it hold its last pose from then on. Returns none
+// if no drivable route plays the part, avoids reserved space, and stays within `tolerance` cells of
+// the wish.
+pub fn find_route(table: Table, leg: Leg, part: Part, tolerance: Size) -> Route? {
+  var layers = List.filled(leg.to - leg.from + 1, [Viable {}; last_lane + 1])
+  for step in reverse 0..layers.size {
+    tick = leg.from + step
+    wished = part.wish[tick].offset
+    allowed = part.corridor[tick] & cells.span(wished - tolerance, wished + tolerance)
     var anywhere: Cells = 0
     for lane in 0..=last_lane {
-      open = table.free_offsets(tick, lane) & corridor[tick]
-      viable = if tick == tick_count - 1 {
-        Viable { easing: open, steady: open, gaining: open }
+      open = table.free_offsets(tick, lane) & allowed
+      var viable = if tick == leg.to {
+        Viable { steady: open }
       } else {
-        step_back(reachable(layers[tick + 1], lane, track.steering(tick + 1)), open)
+        step_back(reachable(layers[step + 1], lane, track.steering(tick + 1)), open)
       }
 
       // While the window speeds up, the motors have nothing to spare.
-      layers[tick][lane] = if tick <= pace { Viable { steady: viable.steady } } else { viable }
-      anywhere |= viable.steady
+      if tick <= pace { viable = Viable { steady: viable.steady } }
+      if part.must_ease[tick] { viable = Viable { easing: viable.easing } }
+      layers[step][lane] = viable
+      anywhere |= viable.easing | viable.steady | viable.gaining
     }
 
     if anywhere == 0 { return none }
   }
 
-  if not layers[0][wish[0].lane].has(wish[0].offset, 0) { return none }
+  start = part.wish[leg.from]
+  if layers[0][start.lane].has(start.offset, 0) { walk(layers, leg, part.wish) } else { none }
+}
 
+fn walk(layers: [Layer], leg: Leg, wish: Route) -> Route {
   var route = wish, drift: Drift = 0
-  for tick in 1..tick_count {
-    route[tick] = best_move(layers[tick], tick, route[tick - 1], drift, wish[tick])
+  for tick in leg.from + 1..=leg.to {
+    route[tick] = best_move(layers[tick - leg.from], tick, route[tick - 1], drift, wish[tick])
     drift = route[tick].offset - route[tick - 1].offset
   }
 
+  route[leg.to..].fill(route[leg.to])
   route
 }
 

@@ -1,6 +1,8 @@
 import random
 
-const anywhere: Corridor = [u64.max_value(); tick_count]
+fn whole_route(table: Table, part: Part) -> Route? {
+  find_route(table, Leg { from: 0, to: tick_count - 1 }, part, 64)
+}
 
 fn parked(lane: Lane, offset: track.Offset) -> Route { [Pose { lane, offset }; tick_count] }
 
@@ -11,15 +13,24 @@ fn table_with_wall(lanes: [Lane]) -> Table {
 }
 
 test "on an empty floor, a drivable wish is followed exactly" {
-  expect find_route(Table.new(), anywhere, parked(4, 20)) == parked(4, 20)
+  expect whole_route(Table.new(), Part { wish: parked(4, 20) }) == parked(4, 20)
 }
 
 test "a carriage passes through a gap, but not through a wall" {
-  var corridor = anywhere
-  corridor[100] = cells.only(60)
-  route = find_route(table_with_wall([0, 4, 12]), corridor, parked(0, 20)) else panic("no route")
+  var part = Part { wish: parked(0, 20) }
+  part.corridor[100] = cells.only(60)
+  route = whole_route(table_with_wall([0, 4, 12]), part) else panic("no route")
   expect route[100].offset == 60 and route.has(Pose { lane: 8, offset: 35 })
-  expect find_route(table_with_wall([0, 4, 8, 12]), corridor, parked(0, 20)) is none
+  expect whole_route(table_with_wall([0, 4, 8, 12]), part) is none
+}
+
+test "a leg keeps the route before it, eases where it has to, and holds its last pose" {
+  var part = Part { wish: parked(4, 20) }
+  part.must_ease[55..60].fill(true)
+  leg = Leg { from: 54, to: 60 }
+  route = find_route(Table.new(), leg, part, 5) else panic("no route")
+  expect route[..55] == part.wish[..55] and route[59..].all(pose => pose.offset == 15)
+  expect find_route(Table.new(), leg, part, 4) is none
 }
 
 // The plain version searches forward a state at a time, and returns the offsets that it can reach.
@@ -64,9 +75,9 @@ test "it finds a route exactly when the plain search does" {
   goal = rng.between(2, 40)
   offsets = plain_offsets_at(goal, start, others)
   for offset in 0..64 {
-    var corridor = anywhere
-    corridor[goal] = cells.only(offset)
-    found = find_route(table, corridor, [start; tick_count])
+    var part = Part { wish: [start; tick_count] }
+    part.corridor[goal] = cells.only(offset)
+    found = whole_route(table, part)
     expect (found is not none) == offsets.has(offset)
     if found is some(route) {
       expect route[0] == start and route[goal].offset == offset and track.is_drivable(route)

@@ -1,131 +1,158 @@
-// Makes up the story of a race: where each horse would like to be, and where it has to be. A script
-// ignores the other carriages, and leaves it to the router to get around them.
+// Makes up the story of a race, a leg at a time: where each horse would like to be, and where it
+// has to be. A script ignores the other carriages, and leaves it to the router to get around them.
 import random { Rng }
 import ./cells
+import ./drama { Drama, Stage, breakaway_margin, half_length, stumble_ticks }
 import ./field { Order }
-import ./router { Corridor }
+import ./router { Leg, Part }
 import ./track {
-  Horse, Lane, Offset, Pose, Route, Tick, carriage_lanes, lane_count, max_offset, pace, tick_count,
-  winning_offset, winning_tick,
+  Horse, Lane, Offset, Pose, Route, Tick, carriage_lanes, lane_count, max_offset, min_offset, pace,
+  tick_count, winning_offset, winning_tick,
 }
 
-// One horse's share of the script.
-pub data Part { wish: Route, corridor: Corridor }
+// `parts[horse]` is that horse's part.
+pub data Script { leg: Leg, parts: List<Part> }
 
-// The offset that a horse would like to have at a tick.
-data Waypoint { tick: Tick, offset: Offset }
-
-// The stretches over which the field holds one running order.
-table Stage     | from: Tick | to: Tick {
-  opening       | 45         | 55
-  settling      | 95         | 100
-  halfway       | 145        | 160
-  back_straight | 190        | 215
-  last_furlong  | 245        | 250
-}
+// The offsets that a horse has to keep to, including both ends.
+data Band { low: Offset = min_offset, high: Offset = max_offset }
 
 const abreast = lane_count / carriage_lanes
+const feint_tick = winning_tick - 16
 
-// Returns a part for each horse.
-pub fn write(order: Order, edit rng: Rng) -> List<Part> {
-  size = order.horses.size
-  var paths = List.filled_by(size, horse => List.filled(1, Waypoint {
-    tick: 0,
-    offset: gate(horse, size).offset,
-  }))
+// Only four carriages fit abreast, so the rest start in a second row. A small field is centered.
+pub fn at_the_gate(field_size: Size) -> List<Route> {
+  spare = max(abreast - field_size, 0) / 2
+  List.filled_by(field_size, horse => {
+    lane = (spare + horse % abreast) * carriage_lanes
+    [Pose { lane, offset: if horse < abreast { 42 } else { 30 } }; tick_count]
+  })
+}
 
-  var running = List.filled_by(size, horse => Horse(horse))
-  rng.shuffle(edit running)
-  for stage in Stage.all {
-    jostle(edit running, edit rng)
-    var offset = rng.between(52, 58)
-    for horse in running {
-      paths[horse].extend([
-        Waypoint { tick: stage.from, offset },
-        Waypoint { tick: stage.to, offset },
-      ])
-      offset -= rng.between(3, 5)
+// The leg that ends with this stage. No two of the moments may clash.
+pub fn up_to(
+  stage: Stage,
+  order: Order,
+  so_far: [Route],
+  dramas: [Drama],
+  edit rng: Rng,
+) -> Script {
+  leg = Leg { from: if stage is :opening { 0 } else { Stage.all[Int(stage) - 1].to }, to: stage.to }
+  var parts = parts_with_lanes(so_far, leg, edit rng)
+  var running = jostled_order(stage, order, track.running_order(so_far, leg.from), edit rng)
+
+  // A horse that has to be at the front or the back goes there, or gets ready for the next stage.
+  if Stage.all.get(Int(stage) + 1) is some(coming) {
+    running.sort_by(horse => -band_at(coming, horse, dramas).low)
+  }
+
+  running.sort_by(horse => -band_at(stage, horse, dramas).high)
+
+  var next = rng.between(53, 59)
+  for horse in running {
+    band = band_at(stage, horse, dramas)
+    offset = next.clamp(band.low, band.high)
+    next = offset - rng.between(3, 5)
+
+    edit part = parts[horse]
+    head_for(edit part, offset, leg.from, stage.from)
+    part.corridor[stage.from..stage.to + 1].fill(cells.span(band.low, band.high))
+    if stage is :settling and dramas.has(:stumble(horse)) {
+      stumble(edit part, drama.stumble_start(horse))
     }
   }
 
-  var parts = List<Part>()
-  for horse, arrival in arrival_ticks(order, edit rng) {
-    paths[horse].extend(run_in(horse, arrival, order))
-    parts.push(Part {
-      wish: wish_along(paths[horse], gate(horse, size), edit rng),
-      corridor: arriving_at(arrival),
-    })
-  }
-
-  parts
+  Script { leg, parts }
 }
 
-// Only four carriages fit abreast, so the rest start in a second row. A small field is centered.
-fn gate(horse: Horse, field_size: Int) -> Pose {
-  spare = max(abreast - field_size, 0) / 2
-  Pose {
-    lane: (spare + horse % abreast) * carriage_lanes,
-    offset: if horse < abreast { 40 } else { 28 },
+// The last leg, in which each horse reaches the post at a tick of its own.
+pub fn run_in(order: Order, so_far: [Route], dramas: [Drama], edit rng: Rng) -> Script {
+  leg = Leg { from: Stage.last_furlong.to, to: tick_count - 1 }
+  var parts = parts_with_lanes(so_far, leg, edit rng), arrival = winning_tick
+  for place, horse in order.horses {
+    edit part = parts[horse]
+    part.corridor[arrival - 1] = cells.span(0, post_offset(arrival - 1) - 1)
+    part.corridor[arrival] = cells.span(post_offset(arrival), max_offset)
+
+    // The runner-up looks like winning until the last strides, and is beaten by just one tick.
+    feint = match place {
+      0 => -3
+      1 => 6
+      else => 0
+    }
+
+    head_for(edit part, post_offset(arrival) + feint, leg.from, feint_tick)
+    head_for(edit part, post_offset(arrival) + rng.between(0, 2), feint_tick, winning_tick)
+    arrival += if place == 0 or rng.below(4) == 0 { 1 } else { 2 }
   }
+
+  if dramas.has(:photo_finish) {
+    parts[order.winner()].corridor[winning_tick] &= cells.only(winning_offset)
+    parts[order.runner_up()].corridor[winning_tick] &= cells.only(winning_offset - 1)
+  }
+
+  Script { leg, parts }
 }
 
-// Moves a few horses up the running order.
-fn jostle(edit running: List<Horse>, edit rng: Rng) {
+fn post_offset(tick: Tick) -> Int { winning_offset - pace * (tick - winning_tick) }
+
+// Each horse picks a lane that leaves room for three others abreast, and now and then moves over.
+fn parts_with_lanes(so_far: [Route], leg: Leg, edit rng: Rng) -> List<Part> {
+  so_far.map(route => {
+    var wish = route
+    nearest = (route[leg.from].lane + carriage_lanes / 2) / carriage_lanes * carriage_lanes
+    moved = Lane.of(nearest + carriage_lanes * rng.between(-1, 1)) else nearest
+    move_at = rng.between(leg.from + 1, leg.to)
+    for tick in leg.from + 1..=leg.to {
+      wish[tick].lane = if tick < move_at { nearest } else { moved }
+    }
+
+    Part { wish }
+  })
+}
+
+// The running order for a stage. It gives nothing away until the last furlong, where it has to be
+// near enough to the finishing order for the carriages to sort themselves out.
+fn jostled_order(stage: Stage, order: Order, before: [Horse], edit rng: Rng) -> List<Horse> {
+  var running: List<Horse> = if stage is :last_furlong { order.horses } else { before }
+  if stage is :opening { rng.shuffle(edit running) }
   for _ in 0..=running.size / 2 {
     place = rng.below(running.size)
     horse = running.remove(place)
     running.insert(max(place - rng.between(1, 3), 0), horse)
   }
+
+  running
 }
 
-// When each horse reaches the post. The runner-up is always just one tick late.
-fn arrival_ticks(order: Order, edit rng: Rng) -> List<Tick> {
-  var ticks = List.filled(order.horses.size, Tick(0)), tick = winning_tick
-  for place, horse in order.horses {
-    ticks[horse] = tick
-    tick += if place == 0 { 1 } else { rng.between(1, 2) }
-  }
-
-  ticks
-}
-
-fn post_offset(tick: Tick) -> Int { winning_offset - pace * (tick - winning_tick) }
-
-// The runner-up looks like winning until the last strides.
-fn run_in(horse: Horse, arrival: Tick, order: Order) -> [Waypoint; 3] {
-  offset = post_offset(arrival)
-  feint = if horse == order.winner() { -2 } else if horse == order.runner_up() { 6 } else { 0 }
-  [
-    Waypoint { tick: winning_tick - 16, offset: offset + feint },
-    Waypoint { tick: winning_tick, offset },
-    Waypoint { tick: tick_count - 1, offset },
-  ]
-}
-
-// A corridor for a horse that first reaches the post at exactly this tick.
-fn arriving_at(arrival: Tick) -> Corridor {
-  var corridor = [cells.span(0, max_offset); tick_count]
-  corridor[arrival - 1] = cells.span(0, post_offset(arrival - 1) - 1)
-  corridor[arrival] = cells.span(post_offset(arrival), max_offset)
-  corridor
-}
-
-// Joins the waypoints with straight lines, and now and then moves over by a carriage's width.
-fn wish_along(path: [Waypoint], start: Pose, edit rng: Rng) -> Route {
-  var wish = [start; tick_count], lane = start.lane
-  for at in 1..path.size {
-    from = path[at - 1]
-    to = path[at]
-    if 0 < from.tick < Stage.last_furlong.from and rng.below(4) == 0 {
-      step = if rng.below(2) == 0 { carriage_lanes } else { -carriage_lanes }
-      if Lane.of(lane + step) is some(next) { lane = next }
+// A motor gains or loses at most a cell a tick, so each band has to be in reach of those before it.
+fn band_at(stage: Stage, horse: Horse, dramas: [Drama]) -> Band {
+  for wanted in dramas {
+    (stars, others) = match (wanted, stage) {
+      (:fast_start(_), :opening) => (Band { low: 52 }, Band { high: 52 - half_length })
+      (:breakaway(_), :halfway) => (Band { low: 60 }, Band { high: 60 - breakaway_margin })
+      (:duel(_, _), :back_straight) => (Band { low: 54, high: 55 }, Band { high: 54 - half_length })
+      (:late_charge(_), :last_furlong) => (Band { high: 24 }, Band { low: 24 + half_length })
+      else => continue
     }
 
-    for tick in from.tick + 1..=to.tick {
-      offset = from.offset + (to.offset - from.offset) * (tick - from.tick) / (to.tick - from.tick)
-      wish[tick] = Pose { lane, offset }
-    }
+    return if wanted.horses().has(horse) { stars } else { others }
   }
 
-  wish
+  Band {}
+}
+
+// Wishes to move evenly to an offset between two ticks, and then to stay there.
+fn head_for(edit part: Part, offset: Offset, from: Tick, to: Tick) {
+  require from < to
+
+  start = part.wish[from].offset
+  for tick in from + 1..tick_count {
+    part.wish[tick].offset = start + (offset - start) * (min(tick, to) - from) / (to - from)
+  }
+}
+
+fn stumble(edit part: Part, start: Tick) {
+  end = start + stumble_ticks
+  part.must_ease[start + 1..end + 1].fill(true)
+  head_for(edit part, max(part.wish[start].offset - stumble_ticks, min_offset), start, end)
 }
