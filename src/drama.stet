@@ -69,7 +69,7 @@ fn throughout(stage: Stage, holds: fn(Tick) -> Bool) -> Bool {
 // Whether all of these horses are ahead of all the others by at least the margin.
 fn lead(routes: [Route], horses: [Horse], tick: Tick, margin: Int) -> Bool {
   every rival in 0..routes.size {
-    horses.has(rival) or horses.all(horse => gap(routes, horse, rival, tick) >= margin)
+    horses.has(Horse(rival)) or horses.all(horse => gap(routes, horse, rival, tick) >= margin)
   }
 }
 

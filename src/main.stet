@@ -44,7 +44,7 @@ fn main() -> u8 {
 
   race = plan.race
   match options.view {
-    :commentary => Console.print(report.result(race))
+    :commentary => Console.print("{report.transcript(race)}\n{report.result(race)}")
     :motors => Console.print(report.motor_schedule(race))
   }
 

@@ -1,8 +1,16 @@
 // The plain text that's printed about a race.
+import ./commentary
 import ./field
 import ./planner { Dropped }
 import ./race { Race }
 import ./track { tick_count }
+
+// Each call on a line of its own, after the tick at which it's made.
+pub fn transcript(race: Race) -> Text {
+  var calls = commentary.captions(race)
+  calls.dedup()
+  calls.map(caption => "{"{caption.since}".pad_start(3)}  {caption.words()}").join("\n")
+}
 
 pub fn result(race: Race) -> Text {
   var text = "Result:"

@@ -70,8 +70,12 @@ pub fn run_in(order: Order, so_far: [Route], dramas: [Drama], edit rng: Rng) -> 
   var parts = parts_with_lanes(so_far, leg, edit rng), arrival = winning_tick
   for place, horse in order.horses {
     edit part = parts[horse]
-    part.corridor[arrival - 1] = cells.span(0, post_offset(arrival - 1) - 1)
-    part.corridor[arrival] = cells.span(post_offset(arrival), max_offset)
+
+    // Nobody passes the winner after the post, which would confuse the result.
+    past_post = cells.span(winning_offset, max_offset)
+    part.corridor[winning_tick..].fill(if place == 0 { past_post } else { ~past_post })
+    part.corridor[arrival - 1] &= cells.span(0, post_offset(arrival - 1) - 1)
+    part.corridor[arrival] &= cells.span(post_offset(arrival), max_offset)
 
     // The runner-up looks like winning until the last strides, and is beaten by just one tick.
     feint = match place {

@@ -1,0 +1,177 @@
+// The commentator, who watches the accepted plan and has something to say at every tick.
+import ./drama { Stage, half_length }
+import ./field { name }
+import ./race { Race }
+import ./track { Horse, Route, Tick, position, tick_count }
+
+pub type Call =
+  | at_the_gate
+  | off
+  | takes_lead(Horse)
+  | holds_lead(Horse)
+  | neck_and_neck(Horse, Horse)
+  | bunched
+  | flies_out(Horse)
+  | stumbles(Horse)
+  | goes_clear(Horse)
+  | duel(Horse, Horse)
+  | charges(Horse)
+  | wins(Horse, margin: Int)
+
+// A call, and the tick at which it was made.
+pub data Caption { call: Call, since: Tick }
+
+// A caption stays long enough to read, unless it stops being true or there's news.
+const min_ticks = 14
+const max_ticks = 36
+
+// Returns the caption that's on screen at each tick.
+pub fn captions(race: Race) -> List<Caption> {
+  claim result.size == tick_count
+  claim every tick in 0..tick_count { is_honest(result[tick].call, race.routes, tick) }
+
+  var shown = List<Caption>(), caption = Caption { call: :at_the_gate, since: 0 }
+  var last_named: Horse? = none
+  for tick in 0..tick_count {
+    invariant shown.size == tick
+    invariant every done in 0..tick { is_honest(shown[done].call, race.routes, done) }
+
+    caption = next_caption(race, tick, caption, last_named)
+    if caption.call.leaders() is [leader] { last_named = leader }
+    shown.push(caption)
+  }
+
+  shown
+}
+
+fn next_caption(race: Race, tick: Tick, caption: Caption, last_named: Horse?) -> Caption {
+  claim is_honest(result.call, race.routes, tick)
+
+  if news(race, tick) is some(call) and names_real_leaders(call, race.routes, tick) {
+    return Caption { call, since: tick }
+  }
+
+  state = state_of_race(race.routes, tick, last_named)
+  keeps = is_fresh(caption, state, race.routes, tick)
+  if keeps and names_real_leaders(caption.call, race.routes, tick) { return caption }
+
+  Caption { call: state, since: tick }
+}
+
+// Whether a caption is still worth showing, when `state` could replace it.
+fn is_fresh(caption: Caption, state: Call, routes: [Route], tick: Tick) -> Bool {
+  if caption.call is :wins(_, _) { return true }
+  if caption.call is :neck_and_neck(_, _) | :bunched and lead(routes, tick) >= half_length {
+    return false
+  }
+
+  has_changed = state is not :holds_lead(_) and state != caption.call
+  tick - caption.since < if has_changed { min_ticks } else { max_ticks }
+}
+
+// The cells between the first horse and the second.
+fn lead(routes: [Route], tick: Tick) -> Int {
+  running = track.running_order(routes, tick)
+  position(routes[running[0]], tick) - position(routes[running[1]], tick)
+}
+
+// The start, the finish or a dramatic moment, if one happens at this tick.
+fn news(race: Race, tick: Tick) -> Call? {
+  if tick == 0 { return :at_the_gate }
+  if tick == 1 { return :off }
+
+  winner = race.routes[race.order.winner()]
+  if track.is_home(winner, tick) and not track.is_home(winner, tick - 1) {
+    margin = position(winner, tick) - position(race.routes[race.order.runner_up()], tick)
+    return :wins(race.order.winner(), margin)
+  }
+
+  for moment in race.dramas {
+    match moment {
+      :fast_start(horse) => if tick == Stage.opening.from { return :flies_out(horse) }
+      :stumble(horse) => if tick == drama.stumble_start(horse) + 1 { return :stumbles(horse) }
+      :breakaway(horse) => if tick == Stage.halfway.from { return :goes_clear(horse) }
+      :duel(a, b) => if tick == Stage.back_straight.from { return :duel(a, b) }
+      :late_charge(horse) => if tick == Stage.last_furlong.to { return :charges(horse) }
+      :photo_finish => {}
+    }
+  }
+
+  none
+}
+
+fn state_of_race(routes: [Route], tick: Tick, last_named: Horse?) -> Call {
+  claim is_honest(result, routes, tick)
+
+  running = track.running_order(routes, tick)
+  first = running[0]
+  if names_real_leaders(:holds_lead(first), routes, tick) {
+    if last_named == first { return :holds_lead(first) }
+
+    // A lead of one cell is often gone before anyone could read about it.
+    if lead(routes, tick) > 1 { return :takes_lead(first) }
+  }
+
+  pair = Call.neck_and_neck(min(first, running[1]), max(first, running[1]))
+  if names_real_leaders(pair, routes, tick) { pair } else { :bunched }
+}
+
+// Each horse that the call puts in the lead is strictly ahead of every horse that it doesn't.
+spec fn is_honest(call: Call, routes: [Route], tick: Tick) -> Bool {
+  every leader in call.leaders() {
+    every rival in 0..routes.size {
+      call.leaders().any(named => named == rival)
+        or (leader < routes.size and routes[leader][tick].offset > routes[rival][tick].offset)
+    }
+  }
+}
+
+fn names_real_leaders(call: Call, routes: [Route], tick: Tick) -> Bool {
+  claim result == is_honest(call, routes, tick)
+
+  leaders = call.leaders()
+  every rival in 0..routes.size {
+    leaders.has(Horse(rival))
+      or leaders.all(leader => position(routes[leader], tick) > position(routes[rival], tick))
+  }
+}
+
+// The horses that the call's words put in the lead.
+fn Call.leaders(self) -> List<Horse> {
+  match self {
+    :takes_lead(horse)
+      | :holds_lead(horse)
+      | :flies_out(horse)
+      | :goes_clear(horse)
+      | :wins(horse, _) => [horse]
+    :neck_and_neck(a, b) | :duel(a, b) => [a, b]
+    :at_the_gate | :off | :bunched | :stumbles(_) | :charges(_) => []
+  }
+}
+
+pub fn Caption.words(self) -> Text {
+  is_late = @since > Stage.last_furlong.to
+  match @call {
+    :at_the_gate => "They're under starter's orders..."
+    :off => "And they're off!"
+    :takes_lead(horse) if is_late => "{name(horse)} hits the front!"
+    :takes_lead(horse) =>
+      "{name(horse)} {@one_of(["takes the lead", "shows in front", "goes on"])}."
+    :holds_lead(horse) if is_late => "It's {name(horse)} in front, with the post to come!"
+    :holds_lead(horse) =>
+      "{name(horse)} {@one_of(["still leads", "sets the pace", "shows the way"])}."
+    :neck_and_neck(a, b) => "{name(a)} and {name(b)} are neck and neck!"
+    :bunched => "There's nothing between them up front!"
+    :flies_out(horse) => "A flying start, and {name(horse)} has the early lead!"
+    :stumbles(horse) => "Oh! {name(horse)} stumbles!"
+    :goes_clear(horse) => "{name(horse)} has broken away from the field!"
+    :duel(a, b) => "What a duel! {name(a)} and {name(b)} fight it out!"
+    :charges(horse) => "From dead last, here comes {name(horse)} with a late charge!"
+    :wins(horse, 1) => "A photo finish! {name(horse)} wins by a nose!"
+    :wins(horse, margin) if margin < half_length => "{name(horse)} wins by a neck!"
+    :wins(horse, _) => "{name(horse)} wins by half a length!"
+  }
+}
+
+// Varies the wording, without changing it while the caption is on screen.
+fn Caption.one_of(self, phrases: [Str]) -> Text { phrases[@since / max_ticks % phrases.size] }

@@ -1,0 +1,74 @@
+import ./drama { Drama }
+import ./field { Order }
+import ./planner
+import ./reservations { Table }
+import ./track { Offset, Pose }
+
+const everything: List<Drama> = [
+  :fast_start(1),
+  :stumble(2),
+  :breakaway(3),
+  :duel(0, 4),
+  :late_charge(5),
+  :photo_finish,
+]
+
+fn planned(seed: Int, dramas: [Drama]) -> Race {
+  (planner.plan(seed, Order { horses: [5, 0, 3, 1, 4, 2] }, dramas) else panic("no plan")).race
+}
+
+fn says(race: Race, words: Str) -> Bool {
+  captions(race).any(caption => caption.words().contains(words))
+}
+
+// This reads the words themselves, which the claims don't cover.
+test "each horse that's mentioned is ahead of the rest, unless it stumbles or charges" {
+  race = planned(each(0..5), everything[..each(0, 6)])
+  for tick, caption in captions(race) {
+    words = caption.words()
+    if words.contains("stumbles") or words.contains("late charge") { continue }
+
+    named = race.order.horses.filter(horse => words.contains("#{horse + 1}"))
+    for rival in race.order.horses.filter(horse => not named.has(horse)) {
+      expect named.all(horse => race.routes[horse][tick].offset > race.routes[rival][tick].offset)
+    }
+  }
+}
+
+test "every kept moment is called, and no other" {
+  words = each(
+    "Lodestone (#2) has the early lead",
+    "Clockwork (#3) stumbles",
+    "Penny Drop (#4) has broken away",
+    "duel! Tin Lizzie (#1) and Brass Tacks (#5)",
+    "Dynamo (#6) with a late charge",
+  )
+  expect says(planned(1, everything), words) and not says(planned(1, []), words)
+}
+
+test "the win is called from the moment it happens, and not before" {
+  for tick, caption in captions(planned(each(0..5), [:photo_finish])) {
+    expect (caption.words() == "A photo finish! Dynamo (#6) wins by a nose!") == (tick >= 300)
+  }
+}
+
+// Three horses are level, apart from the first one's spell in front over ticks 40 to 43.
+fn tied_race() -> Race {
+  var table = Table.new()
+  for horse in 0..3 {
+    var route = [Pose { lane: 4 * horse, offset: 40 }; tick_count]
+    for tick in 200..tick_count { route[tick].offset = Offset(40 - min(tick - 200, 3 * horse)) }
+    if horse == 0 {
+      for step, offset in [41, 42, 42, 41] { route[40 + step].offset = offset }
+    }
+
+    expect table.reserve(horse, route)
+  }
+
+  Race.accept(Order { horses: [0, 1, 2] }, [], table) else panic("not accepted")
+}
+
+test "a tie has no leader, and a caption goes as soon as its leader is caught" {
+  calls = captions(tied_race()).map(caption => caption.call)
+  expect calls[40..45] == [:bunched, :takes_lead(0), :takes_lead(0), :takes_lead(0), :bunched]
+}
