@@ -2,12 +2,14 @@
 import cli
 import io
 import system
+import terminal
 import ./drama { Drama }
 import ./field { Order }
+import ./picture { Look }
 import ./planner
 import ./report
 
-type View = commentary | motors
+type View = highlights | commentary | motors
 
 // Plans a race for a miniature derby cabinet, and runs it.
 //
@@ -23,10 +25,15 @@ data Options {
   order: Order,              // the finishing order, winner first, such as 3,1,4,2
   seed: Int = 0,             // the same seed gives the same race
   view: View = :commentary,  // what to show
+  underside: Bool,           // lift the turf, and watch the carriages
 }
 
 Options is cli.Cli {
-  moments as "MOMENT", order as "-o --order HORSES", seed as "-s --seed", view as "-v --view"
+  moments as "MOMENT",
+  order as "-o --order HORSES",
+  seed as "-s --seed",
+  view as "-v --view",
+  underside as "-u --underside"
 }
 
 fn main() -> u8 {
@@ -43,7 +50,13 @@ fn main() -> u8 {
   for moment in plan.dropped { io.print_error("derby: {report.dropped(moment)}") }
 
   race = plan.race
+  look = Look {
+    has_color: terminal.palette(:output) is not :plain | :no_color,
+    shows_underside: options.underside,
+  }
+
   match options.view {
+    :highlights => Console.print(report.highlights(race, look) + report.result(race))
     :commentary => Console.print("{report.transcript(race)}\n{report.result(race)}")
     :motors => Console.print(report.motor_schedule(race))
   }

@@ -1,6 +1,7 @@
 // The plain text that's printed about a race.
 import ./commentary
 import ./field
+import ./picture { Look }
 import ./planner { Dropped }
 import ./race { Race }
 import ./track { tick_count }
@@ -10,6 +11,18 @@ pub fn transcript(race: Race) -> Text {
   var calls = commentary.captions(race)
   calls.dedup()
   calls.map(caption => "{"{caption.since}".pad_start(3)}  {caption.words()}").join("\n")
+}
+
+// A frame for each call that the commentator makes.
+pub fn highlights(race: Race, look: Look) -> Text {
+  var text = ""
+  for tick, caption in commentary.captions(race) {
+    if caption.since == tick {
+      text.add("{picture.frame(race, tick, caption, look).join("\n")}\n\n")
+    }
+  }
+
+  text
 }
 
 pub fn result(race: Race) -> Text {

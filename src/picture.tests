@@ -1,0 +1,47 @@
+import ./field { Order }
+import ./planner
+
+fn full_race() -> Race {
+  order = Order { horses: [6, 4, 0, 7, 2, 1, 5, 3] }
+  (planner.plan(3, order, [:stumble(0), :duel(4, 6), :late_charge(6)]) else panic("no plan")).race
+}
+
+test "every frame fits, and shows each horse's nose and number where its carriage is" {
+  race = full_race()
+  for tick, caption in commentary.captions(race) {
+    lines = frame(race, tick, caption, Look {})
+    expect lines.size == rows and lines.all(line => line.size <= columns)
+    expect lines.last() == caption.words()
+    for horse, route in race.routes {
+      (row, nose) = (route[tick].lane + 2, route[tick].offset)
+      head_row = if posture(race, horse, tick) is :stumbling { row + 1 } else { row }
+      expect lines[head_row][nose] == '>'
+      expect lines[row + 1][nose - 5..].starts_with("_{horse + 1}_")
+    }
+  }
+}
+
+test "from below, no carriage covers any part of another" {
+  race = full_race()
+  for tick, caption in commentary.captions(race) {
+    floor = frame(race, tick, caption, Look { shows_underside: true })[2..18].join("\n")
+    expect floor.count("...o======o") == 16 and floor.count("...|") == 16
+  }
+}
+
+test "a horse stands at the gate, gallops, and stumbles only while it's slowing for that" {
+  race = full_race()
+  postures = List.filled_by(track.tick_count, tick => posture(race, 0, tick))
+  expect postures[0] == :standing and Posture.all.all(wanted => postures.has(wanted))
+  for tick, shown in postures {
+    expect (shown is :stumbling) == (55 <= tick <= 62)
+    if shown is :stumbling { expect track.speed(race.routes[0], tick) == 2 }
+  }
+}
+
+test "a colored line ends in the plain color" {
+  var row = [Spot {}; columns]
+  stamp(edit row, "N>", 2, 0)
+  expect painted(row, Look { has_color: true }) == " \u{1b}[91m1>\u{1b}[39m"
+  expect painted(row, Look {}) == " 1>"
+}
