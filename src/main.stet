@@ -8,8 +8,10 @@ import ./field { Order }
 import ./picture { Look }
 import ./planner
 import ./report
+import ./show
 
-type View = highlights | commentary | motors
+type View = live | highlights | commentary | motors
+type TickTime = Duration where it >= 0s, "can't be negative"
 
 // Plans a race for a miniature derby cabinet, and runs it.
 //
@@ -22,10 +24,11 @@ type View = highlights | commentary | motors
 //   photo-finish    the winner wins by a nose
 data Options {
   moments: List<Drama>,
-  order: Order,              // the finishing order, winner first, such as 3,1,4,2
-  seed: Int = 0,             // the same seed gives the same race
-  view: View = :commentary,  // what to show
-  underside: Bool,           // lift the turf, and watch the carriages
+  order: Order,           // the finishing order, winner first, such as 3,1,4,2
+  seed: Int = 0,          // the same seed gives the same race
+  view: View?,            // live on a terminal, and highlights elsewhere, by default
+  tick: TickTime = 80ms,  // how long a live frame lasts
+  underside: Bool,        // lift the turf, and watch the carriages
 }
 
 Options is cli.Cli {
@@ -33,7 +36,18 @@ Options is cli.Cli {
   order as "-o --order HORSES",
   seed as "-s --seed",
   view as "-v --view",
+  tick as "-t --tick",
   underside as "-u --underside"
+}
+
+fn default_view() -> View {
+  if show.fits_terminal() { return :live }
+  if Terminal.is_terminal(:output) {
+    io.print_error("derby: this terminal is too small for the picture, so here is the commentary")
+    return :commentary
+  }
+
+  :highlights
 }
 
 fn main() -> u8 {
@@ -55,7 +69,14 @@ fn main() -> u8 {
     shows_underside: options.underside,
   }
 
-  match options.view {
+  match options.view else default_view() {
+    :live => {
+      show.play(race, look, options.tick) catch e {
+        return io.report(3, "derby: output was lost: {e}")
+      }
+
+      Console.print(report.result(race))
+    }
     :highlights => Console.print(report.highlights(race, look) + report.result(race))
     :commentary => Console.print("{report.transcript(race)}\n{report.result(race)}")
     :motors => Console.print(report.motor_schedule(race))

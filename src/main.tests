@@ -1,5 +1,7 @@
 // These tests run the real main on a simulated machine.
-import server/scenarios { run_command }
+import tasks
+import extra/tui
+import server/scenarios { HostProcess, run_command, start_command }
 
 fn with_tool(scene: fn()) { scenarios.run(main, autostart: false, scene) }
 
@@ -31,5 +33,43 @@ test "the operator is told of each moment that's dropped" with scenarios {
       "derby: dropped late-charge:1, because that horse has to finish last",
       "derby: dropped fast-start:2, because it clashes with fast-start:1",
     ]
+  })
+}
+
+fn screen(app: HostProcess) -> Text {
+  var pane = tui.Pane.new(80, 24, 0)
+  _ = pane.push(app.terminal_output().replace("\n", "\r\n").bytes)
+  pane.frame(0).text()
+}
+
+test "on a terminal, the race is animated in place and in real time" with scenarios {
+  with_tool(() => {
+    app = start_command("-o 2,1,3 photo-finish", has_terminal: true)
+    _ = tasks.sleep(1s)
+    expect screen(app).contains("under starter's orders")
+
+    _ = tasks.sleep(1s)
+    expect screen(app).contains("And they're off!") and not screen(app).contains("orders")
+    expect screen(app).count("MINIATURE DERBY") == 1
+
+    _ = tasks.sleep(24s)
+    expect screen(app).contains("tick 300") and screen(app).contains("(#2) wins by a nose!")
+    expect app.wait_for_exit(3s) == 0
+    expect screen(app).contains("1. Lodestone (#2)")
+  })
+}
+
+test "in a pipe, it prints highlights with no escape codes" with scenarios {
+  with_tool(() => {
+    printed = run_command("-o 2,1").stdout
+    expect printed.starts_with("MINIATURE DERBY") and not printed.contains("\u{1b}")
+  })
+}
+
+test "a live race stops when its reader goes away" with scenarios {
+  with_tool(() => {
+    app = start_command("-o 2,1 -v live")
+    app.close_output()
+    expect app.wait_for_exit(2s) == 3
   })
 }
