@@ -95,3 +95,9 @@ test "a moment that the search can't fit in is dropped, and the order is kept" {
 }
 
 expect plan(0, Order { horses: [0, 1] }, [], starts: 0) is none
+
+test "in a photo finish, the winner comes from behind and doesn't brake for the post" {
+  made = plan(each(0..8), Order { horses: [1, 0] }, [:photo_finish]) else panic("no plan")
+  [second, winner] = made.race.routes else panic("two horses ran")
+  expect winner[284].offset < second[284].offset and track.speed(winner, 300) >= track.pace
+}

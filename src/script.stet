@@ -85,7 +85,8 @@ pub fn run_in(order: Order, so_far: [Route], dramas: [Drama], edit rng: Rng) -> 
     }
 
     head_for(edit part, post_offset(arrival) + feint, leg.from, feint_tick)
-    head_for(edit part, post_offset(arrival) + rng.between(0, 2), feint_tick, winning_tick)
+    overshoot = if dramas.has(:photo_finish) and place < 2 { 2 * place } else { rng.below(pace) }
+    head_for(edit part, post_offset(arrival) + overshoot, feint_tick, winning_tick)
     arrival += if place == 0 or rng.below(4) == 0 { 1 } else { 2 }
   }
 
