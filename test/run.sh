@@ -20,3 +20,12 @@ expect_text() {
 
 expect_exit 0 "$PROGRAM" --help
 expect_text out usage
+
+expect_exit 0 "$PROGRAM" --order 3,1,2 --view live --tick 0s late-charge:3 late-charge:2
+expect_text out 'tick 319'
+expect_text out 'here comes Clockwork (#3)'
+expect_text out '1. Clockwork (#3)'
+expect_text err 'dropped late-charge:2'
+
+expect_exit 2 "$PROGRAM" --order 3,1
+expect_text err 'must list horses 1 to N'
