@@ -14,3 +14,16 @@
 4. The commentary names only leaders who are really ahead, for as long as its words are on screen.
 5. No carriage jumps, reverses or lurches.
 6. The same seed, order and moments always give the same race, and planning takes only a moment.
+
+## Other rules
+- A moment is dropped if it's a late charge by the horse that has to finish last, or if the same kind
+  is already kept for other horses. Any number of horses may stumble. A repeated moment counts once.
+- The search is bounded, so a moment that it can't route is dropped too, though a route might exist.
+- A moment that names a horse outside the field is a bad command line, and isn't just dropped.
+- Each kind of moment has a fixed time in the race, which lasts 320 ticks.
+- The runner-up is always beaten by less than a length, and a race may end in a photo finish unasked.
+- Horses 5 to 8 start in a second row.
+- A motor changes speed by at most one cell a tick, and moves over by at most a lane in two ticks.
+- When horses are level, none of them is called the leader alone.
+- The seed is 0 unless one is given.
+- A terminal under 77 columns or 21 rows gets the commentary alone, unless `--view` says otherwise.

@@ -1,3 +1,60 @@
 # Miniature Derby Cabinet
 
-Plans and shows a race for an arcade cabinet, as SPEC.md describes.
+Plans a horse race for an arcade cabinet, and plays it in your terminal. Each horse rides on a hidden
+carriage four lanes wide, and only four of those fit abreast, so they have to weave around each other
+to produce the finish that you ask for.
+
+    stet build
+    tmp/main --seed 7 --order 3,1,4,2,6,5 late-charge:3 breakaway:6 photo-finish
+
+```text
+===============+===============+===============+====O==========+============
+                _o /^>                         o_/^>#
+              -(_7_)                        -(_1_)  :
+           "   /|  >>                        /|  |\ #                   "
+```
+
+`--order` lists horses 1 to N, winner first, for a field of 2 to 8. Add any of these moments:
+
+| Moment | What happens |
+|-|-|
+| `fast-start:N` | Horse N takes an early lead, of at least half a length |
+| `stumble:N` | It trips, and loses a length |
+| `breakaway:N` | It's two lengths clear at halfway |
+| `duel:N,M` | The two run neck and neck, ahead of the rest |
+| `late-charge:N` | It's last as the final furlong begins, and charges to its place |
+| `photo-finish` | The winner wins by a nose |
+
+A moment that doesn't fit is dropped, with the reason on standard error, and the race still runs.
+
+    tmp/main --order 8,7,6,5,4,3,2,1 --underside     # watch the carriages under the turf
+    tmp/main --order 2,1,3 --tick 40ms duel:1,2      # at double speed
+    tmp/main --order 2,1,3 --view highlights         # a still for each call, the default in a pipe
+    tmp/main --order 2,1,3 --view commentary         # just the calls
+    tmp/main --order 2,1,3 --view motors             # each lane, position and speed, as CSV
+
+It exits with 1 if no plan is found, 2 for a bad command line, and 3 if a live race's output is lost.
+
+## How it plans
+The field runs inside a moving window of 64 cells, so the reservation table holds one `u64` for each
+lane at each tick (src/reservations.stet). For each leg of the race, the seed makes up a story
+(src/script.stet). Each carriage is routed through the space that's left, by shifts and masks that
+try 64 positions at once (src/router.stet). If one is boxed in, that leg gets another story
+(src/planner.stet). A typical race takes about 10 ms to plan, and eight horses with every possible
+moment about 100 ms.
+
+## What's proved
+- No two carriages in a race reserve the same space at the same tick. Nor do they overlap as they
+  glide from one tick to the next.
+- At every tick, a horse that the current call puts in the lead is strictly ahead of every horse
+  that it doesn't. Turning calls into words is only tested.
+- Every moment that's asked for is either in the race or in the list of those dropped. Printing that
+  list, and its reasons, is only tested.
+
+**Checked on every run,** with a proof that no race skips the check: the horses finish in the order
+asked for, each on a tick of its own; each moment that's kept really happens; and no carriage jumps,
+reverses or lurches. A plan that failed would stop the program before anything was shown.
+
+**Only tested:** that a plan is found, and quickly; that moments which don't contradict each other or
+the order are all kept; that the finish is close; that a seed repeats its race; and the picture and
+the CSV. The table and the router are compared with plain versions that use no bits.
