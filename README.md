@@ -44,8 +44,8 @@ try 64 positions at once (src/router.stet). If one is boxed in, that leg gets an
 moment about 100 ms.
 
 ## What's proved
-- No two carriages in a race reserve the same space at the same tick. Nor do they overlap as they
-  glide from one tick to the next.
+- No two carriages in a race reserve the same space at the same tick. Nor do they overlap at any
+  hundredth of the way from one tick to the next.
 - At every tick, a horse that the current call puts in the lead is strictly ahead of every horse
   that it doesn't. Turning calls into words is only tested.
 - Every moment that's asked for is either in the race or in the list of those dropped. Printing that

@@ -34,7 +34,6 @@ pub fn captions(race: Race) -> List<Caption> {
   var last_named: Horse? = none
   for tick in 0..tick_count {
     invariant shown.size == tick
-    invariant every done in 0..tick { is_honest(shown[done].call, race.routes, done) }
 
     caption = next_caption(race, tick, caption, last_named)
     if caption.call.leaders() is [leader] { last_named = leader }

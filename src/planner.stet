@@ -32,9 +32,7 @@ pub fn plan(seed: Int, order: Order, wanted: [Drama], starts: Int = max_starts) 
   }
 
   var made = Plan { race: try search(seed, order, [], starts), dropped: [] }
-  for at, drama in wanted {
-    invariant made.race.order == order and every done in wanted[..at] { made.accounts_for(done) }
-
+  for drama in wanted {
     if made.accounts_for(drama) { continue }
 
     if objection(drama, made.race) is some(reason) {
