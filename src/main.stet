@@ -61,7 +61,9 @@ fn main() -> u8 {
 
   plan = planner.plan(options.seed, options.order, options.moments)
     else return io.report(1, "derby: no plan was found for that order, so try another seed")
-  for moment in plan.dropped { io.print_error("derby: {report.dropped(moment)}") }
+  if not plan.dropped.is_empty() {
+    io.print_error(plan.dropped.map(moment => "derby: {report.dropped(moment)}").join("\n"))
+  }
 
   race = plan.race
   look = Look {

@@ -1,7 +1,6 @@
 // Plays a race on the terminal. Each frame is drawn over the last, and no terminal mode is changed,
 // so Ctrl-C leaves nothing to restore.
 import io
-import tasks
 import ./commentary
 import ./picture { Look }
 import ./race { Race }
@@ -25,8 +24,11 @@ pub fn play(race: Race, look: Look, tick_time: Duration) {
     var text: Text = if tick == 0 { "" } else { "\r\u{1b}[{picture.rows}A" }
     for line in picture.frame(race, tick, caption, look) { text.add("{line}\u{1b}[K\n") }
     io.write_stdout(text)
+    if tick_time == 0s { continue }
 
     is_held = tick == 0 or tick == winning_tick
-    if tasks.sleep(if is_held { tick_time * held_ticks } else { tick_time }) is not :woke { return }
+
+    // `tasks.sleep` would bring in the runtime for tasks, which takes twice as long to start.
+    if Timer.sleep(if is_held { tick_time * held_ticks } else { tick_time }) is not :woke { return }
   }
 }
