@@ -1,3 +1,4 @@
+import ./plain_planner
 import ./track { tick_count }
 
 fn shuffled_order(size: Int, edit rng: random.Rng) -> Order {
@@ -100,4 +101,30 @@ test "in a photo finish, the winner comes from behind and doesn't brake for the 
   made = plan(each(0..8), Order { horses: [1, 0] }, [:photo_finish]) else panic("no plan")
   [second, winner] = made.race.routes else panic("two horses ran")
   expect winner[284].offset < second[284].offset and track.speed(winner, 300) >= track.pace
+}
+
+fn expect_same_as_plain(seed: Int, order: Order, wanted: [Drama], starts: Int) {
+  made = plan(seed, order, wanted, starts)
+  plain = plain_planner.plan(seed, order, wanted, starts)
+  expect made?.race.dramas == plain?.kept
+  expect made?.race.routes == plain?.routes
+}
+
+// With only a start or two, moments are dropped in the middle of a request, and others follow them.
+test "crowded requests get the plain planner's races" {
+  set_time_limit(120s)
+  seed = each(0..4)
+  var rng = random.new(seed)
+  order = shuffled_order(8, edit rng)
+  expect_same_as_plain(seed, order, compatible_dramas(order, edit rng), each(1, 2))
+}
+
+type FieldSize = Int where 2 <= it <= 8
+
+test "any request gets the plain planner's race" (seed: Int, size: FieldSize, count: u8) {
+  set_time_limit(120s)
+  var rng = random.new(seed)
+  order = shuffled_order(size, edit rng)
+  offered = compatible_dramas(order, edit rng) + compatible_dramas(order, edit rng)
+  expect_same_as_plain(seed, order, rng.sample(offered, count % 8), max_starts)
 }

@@ -1,0 +1,78 @@
+// The planner as it was before tuning, which starts afresh for each moment and takes no shortcuts.
+// The real one has to make exactly the same plans.
+import random { Rng }
+import ./drama { Drama, Stage }
+import ./field { Order }
+import ./plain_router { Route, Table }
+import ./plain_script { Script }
+import ./track { Horse }
+
+pub data Plan { routes: List<Route>, kept: List<Drama> }
+
+pub fn plan(seed: Int, order: Order, wanted: [Drama], starts: Int) -> Plan? {
+  var made = Plan { routes: try search(seed, order, [], starts), kept: [] }
+  for at, drama in wanted {
+    if wanted[..at].has(drama) or drama.contradicts(order) { continue }
+    if made.kept.any(kept => kept.clashes_with(drama)) { continue }
+
+    kept = (copy made.kept) + [drama]
+    if search(seed, order, kept, starts) is some(routes) { made = Plan { routes, kept } }
+  }
+
+  made
+}
+
+fn search(seed: Int, order: Order, dramas: [Drama], starts: Int) -> List<Route>? {
+  for start in 0..starts {
+    var rng = random.stream(seed, start)
+    if route_race(order, dramas, edit rng) is some(routes) { return routes }
+  }
+
+  none
+}
+
+fn route_race(order: Order, dramas: [Drama], edit rng: Rng) -> List<Route>? {
+  var routes = plain_script.at_the_gate(order.horses.size)
+  for stage in Stage.all {
+    routes = try route_leg(edit rng, (edit dice) => {
+      plain_script.up_to(stage, order, routes, dramas, edit dice)
+    })
+  }
+
+  route_leg(edit rng, (edit dice) => plain_script.run_in(order, routes, dramas, edit dice))
+}
+
+fn route_leg(edit rng: Rng, write_script: fn(edit Rng) -> Script) -> List<Route>? {
+  for _ in 0..24 {
+    written = write_script(edit rng)
+    var priority = List.filled_by(written.parts.size, horse => Horse(horse))
+    rng.shuffle(edit priority)
+    for _ in 0..6 {
+      var routes = written.parts.map(part => part.wish)
+      stuck = route_until_stuck(edit routes, written, priority) else return routes
+      horse = priority.remove(stuck)
+      priority.insert(0, horse)
+    }
+  }
+
+  none
+}
+
+fn route_until_stuck(edit routes: [Route], written: Script, priority: [Horse]) -> Int? {
+  var table = Table {}
+  for at, horse in priority {
+    routes[horse] = closest_route(table, written, horse) else return at
+    table.reserve(routes[horse])
+  }
+
+  none
+}
+
+fn closest_route(table: Table, written: Script, horse: Horse) -> Route? {
+  for tolerance in [2, 6, 64] {
+    found = plain_router.find_route(table, written.leg, written.parts[horse], tolerance)
+    if found is some(route) { return route }
+  }
+
+  none
+}
