@@ -1,7 +1,6 @@
 import ./drama { Drama }
 import ./field { Order }
 import ./planner
-import ./reservations { Table }
 import ./track { Offset, Pose }
 
 const everything: List<Drama> = [
@@ -54,7 +53,7 @@ test "the win is called from the moment it happens, and not before" {
 
 // Three horses are level, apart from the first one's spell in front over ticks 40 to 43.
 fn tied_race() -> Race {
-  var table = Table.new()
+  var routes = List<Route>()
   for horse in 0..3 {
     var route = [Pose { lane: 4 * horse, offset: 40 }; tick_count]
     for tick in 200..tick_count { route[tick].offset = Offset(40 - min(tick - 200, 3 * horse)) }
@@ -62,10 +61,10 @@ fn tied_race() -> Race {
       for step, offset in [41, 42, 42, 41] { route[40 + step].offset = offset }
     }
 
-    expect table.reserve(horse, route)
+    routes.push(route)
   }
 
-  Race.accept(Order { horses: [0, 1, 2] }, [], table) else panic("not accepted")
+  Race.accept(Order { horses: [0, 1, 2] }, [], routes) else panic("not accepted")
 }
 
 test "a tie has no leader, and a caption goes as soon as its leader is caught" {

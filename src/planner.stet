@@ -2,13 +2,15 @@
 // before it, and writes another script if one is boxed in. Starting over only for that leg matters,
 // since a crowded race almost never works out in a single try.
 import random { Rng }
+import ./cells
 import ./drama { Drama, Stage }
 import ./field { Order }
+import ./part { Part }
 import ./race { Race }
 import ./reservations { Table }
-import ./router { Leg, Part }
-import ./script { Script }
-import ./track { Horse, Route, window_cells }
+import ./router { Router }
+import ./script
+import ./track { Horse, Pose, Route, max_horses, tick_count, window_cells }
 
 // How hard the planner tries before it gives up.
 const max_starts = 24
@@ -17,7 +19,11 @@ const priorities_per_script = 6
 
 // How far a horse may stray from its wish. A tight corridor makes it steer around a slower horse,
 // where a loose one would let it sit behind.
-const tolerances = [2, 6, window_cells]
+const tolerances = [
+  cells.neighborhoods(2),
+  cells.neighborhoods(6),
+  cells.neighborhoods(window_cells),
+]
 
 pub type Reason = contradicts_order | clashes_with(Drama) | no_route_found
 pub data Dropped { drama: Drama, reason: Reason }
@@ -61,58 +67,73 @@ fn objection(drama: Drama, race: Race) -> Reason? {
 fn search(seed: Int, order: Order, dramas: [Drama], starts: Int) -> Race? {
   claim if result is some(race) { race.order == order and race.dramas == dramas }
 
+  var desk = Desk {}
   for start in 0..starts {
     var rng = random.stream(seed, start)
-    table = route_race(order, dramas, edit rng) else continue
-    return Race.accept(order, dramas, table) else panic("the corridors enforce the script")
+    routes = desk.route_race(order, dramas, edit rng) else continue
+    return Race.accept(order, dramas, routes) else panic("the corridors enforce the script")
   }
 
   none
 }
 
-fn route_race(order: Order, dramas: [Drama], edit rng: Rng) -> Table? {
-  var routes = script.at_the_gate(order.horses.size)
-  for stage in Stage.all {
-    table =
-      try route_leg(edit rng, (edit dice) => script.up_to(stage, order, routes, dramas, edit dice))
-    for horse, route in table.routes { routes[horse] = route }
-  }
-
-  route_leg(edit rng, (edit dice) => script.run_in(order, routes, dramas, edit dice))
+// The working space for one leg.
+type Desk {
+  router: Router = Router.new(),
+  table: Table = Table.new(),
+  parts: [Part; max_horses] = [Part {}; max_horses],
 }
 
-fn route_leg(edit rng: Rng, write_script: fn(edit Rng) -> Script) -> Table? {
+fn Desk.route_race(edit self, order: Order, dramas: [Drama], edit rng: Rng) -> List<Route>? {
+  var poses = script.at_the_gate(order.horses.size)
+  var routes = poses.map(pose => [pose; tick_count])
+  for number in 0..=Stage.all.size {
+    priority = try @route_leg(poses.size, edit rng, (edit parts, edit dice) => {
+      match Stage.all.get(number) {
+        some(stage) => script.up_to(stage, order, poses, dramas, edit parts, edit dice)
+        none => script.run_in(order, poses, dramas, edit parts, edit dice)
+      }
+    })
+
+    leg = @parts[0].leg
+    for at, horse in priority {
+      for tick in leg.from..=leg.to { routes[horse][tick] = @table.paths[at].pose(tick - leg.from) }
+      poses[horse] = routes[horse][leg.to]
+    }
+  }
+
+  routes
+}
+
+// Returns the horses in the order of their paths in the table.
+fn Desk.route_leg(
+  edit self,
+  field_size: Size,
+  edit rng: Rng,
+  write_script: fn(edit [Part], edit Rng),
+) -> List<Horse>? {
   for _ in 0..scripts_per_leg {
-    written = write_script(edit rng)
-    var priority = List.filled_by(written.parts.size, horse => Horse(horse))
+    write_script(edit @parts, edit rng)
+    var priority = List.filled_by(field_size, horse => Horse(horse))
     rng.shuffle(edit priority)
     for _ in 0..priorities_per_script {
-      var table = Table.new()
-      stuck = reserve_until_stuck(edit table, written, priority) else return table
+      @table.clear(@parts[0].leg)
+      stuck = priority.find_where(horse => not @reserve_closest_path(horse)) else return priority
 
       // The horse that was boxed in gets first choice on the next try.
-      horse = priority.remove(stuck)
-      priority.insert(0, horse)
+      priority[..stuck + 1].rotate_right(1)
     }
   }
 
   none
 }
 
-// Returns the place in `priority` of the first horse that has no route.
-fn reserve_until_stuck(edit table: Table, written: Script, priority: [Horse]) -> Int? {
-  for at, horse in priority {
-    route = closest_route(table, written.leg, written.parts[horse]) else return at
-    if not table.reserve(horse, route) { panic("the router only uses free space") }
-  }
-
-  none
-}
-
-fn closest_route(table: Table, leg: Leg, part: Part) -> Route? {
+fn Desk.reserve_closest_path(edit self, horse: Horse) -> Bool {
   for tolerance in tolerances {
-    if router.find_route(table, leg, part, tolerance) is some(route) { return route }
+    found = @router.find_path(@table, @parts[horse], tolerance) else continue
+    if not @table.reserve(found) { panic("the router only uses free space") }
+    return true
   }
 
-  none
+  false
 }

@@ -2,8 +2,7 @@
 // shown keeps the rules below.
 import ./drama { Drama }
 import ./field { Order }
-import ./reservations { Table, never_meet }
-import ./track { Route, Tick, is_drivable, is_home, tick_count }
+import ./track { Route, Tick, are_apart, is_drivable, is_home, tick_count }
 
 // `routes[horse]` is that horse's route.
 pub type Race {
@@ -19,19 +18,12 @@ pub type Race {
   claim finishes_in_order(@routes, @order)
   claim every shown in @dramas { shown.happens_in(@routes, @order) }
 
-// Returns none unless the table has a drivable route for every horse, and they finish in order and
-// show all of the moments.
-pub fn Race.accept(order: Order, dramas: [Drama], table: Table) -> Race? {
+// Returns none unless every horse has a drivable route that keeps clear of the others, and they
+// finish in order and show all of the moments.
+pub fn Race.accept(order: Order, dramas: [Drama], routes: [Route]) -> Race? {
   claim if result is some(race) { race.order == order and race.dramas == dramas }
 
-  var routes = List<Route>()
-  for horse in 0..order.horses.size {
-    invariant routes.size == horse
-      and every done in 0..horse { table.routes.get(done) == routes[done] }
-
-    routes.push(try table.routes.get(horse))
-  }
-
+  if routes.size != order.horses.size or not are_all_apart(routes) { return none }
   if not routes.all(route => is_drivable(route)) or not finishes_in_order(routes, order) {
     return none
   }
@@ -39,6 +31,16 @@ pub fn Race.accept(order: Order, dramas: [Drama], table: Table) -> Race? {
   if not dramas.all(shown => shown.happens_in(routes, order)) { return none }
 
   Race { order, dramas, routes }
+}
+
+fn are_all_apart(routes: [Route]) -> Bool {
+  every horse in 0..routes.size {
+    every rival in 0..horse { never_meet(routes[horse], routes[rival]) }
+  }
+}
+
+fn never_meet(a: Route, b: Route) -> Bool {
+  every tick in 0..tick_count { are_apart(a[tick], b[tick]) }
 }
 
 // Every horse gets home, at least a tick after each one that's meant to beat it.

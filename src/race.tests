@@ -1,37 +1,46 @@
 import ./track { Offset, Pose }
 
 // Each horse holds one offset for the whole race.
-fn table_of(offsets: [Offset]) -> Table {
-  var table = Table.new()
-  for horse, offset in offsets {
-    expect table.reserve(horse, [Pose { lane: 4 * horse, offset }; tick_count])
-  }
-
-  table
+fn holding(offsets: [Offset]) -> List<Route> {
+  List.filled_by(
+    offsets.size,
+    horse => [Pose { lane: 4 * horse, offset: offsets[horse] }; tick_count],
+  )
 }
 
 test "a plan is accepted only for the order that it finishes in" {
-  table = table_of([40, 50, 30])
-  expect Race.accept(Order { horses: [1, 0, 2] }, [], table) is not none
-  expect Race.accept(Order { horses: [0, 1, 2] }, [], table) is none
-  expect Race.accept(Order { horses: [1, 2, 0] }, [], table) is none
+  routes = holding([40, 50, 30])
+  expect Race.accept(Order { horses: [1, 0, 2] }, [], routes) is not none
+  expect Race.accept(Order { horses: [0, 1, 2] }, [], routes) is none
+  expect Race.accept(Order { horses: [1, 2, 0] }, [], routes) is none
 }
 
 test "reaching the post on the same tick is a dead heat" {
-  expect Race.accept(Order { horses: [0, 1] }, [], table_of([53, 52])) is none
-  expect Race.accept(Order { horses: [0, 1] }, [], table_of([52, 51])) is not none
+  expect Race.accept(Order { horses: [0, 1] }, [], holding([53, 52])) is none
+  expect Race.accept(Order { horses: [0, 1] }, [], holding([52, 51])) is not none
 }
 
 test "a missing horse or an undrivable route is refused" {
-  var table = table_of([50]), jumping = [Pose { lane: 8, offset: 30 }; tick_count]
-  expect Race.accept(Order { horses: [0, 1] }, [], table) is none
+  var routes = holding([50]), jumping = [Pose { lane: 8, offset: 30 }; tick_count]
+  expect Race.accept(Order { horses: [0, 1] }, [], routes) is none
   jumping[100].offset = 35
-  expect table.reserve(1, jumping)
-  expect Race.accept(Order { horses: [0, 1] }, [], table) is none
+  routes.push(jumping)
+  expect Race.accept(Order { horses: [0, 1] }, [], routes) is none
 }
 
 test "a plan is refused if it lacks one of its moments" {
   order = Order { horses: [0, 1] }
-  expect Race.accept(order, [:photo_finish], table_of([52, 51])) is not none
-  expect Race.accept(order, [:photo_finish, :breakaway(0)], table_of([52, 51])) is none
+  expect Race.accept(order, [:photo_finish], holding([52, 51])) is not none
+  expect Race.accept(order, [:photo_finish, :breakaway(0)], holding([52, 51])) is none
+}
+
+test "a plan is refused if two carriages share a corner at one tick" {
+  var routes = holding([50, 39])
+  routes[1] = [Pose { lane: 3, offset: 39 }; tick_count]
+  expect Race.accept(Order { horses: [0, 1] }, [], routes) is not none
+
+  // It gains a cell, holds it for a tick and gives it back, so the route is still drivable.
+  from = each(10, 150, tick_count - 2)
+  for tick in from..from + 2 { routes[1][tick].offset = 40 }
+  expect is_drivable(routes[1]) and Race.accept(Order { horses: [0, 1] }, [], routes) is none
 }

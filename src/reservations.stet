@@ -1,77 +1,73 @@
-// The reservation table, which has a bit for each cell of each lane at each tick.
+// The reservation table for one leg, which has a bit for each offset in each lane at each tick. The
+// bit is set while there's room for a carriage there.
 import ./cells { Cells }
-import ./track { Horse, Lane, Pose, Route, Tick, are_apart, carriage_lanes, lane_count, tick_count }
+import ./path { Leg, Path, Step, max_leg_ticks, never_meet }
+import ./track { Lane, carriage_lanes, last_lane, max_horses, max_offset, min_offset }
 
-// The floor at one tick.
-type Floor = [Cells; lane_count]
+// Some offsets for each lane, which is in the slot after its number. The slots on either side of
+// the track are always empty, so that every lane has two neighbors.
+pub const slots = 16
+pub type Floor = [Cells; slots]
 
-pub type Table { floors: [Floor; tick_count], pub readonly routes: Map<Horse, Route> }
+pub inline fn slot(lane: Int) -> Int { lane + 1 }
+
+const empty_floor = floor_of(0, last_lane, cells.span(min_offset, max_offset))
+
+// The lanes and the offsets that a carriage rules out for the others.
+const lanes_near: List<Floor> = List.filled_by(last_lane + 1, lane => {
+  floor_of(lane - carriage_lanes + 1, lane + carriage_lanes - 1, u64.max_value())
+})
+
+const offsets_near = cells.neighborhoods(track.reserved_cells - 1)
+
+fn floor_of(first: Int, last: Int, offsets: Cells) -> Floor {
+  var floor = [u64(0); slots]
+  for lane in max(first, 0)..=min(last, last_lane) { floor[slot(lane)] = offsets }
+  floor
+}
+
+type Count = Int where 0 <= it <= max_horses
+
+pub type Table {
+  pub readonly floors: [Floor; max_leg_ticks] = [empty_floor; max_leg_ticks],
+  // The first `count` are the paths that have been reserved, in order.
+  pub readonly paths: [Path; max_horses] = [Path.parked(0, min_offset); max_horses],
+  pub readonly count: Count = 0,
+  last_step: Step = max_leg_ticks - 1,
+}
   // No two carriages ever reserve the same space at the same tick.
-  claim every horse, route in @routes {
-    every rival, other in @routes { horse == rival or never_meet(route, other) }
-  }
-  claim every _, route in @routes {
-    every tick in 0..tick_count { is_marked(@floors[tick], route[tick]) }
+  claim every later in 0..@count {
+    every earlier in 0..later { never_meet(@paths[later], @paths[earlier]) }
   }
 
-pub spec fn never_meet(a: Route, b: Route) -> Bool {
-  every tick in 0..tick_count { are_apart(a[tick], b[tick]) }
+pub fn Table.new() -> Table { Table {} }
+
+// Frees all of the space, for a try at this leg.
+pub simd fn Table.clear(edit self, leg: Leg) {
+  (@count, @last_step) = (0, leg.last_step())
+  for step in 0..=@last_step { @floors[step] = empty_floor }
 }
 
-pub fn Table.new() -> Table {
-  Table { floors: [[u64(0); lane_count]; tick_count], routes: Map() }
-}
-
-// The offsets at which there's room for a carriage.
-pub inline fn Table.free_offsets(self, tick: Tick, lane: Lane) -> Cells {
-  cells.clear_offsets(taken(@floors[tick], lane))
-}
-
-// Reserves all of a route, or returns false and changes nothing if any of it is taken.
-pub fn Table.reserve(edit self, horse: Horse, route: Route) -> Bool {
-  require not @routes.has(horse)
-  claim if result { @routes.get(horse) == route } else { identical(self, old self) }
-
-  if not every tick in 0..tick_count { has_room(@floors[tick], route[tick]) } { return false }
-
-  prove every _, other in @routes { never_meet(route, other) and never_meet(other, route) } by {
-    prove every tick in 0..tick_count { are_apart(route[tick], other[tick]) } by {
-      room_is_apart(@floors[tick], route[tick], other[tick])
-    }
+// Reserves all of a path, or returns false and changes nothing if any of it is taken.
+pub simd fn Table.reserve(edit self, path: Path) -> Bool {
+  require @count < max_horses
+  tested claim if result {
+    @count == old @count + 1 and @paths[old @count] == path
+  } else {
+    identical(self, old self)
   }
 
-  for tick in 0..tick_count { @floors[tick] = marked(@floors[tick], route[tick]) }
-  @routes[horse] = route
+  for earlier in 0..@count {
+    if not path.avoids(@paths[earlier]) { return false }
+  }
+
+  for step in 0..=@last_step {
+    lanes = lanes_near[path.lanes[step]]
+    offsets = offsets_near[path.offsets[step]]
+    for k in 0..slots { @floors[step][k] &= ~(lanes[k] & offsets) }
+  }
+
+  @paths[@count] = path
+  @count += 1
   true
-}
-
-// The cells that are taken in any of a carriage's lanes.
-inline fn taken(floor: Floor, lane: Lane) -> Cells {
-  floor[lane] | floor[lane + 1] | floor[lane + 2] | floor[lane + 3]
-}
-
-fn has_room(floor: Floor, pose: Pose) -> Bool {
-  taken(floor, pose.lane) & cells.footprint(pose.offset) == 0
-}
-
-fn marked(floor: Floor, pose: Pose) -> Floor {
-  claim is_marked(result, pose)
-  claim every other: Pose {
-    if is_marked(floor, other) { is_marked(result, other) }
-  }
-
-  var after = floor
-  for across in 0..carriage_lanes { after[pose.lane + across] |= cells.footprint(pose.offset) }
-  after
-}
-
-spec fn is_marked(floor: Floor, pose: Pose) -> Bool {
-  every lane in pose.lane..pose.lane + carriage_lanes {
-    cells.footprint(pose.offset) & ~floor[lane] == 0
-  }
-}
-
-proof fn room_is_apart(floor: Floor, pose: Pose, other: Pose) {
-  require has_room(floor, pose), is_marked(floor, other)
-  claim are_apart(pose, other)
 }

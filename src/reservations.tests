@@ -1,4 +1,6 @@
-fn parked(pose: Pose) -> Route { [pose; tick_count] }
+import ./track { Pose }
+
+fn parked(pose: Pose) -> Path { Path.parked(pose.lane, pose.offset) }
 
 // The plain version looks at one space at a time, and has no bits.
 fn plain_has_room(others: [Pose], pose: Pose) -> Bool {
@@ -12,34 +14,34 @@ fn plain_has_room(others: [Pose], pose: Pose) -> Bool {
 test "the table has room exactly where the plain version does" (
   poses: [Pose; 8],
   lane: Lane,
-  tick: Tick,
+  step: Step,
 ) {
   var table = Table.new(), accepted = List<Pose>()
-  for horse, pose in poses {
+  for pose in poses {
     fits = plain_has_room(accepted, pose)
-    expect table.reserve(horse, parked(pose)) == fits
+    expect table.reserve(parked(pose)) == fits
     if fits { accepted.push(pose) }
   }
 
   for offset in 10..64 {
-    expect cells.has(table.free_offsets(tick, lane), offset)
+    expect cells.has(table.floors[step][slot(lane)], offset)
       == plain_has_room(accepted, Pose { lane, offset })
   }
 }
 
 test "one shared corner at one tick refuses a whole route" {
   var table = Table.new(), route = parked(Pose { lane: 3, offset: 41 })
-  expect table.reserve(0, parked(Pose { lane: 0, offset: 30 }))
-  route[each(0, 150, tick_count - 1)].offset = 40
-  expect not table.reserve(1, route)
-  expect table.reserve(1, parked(Pose { lane: 3, offset: 41 }))
+  expect table.reserve(parked(Pose { lane: 0, offset: 30 }))
+  route.offsets[each(0, 35, max_leg_ticks - 1)] = 40
+  expect not table.reserve(route)
+  expect table.reserve(parked(Pose { lane: 3, offset: 41 }))
 }
 
 test "a space that one carriage has left is free for another" {
   here = Pose { lane: 0, offset: 30 }
   there = Pose { lane: 8, offset: 30 }
   var table = Table.new(), first = parked(here), second = parked(there)
-  (first[7], second[7]) = (there, here)
-  expect table.reserve(0, first)
-  expect table.reserve(1, second)
+  (first.lanes[7], second.lanes[7]) = (8, 0)
+  expect table.reserve(first)
+  expect table.reserve(second)
 }

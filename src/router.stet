@@ -1,119 +1,135 @@
 // Finds one carriage's way through the space that the reservation table has left.
 //
 // A sweep from a leg's last tick back to its first works out every state from which the leg can be
-// completed, 64 offsets at a time. A walk forward then stays inside those states, so it can follow
-// its wishes greedily and never reach a dead end.
+// completed, for all lanes and offsets at once. A walk forward then stays inside those states, so
+// it can follow its wishes greedily and never reach a dead end.
+import cpu/simd512
 import ./cells { Cells }
-import ./reservations { Table }
-import ./track { Lane, Pose, Route, Tick, last_lane, pace, tick_count }
+import ./part { Drifts, Part, any_drift, easing, gaining, steady }
+import ./path { Path, max_leg_ticks }
+import ./reservations { Floor, Table, slot, slots }
+import ./track { LaneByte, OffsetByte, window_cells }
 
-// A stretch of the race. Every carriage runs at the window's speed at both ends of it.
-pub data Leg { from: Tick, to: Tick } where from < to
+// For each wish, the offsets that are near enough to it.
+pub type Tolerance = [Cells; window_cells]
 
-// What's asked of one carriage.
-pub data Part {
-  // The route so far, and then where it would like to be, which needn't be drivable.
-  wish: Route,
-  // The offsets that it may have.
-  corridor: [Cells; tick_count] = [u64.max_value(); tick_count],
-  // The ticks at which it has to lose ground.
-  must_ease: [Bool; tick_count] = [false; tick_count],
+// The poses at one tick from which the leg can be completed, by a carriage that eased to get there
+// and by one that gained. A motor can't go straight from one of those to the other, but it can go
+// to either from a steady speed, so a steady carriage can go on from the poses in both.
+data Layer { eased: Floor = [u64(0); slots], gained: Floor = [u64(0); slots] }
+
+// The sweep's working space, which is kept from one search to the next.
+pub type Router { layers: [Layer; max_leg_ticks] = [Layer {}; max_leg_ticks] }
+
+pub fn Router.new() -> Router { Router {} }
+
+// Returns none if no drivable path plays the part, avoids reserved space, and stays within the
+// tolerance of the wish.
+pub fn Router.find_path(edit self, table: Table, part: Part, tolerance: Tolerance) -> Path? {
+  if @sweep(table, part, tolerance) { @walk(part) } else { none }
 }
 
-// A carriage's speed, less the window's.
-type Drift = Int where -1 <= it <= 1
+// Returns whether the leg can be completed from the part's start.
+simd fn Router.sweep(edit self, table: Table, part: Part, tolerance: Tolerance) -> Bool {
+  simd512.enable()
 
-// The offsets in one lane from which the leg can be completed, for each way of arriving there.
-data Viable { easing: Cells = 0, steady: Cells = 0, gaining: Cells = 0 }
-
-type Layer = [Viable; last_lane + 1]
-
-// Extends the route so far through a leg, and has it hold its last pose from then on. Returns none
-// if no drivable route plays the part, avoids reserved space, and stays within `tolerance` cells of
-// the wish.
-pub fn find_route(table: Table, leg: Leg, part: Part, tolerance: Size) -> Route? {
-  var layers = List.filled(leg.to - leg.from + 1, [Viable {}; last_lane + 1])
-  for step in reverse 0..layers.size {
-    tick = leg.from + step
-    wished = part.wish[tick].offset
-    allowed = part.corridor[tick] & cells.span(wished - tolerance, wished + tolerance)
-    var anywhere: Cells = 0
-    for lane in 0..=last_lane {
-      open = table.free_offsets(tick, lane) & allowed
-      var viable = if tick == leg.to {
-        Viable { steady: open }
-      } else {
-        step_back(reachable(layers[step + 1], lane, track.steering(tick + 1)), open)
-      }
-
-      // While the window speeds up, the motors have nothing to spare.
-      if tick <= pace { viable = Viable { steady: viable.steady } }
-      if part.must_ease[tick] { viable = Viable { easing: viable.easing } }
-      layers[step][lane] = viable
-      anywhere |= viable.easing | viable.steady | viable.gaining
+  // The poses from which the next step's layer can be reached with each drift, before allowing for
+  // the cell that it's lost or gained.
+  var by_easing = [u64.max_value(); slots], by_holding = copy by_easing, by_gaining = copy by_easing
+  for step in reverse 0..part.leg.last_step() + 1 {
+    allowed = part.corridor[step] & tolerance[part.wish[step]]
+    for k in 0..slots {
+      open = table.floors[step][k] & allowed
+      by_easing[k] = open & ((by_easing[k] <<% 1) | by_holding[k])
+      by_gaining[k] = open & ((by_gaining[k] >> 1) | by_holding[k])
     }
 
-    if anywhere == 0 { return none }
-  }
+    @layers[step].eased = by_easing
+    @layers[step].gained = by_gaining
+    if track.steering(part.leg.from + step) == 1 {
+      by_easing = with_neighbors(by_easing)
+      by_gaining = with_neighbors(by_gaining)
+    }
 
-  start = part.wish[leg.from]
-  if layers[0][start.lane].has(start.offset, 0) { walk(layers, leg, part.wish) } else { none }
-}
+    for k in 0..slots { by_holding[k] = by_easing[k] | by_gaining[k] }
+    if step % 8 == 0 and is_empty(by_holding) { return false }
 
-fn walk(layers: [Layer], leg: Leg, wish: Route) -> Route {
-  var route = wish, drift: Drift = 0
-  for tick in leg.from + 1..=leg.to {
-    route[tick] = best_move(layers[tick - leg.from], tick, route[tick - 1], drift, wish[tick])
-    drift = route[tick].offset - route[tick - 1].offset
-  }
-
-  route[leg.to..].fill(route[leg.to])
-  route
-}
-
-// Merges a lane with the neighbors that a carriage can steer to.
-inline fn reachable(layer: Layer, lane: Lane, steering: Int) -> Viable {
-  require 0 <= steering <= 1
-
-  left = layer[max(lane - steering, 0)]
-  right = layer[min(lane + steering, last_lane)]
-  Viable {
-    easing: left.easing | layer[lane].easing | right.easing,
-    steady: left.steady | layer[lane].steady | right.steady,
-    gaining: left.gaining | layer[lane].gaining | right.gaining,
-  }
-}
-
-// The open offsets that lead to `next` in a tick. A motor can't go straight from easing to gaining,
-// or back.
-inline fn step_back(next: Viable, open: Cells) -> Viable {
-  can_ease = next.easing <<% 1
-  can_gain = next.gaining >> 1
-  Viable {
-    easing: open & (can_ease | next.steady),
-    steady: open & (can_ease | next.steady | can_gain),
-    gaining: open & (next.steady | can_gain),
-  }
-}
-
-inline fn Viable.has(self, offset: Int, drift: Drift) -> Bool {
-  cells.has(if drift < 0 { @easing } else if drift == 0 { @steady } else { @gaining }, offset)
-}
-
-// The viable move that ends nearest to the wish.
-fn best_move(layer: Layer, tick: Tick, from: Pose, last_drift: Drift, wish: Pose) -> Pose {
-  steering = track.steering(tick)
-  var best: Pose? = none, best_cost = Int.max_value()
-  for lane in max(from.lane - steering, 0)..=min(from.lane + steering, last_lane) {
-    for drift in max(last_drift - 1, -1)..=min(last_drift + 1, 1) {
-      offset = from.offset + drift
-      cost = (offset - wish.offset).abs() + (lane - wish.lane).abs()
-      if cost < best_cost and layer[lane].has(offset, drift) {
-        best = Pose { lane, offset }
-        best_cost = cost
-      }
+    drifts = part.drifts[step]
+    if drifts != any_drift {
+      if drifts & easing == 0 { by_easing = [u64(0); slots] }
+      if drifts & steady == 0 { by_holding = [u64(0); slots] }
+      if drifts & gaining == 0 { by_gaining = [u64(0); slots] }
     }
   }
 
-  best else panic("every viable state leads to another")
+  @layers[0].drifts_into(part.start.lane, part.start.offset) & Int(steady & part.drifts[0]) != 0
 }
+
+inline fn with_neighbors(floor: Floor) -> Floor {
+  var merged = floor
+  for k in 0..slots {
+    merged[k] = floor[k]
+      | (if k > 0 { floor[k - 1] } else { 0 })
+      | (if k < slots - 1 { floor[k + 1] } else { 0 })
+  }
+
+  merged
+}
+
+inline fn is_empty(floor: Floor) -> Bool {
+  var anywhere: Cells = 0
+  for k in 0..slots { anywhere |= floor[k] }
+  anywhere == 0
+}
+
+// The drifts that take a carriage from an offset to one of this layer's poses in a lane.
+inline fn Layer.drifts_into(self, lane: Int, offset: Int) -> Int {
+  require -1 <= lane <= track.last_lane + 1, 0 < offset < window_cells
+
+  eased = (@eased[slot(lane)] >> (offset - 1)) & (easing | steady)
+  gained = (@gained[slot(lane)] >> (offset - 1)) & (steady | gaining)
+  Int(eased | gained)
+}
+
+// A move is one of three turns with one of three drifts. A set of moves has three bits for each
+// turn, from left to right, which hold its `Drifts`.
+const move_sets = 512
+const every_turn = 0b001_001_001
+
+data Move { turn: i8, drift: i8 }
+
+// For each direction in which the wish may lie, and each set of moves, the one that ends nearest to
+// it. How far off the wish is makes no difference, since it adds the same to each move's distance.
+const best_moves: List<Move> =
+  List.filled_by(9 * move_sets, at => { nearest_move(at % move_sets, move_at(at / move_sets)) })
+
+fn move_at(bit: Int) -> Move { Move { turn: i8(bit / 3 - 1), drift: i8(bit % 3 - 1) } }
+
+fn nearest_move(moves: Int, wish: Move) -> Move {
+  offered = List.filled_by(9, bit => bit).filter(bit => (moves >> bit) & 1 == 1).map(move_at)
+  offered.min_by(move => (move.turn - wish.turn).abs() + (move.drift - wish.drift).abs()) else wish
+}
+
+simd fn Router.walk(self, part: Part) -> Path {
+  var path = Path.parked(part.start.lane, part.start.offset)
+  var lane: Int = part.start.lane, offset: Int = part.start.offset, drift = 0
+  for step in 1..=part.leg.last_step() {
+    layer = @layers[step]
+    var moves = layer.drifts_into(lane, offset) << 3
+    if track.steering(part.leg.from + step) == 1 {
+      moves |= layer.drifts_into(lane - 1, offset) | (layer.drifts_into(lane + 1, offset) << 6)
+    }
+
+    moves &= (drifts_after[drift + 1] & Int(part.drifts[step])) * every_turn
+    direction = 3 * (part.wished_lane(step) - lane).sign() + (part.wish[step] - offset).sign() + 4
+    move = best_moves[direction * move_sets + moves]
+    (lane, offset, drift) = (lane + move.turn, offset + move.drift, move.drift)
+    (path.lanes[step], path.offsets[step]) = (LaneByte(lane), OffsetByte(offset))
+  }
+
+  path.lanes[part.leg.last_step()..].fill(LaneByte(lane))
+  path.offsets[part.leg.last_step()..].fill(OffsetByte(offset))
+  path
+}
+
+const drifts_after = [3, 7, 6]

@@ -1,36 +1,55 @@
 import random
+import ./path { Leg }
+import ./plain_router
+import ./track { Lane, Offset, Pose, Tick, tick_count }
 
-fn whole_route(table: Table, part: Part) -> Route? {
-  find_route(table, Leg { from: 0, to: tick_count - 1 }, part, 64)
+const longest = Leg { from: 0, to: max_leg_ticks - 1 }
+
+fn find_within(table: Table, part: Part, tolerance: Int = 64) -> Path? {
+  var router = Router.new()
+  router.find_path(table, part, cells.neighborhoods(tolerance))
 }
 
-fn parked(lane: Lane, offset: track.Offset) -> Route { [Pose { lane, offset }; tick_count] }
+fn staying(lane: Lane, offset: Offset, leg: Leg = longest) -> Part {
+  var part = Part {}
+  part.begin(leg, Pose { lane, offset })
+  part
+}
 
 fn table_with_wall(lanes: [Lane]) -> Table {
   var table = Table.new()
-  for horse, lane in lanes { expect table.reserve(horse, parked(lane, 35)) }
+  for lane in lanes { expect table.reserve(Path.parked(lane, 35)) }
   table
 }
 
+// The path's poses, with its first before the leg and its last after it.
+fn whole_route(found: Path, leg: Leg) -> [Pose; tick_count] {
+  var route = [found.pose(0); tick_count]
+  for tick in leg.from..tick_count {
+    route[tick] = found.pose(min(tick - leg.from, path.row_size - 1))
+  }
+
+  route
+}
+
 test "on an empty floor, a drivable wish is followed exactly" {
-  expect whole_route(Table.new(), Part { wish: parked(4, 20) }) == parked(4, 20)
+  expect find_within(Table.new(), staying(4, 20)) == Path.parked(4, 20)
 }
 
 test "a carriage passes through a gap, but not through a wall" {
-  var part = Part { wish: parked(0, 20) }
-  part.corridor[100] = cells.only(60)
-  route = whole_route(table_with_wall([0, 4, 12]), part) else panic("no route")
-  expect route[100].offset == 60 and route.has(Pose { lane: 8, offset: 35 })
-  expect whole_route(table_with_wall([0, 4, 8, 12]), part) is none
+  var part = staying(0, 20)
+  part.confine(cells.only(60), 65, 65)
+  found = find_within(table_with_wall([0, 4, 12]), part) else panic("no path")
+  expect found.offsets[65] == 60 and whole_route(found, longest).has(Pose { lane: 8, offset: 35 })
+  expect find_within(table_with_wall([0, 4, 8, 12]), part) is none
 }
 
-test "a leg keeps the route before it, eases where it has to, and holds its last pose" {
-  var part = Part { wish: parked(4, 20) }
-  part.must_ease[55..60].fill(true)
-  leg = Leg { from: 54, to: 60 }
-  route = find_route(Table.new(), leg, part, 5) else panic("no route")
-  expect route[..55] == part.wish[..55] and route[59..].all(pose => pose.offset == 15)
-  expect find_route(Table.new(), leg, part, 4) is none
+test "a path begins at its start, eases where it has to, and holds its last pose" {
+  var part = staying(4, 20, Leg { from: 54, to: 60 })
+  part.must_ease(55, 59)
+  found = find_within(Table.new(), part, 5) else panic("no path")
+  expect found.pose(0) == part.start and found.offsets[5..].all(offset => offset == 15)
+  expect find_within(Table.new(), part, 4) is none
 }
 
 // The plain version searches forward a state at a time, and returns the offsets that it can reach.
@@ -65,9 +84,9 @@ fn plain_offsets_at(goal: Tick, start: Pose, others: [Pose]) -> Set<Int> {
 test "it finds a route exactly when the plain search does" {
   var rng = random.new(each(0..20)), table = Table.new(), others = List<Pose>()
   start = Pose { lane: rng.between(0, 12), offset: rng.between(10, 63) }
-  for horse in 0..7 {
+  for _ in 0..7 {
     pose = Pose { lane: rng.between(0, 12), offset: rng.between(10, 63) }
-    if track.are_apart(pose, start) and table.reserve(horse, [pose; tick_count]) {
+    if track.are_apart(pose, start) and table.reserve(Path.parked(pose.lane, pose.offset)) {
       others.push(pose)
     }
   }
@@ -75,13 +94,64 @@ test "it finds a route exactly when the plain search does" {
   goal = rng.between(2, 40)
   offsets = plain_offsets_at(goal, start, others)
   for offset in 0..64 {
-    var part = Part { wish: [start; tick_count] }
-    part.corridor[goal] = cells.only(offset)
-    found = whole_route(table, part)
+    var part = staying(start.lane, start.offset)
+    part.confine(cells.only(offset), goal, goal)
+    found = find_within(table, part)
     expect (found is not none) == offsets.has(offset)
-    if found is some(route) {
+    if found.map(way => whole_route(way, longest)) is some(route) {
       expect route[0] == start and route[goal].offset == offset and track.is_drivable(route)
       expect route.all(pose => others.all(other => track.are_apart(pose, other)))
+    }
+  }
+}
+
+// Makes up a part that the scripts might never ask for, and says the same for the plain router.
+fn any_part(leg: Leg, edit rng: random.Rng) -> (Part, plain_router.Part) {
+  var part = staying(rng.between(0, 12), rng.between(10, 63), leg)
+  (part.first_lane, part.second_lane) = (rng.between(0, 12), rng.between(0, 12))
+  part.moves_over_at = rng.between(1, leg.last_step())
+  for _ in 0..rng.below(3) {
+    from = rng.between(leg.from, leg.to - 1)
+    part.head_for(rng.between(10, 63), from, rng.between(from + 1, leg.to))
+  }
+
+  var plain = plain_router.Part { wish: [part.start; tick_count] }
+  for tick in leg.from + 1..=leg.to {
+    step = leg.step_at(tick)
+    plain.wish[tick] = Pose { lane: part.wished_lane(step), offset: part.wish[step] }
+  }
+
+  (confined, eased) = (rng.between(leg.from, leg.to), rng.between(leg.from, leg.to))
+  if rng.below(2) == 0 {
+    plain.corridor[confined] = rng.next()
+    part.confine(plain.corridor[confined], confined, confined)
+  }
+
+  if rng.below(2) == 0 {
+    plain.must_ease[eased] = true
+    part.must_ease(eased, eased)
+  }
+
+  (part, plain)
+}
+
+test "it takes the same path as the plain router, around others that are moving" (
+  seed: Int,
+  from: u8,
+) {
+  var rng = random.new(seed), table = Table.new(), plain_table = plain_router.Table {}
+  leg = Leg { from: from % 8, to: from % 8 + rng.between(1, max_leg_ticks - 1) }
+  table.clear(leg)
+  for _ in 0..track.max_horses {
+    (part, plain_part) = any_part(leg, edit rng)
+    tolerance = [0, 2, 6, 64, 64][rng.below(5)]
+    found = find_within(table, part, tolerance)
+    plain_leg = plain_router.Leg { from: leg.from, to: leg.to }
+    plain = plain_router.find_route(plain_table, plain_leg, plain_part, tolerance)
+    expect found.map(way => whole_route(way, leg)) == plain
+    if (found, plain) is (some(way), some(route)) {
+      expect table.reserve(way)
+      plain_table.reserve(route)
     }
   }
 }

@@ -4,14 +4,12 @@ import random { Rng }
 import ./cells
 import ./drama { Drama, Stage, breakaway_margin, half_length, stumble_ticks }
 import ./field { Order }
-import ./router { Leg, Part }
+import ./part { Part }
+import ./path { Leg }
 import ./track {
-  Horse, Lane, Offset, Pose, Route, Tick, carriage_lanes, lane_count, max_offset, min_offset, pace,
+  Horse, Lane, Offset, Pose, Tick, carriage_lanes, lane_count, max_offset, min_offset, pace,
   tick_count, winning_offset, winning_tick,
 }
-
-// `parts[horse]` is that horse's part.
-pub data Script { leg: Leg, parts: List<Part> }
 
 // The offsets that a horse has to keep to, including both ends.
 data Band { low: Offset = min_offset, high: Offset = max_offset }
@@ -20,25 +18,27 @@ const abreast = lane_count / carriage_lanes
 const feint_tick = winning_tick - 16
 
 // Only four carriages fit abreast, so the rest start in a second row. A small field is centered.
-pub fn at_the_gate(field_size: Size) -> List<Route> {
+pub fn at_the_gate(field_size: Size) -> List<Pose> {
   spare = max(abreast - field_size, 0) / 2
   List.filled_by(field_size, horse => {
     lane = (spare + horse % abreast) * carriage_lanes
-    [Pose { lane, offset: if horse < abreast { 42 } else { 30 } }; tick_count]
+    Pose { lane, offset: if horse < abreast { 42 } else { 30 } }
   })
 }
 
-// The leg that ends with this stage. No two of the moments may clash.
+// Writes each horse's part in the leg that ends with this stage. No two of the moments may clash.
 pub fn up_to(
   stage: Stage,
   order: Order,
-  so_far: [Route],
+  starts: [Pose],
   dramas: [Drama],
+  edit parts: [Part],
   edit rng: Rng,
-) -> Script {
+) {
   leg = Leg { from: if stage is :opening { 0 } else { Stage.all[Int(stage) - 1].to }, to: stage.to }
-  var parts = parts_with_lanes(so_far, leg, edit rng)
-  var running = jostled_order(stage, order, track.running_order(so_far, leg.from), edit rng)
+  pick_lanes(starts, leg, edit parts, edit rng)
+  before = order.horses.sorted_by(horse => (-starts[horse].offset, horse))
+  var running = jostled_order(stage, order, before, edit rng)
 
   // A horse that has to be at the front or the back goes there, or gets ready for the next stage.
   if Stage.all.get(Int(stage) + 1) is some(coming) {
@@ -54,28 +54,27 @@ pub fn up_to(
     next = offset - rng.between(3, 5)
 
     edit part = parts[horse]
-    head_for(edit part, offset, leg.from, stage.from)
-    part.corridor[stage.from..stage.to + 1].fill(cells.span(band.low, band.high))
+    part.head_for(offset, leg.from, stage.from)
+    part.confine(cells.span(band.low, band.high), stage.from, stage.to)
     if stage is :settling and dramas.has(:stumble(horse)) {
       stumble(edit part, drama.stumble_start(horse))
     }
   }
-
-  Script { leg, parts }
 }
 
 // The last leg, in which each horse reaches the post at a tick of its own.
-pub fn run_in(order: Order, so_far: [Route], dramas: [Drama], edit rng: Rng) -> Script {
+pub fn run_in(order: Order, starts: [Pose], dramas: [Drama], edit parts: [Part], edit rng: Rng) {
   leg = Leg { from: Stage.last_furlong.to, to: tick_count - 1 }
-  var parts = parts_with_lanes(so_far, leg, edit rng), arrival = winning_tick
+  pick_lanes(starts, leg, edit parts, edit rng)
+  var arrival = winning_tick
   for place, horse in order.horses {
     edit part = parts[horse]
 
     // Nobody passes the winner after the post, which would confuse the result.
     past_post = cells.span(winning_offset, max_offset)
-    part.corridor[winning_tick..].fill(if place == 0 { past_post } else { ~past_post })
-    part.corridor[arrival - 1] &= cells.span(0, post_offset(arrival - 1) - 1)
-    part.corridor[arrival] &= cells.span(post_offset(arrival), max_offset)
+    part.confine(if place == 0 { past_post } else { ~past_post }, winning_tick, leg.to)
+    part.confine(cells.span(0, post_offset(arrival - 1) - 1), arrival - 1, arrival - 1)
+    part.confine(cells.span(post_offset(arrival), max_offset), arrival, arrival)
 
     // The runner-up looks like winning until the last strides, and is beaten by just one tick.
     feint = match place {
@@ -84,35 +83,30 @@ pub fn run_in(order: Order, so_far: [Route], dramas: [Drama], edit rng: Rng) -> 
       else => 0
     }
 
-    head_for(edit part, post_offset(arrival) + feint, leg.from, feint_tick)
+    part.head_for(post_offset(arrival) + feint, leg.from, feint_tick)
     overshoot = if dramas.has(:photo_finish) and place < 2 { 2 * place } else { rng.below(pace) }
-    head_for(edit part, post_offset(arrival) + overshoot, feint_tick, winning_tick)
+    part.head_for(post_offset(arrival) + overshoot, feint_tick, winning_tick)
     arrival += if place == 0 or rng.below(4) == 0 { 1 } else { 2 }
   }
 
   if dramas.has(:photo_finish) {
-    parts[order.winner()].corridor[winning_tick] &= cells.only(winning_offset)
-    parts[order.runner_up()].corridor[winning_tick] &= cells.only(winning_offset - 1)
+    parts[order.winner()].confine(cells.only(winning_offset), winning_tick, winning_tick)
+    parts[order.runner_up()].confine(cells.only(winning_offset - 1), winning_tick, winning_tick)
   }
-
-  Script { leg, parts }
 }
 
 fn post_offset(tick: Tick) -> Int { winning_offset - pace * (tick - winning_tick) }
 
 // Each horse picks a lane that leaves room for three others abreast, and now and then moves over.
-fn parts_with_lanes(so_far: [Route], leg: Leg, edit rng: Rng) -> List<Part> {
-  so_far.map(route => {
-    var wish = route
-    nearest = (route[leg.from].lane + carriage_lanes / 2) / carriage_lanes * carriage_lanes
-    moved = Lane.of(nearest + carriage_lanes * rng.between(-1, 1)) else nearest
-    move_at = rng.between(leg.from + 1, leg.to)
-    for tick in leg.from + 1..=leg.to {
-      wish[tick].lane = if tick < move_at { nearest } else { moved }
-    }
-
-    Part { wish }
-  })
+simd fn pick_lanes(starts: [Pose], leg: Leg, edit parts: [Part], edit rng: Rng) {
+  for horse, start in starts {
+    edit part = parts[horse]
+    part.begin(leg, start)
+    nearest = (start.lane + carriage_lanes / 2) / carriage_lanes * carriage_lanes
+    part.first_lane = nearest
+    part.second_lane = Lane.of(nearest + carriage_lanes * rng.between(-1, 1)) else nearest
+    part.moves_over_at = leg.step_at(rng.between(leg.from + 1, leg.to))
+  }
 }
 
 // The running order for a stage. It gives nothing away until the last furlong, where it has to be
@@ -146,18 +140,12 @@ fn band_at(stage: Stage, horse: Horse, dramas: [Drama]) -> Band {
   Band {}
 }
 
-// Wishes to move evenly to an offset between two ticks, and then to stay there.
-fn head_for(edit part: Part, offset: Offset, from: Tick, to: Tick) {
-  require from < to
-
-  start = part.wish[from].offset
-  for tick in from + 1..tick_count {
-    part.wish[tick].offset = start + (offset - start) * (min(tick, to) - from) / (to - from)
-  }
-}
-
 fn stumble(edit part: Part, start: Tick) {
   end = start + stumble_ticks
-  part.must_ease[start + 1..end + 1].fill(true)
-  head_for(edit part, max(part.wish[start].offset - stumble_ticks, min_offset), start, end)
+  part.must_ease(start + 1, end)
+  part.head_for(
+    max(Int(part.wish[part.leg.step_at(start)]) - stumble_ticks, min_offset),
+    start,
+    end,
+  )
 }

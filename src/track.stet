@@ -38,6 +38,10 @@ pub type Lane = Int where 0 <= it <= last_lane
 // The cell of the window that holds a horse's nose, which is also the front of its carriage.
 pub type Offset = Int where min_offset <= it <= max_offset
 
+// The same two, as they're stored.
+pub type LaneByte = u8 where it <= last_lane
+pub type OffsetByte = u8 where min_offset <= it <= max_offset
+
 pub data Pose { lane: Lane, offset: Offset }
 
 // Where one carriage is at each tick.
@@ -88,6 +92,13 @@ pub fn Pose.reserves(self, lane: Int, cell: Int) -> Bool {
 
 pub fn are_apart(a: Pose, b: Pose) -> Bool {
   (a.lane - b.lane).abs() >= carriage_lanes or (a.offset - b.offset).abs() >= reserved_cells
+}
+
+// Nonzero unless the two poses are apart. It has no branches, so a loop of these is vectorized.
+pub inline fn clash(lane: u8, offset: u8, other_lane: u8, other_offset: u8) -> u8 {
+  across = max(lane, other_lane) - min(lane, other_lane)
+  along = max(offset, other_offset) - min(offset, other_offset)
+  u8((across < carriage_lanes) & (along < reserved_cells))
 }
 
 // Two carriages are apart exactly when there's no space that both reserve.

@@ -1,0 +1,71 @@
+// What a script asks of one carriage in one leg.
+import ./cells { Cells }
+import ./path { Leg, Step, max_leg_ticks, row_size }
+import ./track { Lane, Offset, OffsetByte, Pose, Tick, pace }
+
+// A set of drifts, with a bit for each. A drift is a carriage's speed, less the window's.
+pub type Drifts = u8 where it <= 7
+pub const easing: Drifts = 1
+pub const steady: Drifts = 2
+pub const gaining: Drifts = 4
+pub const any_drift: Drifts = 7
+
+pub data Part {
+  leg: Leg = Leg { from: 0, to: 1 },
+  start: Pose = Pose { lane: 0, offset: track.min_offset },
+  // It would like to be in one lane, and from a certain step in another.
+  first_lane: Lane = 0,
+  second_lane: Lane = 0,
+  moves_over_at: Step = 0,
+  // The offset that it would like at each step, which needn't be drivable.
+  wish: [OffsetByte; row_size] = [OffsetByte(track.min_offset); row_size],
+  // The offsets that it may have at each step, and the drifts with which it may arrive.
+  corridor: [Cells; max_leg_ticks] = [u64(0); max_leg_ticks],
+  drifts: [Drifts; row_size] = [any_drift; row_size],
+}
+
+// Starts again, as a part that would like to stay where it is, and may go anywhere.
+pub inline fn Part.begin(edit self, leg: Leg, start: Pose) {
+  (@leg, @start, @first_lane, @second_lane) = (leg, start, start.lane, start.lane)
+  @wish.fill(OffsetByte(start.offset))
+  @corridor.fill(u64.max_value())
+  @drifts.fill(any_drift)
+  @drifts[0] = steady
+  @drifts[leg.last_step()] = steady
+
+  // While the window speeds up, the motors have nothing to spare.
+  for tick in leg.from..=pace { @drifts[leg.step_at(tick)] = steady }
+}
+
+pub inline fn Part.wished_lane(self, step: Int) -> Lane {
+  if step < @moves_over_at { @first_lane } else { @second_lane }
+}
+
+// Wishes to move evenly to an offset between two ticks, and then to stay there.
+pub simd fn Part.head_for(edit self, offset: Offset, from: Tick, to: Tick) {
+  require from < to
+
+  first = i16(@leg.step_at(from))
+  ticks = i16(Step(to - from))
+  start = @wish[first]
+  is_forward = offset > start
+
+  // The cells for each tick, in 65,536ths. Rounding it up adds too little in a leg to reach the
+  // next cell, so the product comes out as a division would.
+  slope = u32(((offset - start).abs() << 16).ceil_div(ticks))
+  for step in 0..row_size {
+    moved = u8.wrap((u32((i16(step) - first).clamp(0, ticks)) * slope) >> 16)
+    wished = (if is_forward { start +% moved } else { start -% moved }).clamp(10, 63)
+    @wish[step] = if i16(step) > first { wished } else { @wish[step] }
+  }
+}
+
+// Keeps the carriage within some offsets from one tick to another, including both.
+pub inline fn Part.confine(edit self, offsets: Cells, from: Tick, to: Tick) {
+  for edit allowed in @corridor[@leg.step_at(from)..@leg.step_at(to) + 1] { allowed &= offsets }
+}
+
+// Has the carriage lose ground on its way to each tick from one to another, including both.
+pub fn Part.must_ease(edit self, from: Tick, to: Tick) {
+  for tick in from..=to { @drifts[@leg.step_at(tick)] &= easing }
+}
