@@ -1,5 +1,6 @@
+import random
 import ./plain_planner
-import ./track { tick_count }
+import ./track { Horse, tick_count }
 
 fn shuffled_order(size: Int, edit rng: random.Rng) -> Order {
   var horses = List.filled_by(size, horse => Horse(horse))

@@ -2,17 +2,15 @@
 // has to be. A script ignores the other carriages, and leaves it to the router to get around them.
 import random { Rng }
 import ./cells
-import ./drama { Drama, Stage, breakaway_margin, half_length, stumble_ticks }
+import ./cues { Band, Cues, LegNumber, band }
+import ./drama { Stage, stumble_ticks }
 import ./field { Order }
 import ./part { Part }
 import ./path { Leg }
 import ./track {
-  Horse, Lane, Offset, Pose, Tick, carriage_lanes, lane_count, max_offset, min_offset, pace,
-  tick_count, winning_offset, winning_tick,
+  Horse, Lane, Offset, Pose, Tick, carriage_lanes, lane_count, max_horses, max_offset, min_offset,
+  pace, tick_count, winning_offset, winning_tick,
 }
-
-// The offsets that a horse has to keep to, including both ends.
-data Band { low: Offset = min_offset, high: Offset = max_offset }
 
 const abreast = lane_count / carriage_lanes
 const feint_tick = winning_tick - 16
@@ -26,46 +24,64 @@ pub fn at_the_gate(field_size: Size) -> List<Pose> {
   })
 }
 
-// Writes each horse's part in the leg that ends with this stage. No two of the moments may clash.
-pub fn up_to(
-  stage: Stage,
+// Writes each horse's part in a leg.
+pub fn write(
+  number: LegNumber,
+  cued: Cues,
   order: Order,
   starts: [Pose],
-  dramas: [Drama],
   edit parts: [Part],
   edit rng: Rng,
 ) {
-  leg = Leg { from: if stage is :opening { 0 } else { Stage.all[Int(stage) - 1].to }, to: stage.to }
-  pick_lanes(starts, leg, edit parts, edit rng)
-  before = order.horses.sorted_by(horse => (-starts[horse].offset, horse))
-  var running = jostled_order(stage, order, before, edit rng)
+  pick_lanes(starts, cues.leg(number), edit parts, edit rng)
+  match Stage.all.get(number) {
+    some(stage) => up_to(stage, cued, order, edit parts, edit rng)
+    none => run_in(cued, order, edit parts, edit rng)
+  }
+}
+
+// Whether a horse starts the leg too far from its band to get there, whatever the script.
+pub fn is_hopeless(number: LegNumber, cued: Cues, starts: [Pose]) -> Bool {
+  stage = Stage.all.get(number) else return false
+  ticks = stage.from - cues.leg(number).from
+  any horse, start in starts {
+    start.offset + ticks < band(stage, cued.stars, horse).low
+      or start.offset - ticks > band(stage, cued.stars, horse).high
+  }
+}
+
+// The leg that ends with this stage.
+fn up_to(stage: Stage, cued: Cues, order: Order, edit parts: [Part], edit rng: Rng) {
+  var running = copy order.horses
+  if stage is not :last_furlong {
+    rank(edit running, horse => parts[horse].start.offset * max_horses - horse)
+  }
+
+  jostle(stage, edit running, edit rng)
 
   // A horse that has to be at the front or the back goes there, or gets ready for the next stage.
   if Stage.all.get(Int(stage) + 1) is some(coming) {
-    running.sort_by(horse => -band_at(coming, horse, dramas).low)
+    rank(edit running, horse => band(coming, cued.next_stars, horse).low)
   }
 
-  running.sort_by(horse => -band_at(stage, horse, dramas).high)
+  rank(edit running, horse => band(stage, cued.stars, horse).high)
 
   var next = rng.between(53, 59)
   for horse in running {
-    band = band_at(stage, horse, dramas)
-    offset = next.clamp(band.low, band.high)
+    Band { low, high } = band(stage, cued.stars, horse)
+    offset = next.clamp(low, high)
     next = offset - rng.between(3, 5)
 
     edit part = parts[horse]
-    part.head_for(offset, leg.from, stage.from)
-    part.confine(cells.span(band.low, band.high), stage.from, stage.to)
-    if stage is :settling and dramas.has(:stumble(horse)) {
-      stumble(edit part, drama.stumble_start(horse))
-    }
+    part.head_for(offset, part.leg.from, stage.from)
+    part.confine(cells.span(low, high), stage.from, stage.to)
+    if cues.includes(cued.stumblers, horse) { stumble(edit part, drama.stumble_start(horse)) }
   }
 }
 
 // The last leg, in which each horse reaches the post at a tick of its own.
-pub fn run_in(order: Order, starts: [Pose], dramas: [Drama], edit parts: [Part], edit rng: Rng) {
-  leg = Leg { from: Stage.last_furlong.to, to: tick_count - 1 }
-  pick_lanes(starts, leg, edit parts, edit rng)
+fn run_in(cued: Cues, order: Order, edit parts: [Part], edit rng: Rng) {
+  leg = cues.leg(cues.leg_count - 1)
   var arrival = winning_tick
   for place, horse in order.horses {
     edit part = parts[horse]
@@ -84,12 +100,12 @@ pub fn run_in(order: Order, starts: [Pose], dramas: [Drama], edit parts: [Part],
     }
 
     part.head_for(post_offset(arrival) + feint, leg.from, feint_tick)
-    overshoot = if dramas.has(:photo_finish) and place < 2 { 2 * place } else { rng.below(pace) }
+    overshoot = if cued.is_photo_finish and place < 2 { 2 * place } else { rng.below(pace) }
     part.head_for(post_offset(arrival) + overshoot, feint_tick, winning_tick)
     arrival += if place == 0 or rng.below(4) == 0 { 1 } else { 2 }
   }
 
-  if dramas.has(:photo_finish) {
+  if cued.is_photo_finish {
     parts[order.winner()].confine(cells.only(winning_offset), winning_tick, winning_tick)
     parts[order.runner_up()].confine(cells.only(winning_offset - 1), winning_tick, winning_tick)
   }
@@ -109,35 +125,29 @@ simd fn pick_lanes(starts: [Pose], leg: Leg, edit parts: [Part], edit rng: Rng) 
   }
 }
 
-// The running order for a stage. It gives nothing away until the last furlong, where it has to be
-// near enough to the finishing order for the carriages to sort themselves out.
-fn jostled_order(stage: Stage, order: Order, before: [Horse], edit rng: Rng) -> List<Horse> {
-  var running: List<Horse> = if stage is :last_furlong { order.horses } else { before }
+// Stirs the running order for a stage. It gives nothing away until the last furlong, where it
+// starts from the finishing order, so that the carriages have time to sort themselves out.
+fn jostle(stage: Stage, edit running: [Horse], edit rng: Rng) {
   if stage is :opening { rng.shuffle(edit running) }
   for _ in 0..=running.size / 2 {
     place = rng.below(running.size)
-    horse = running.remove(place)
-    running.insert(max(place - rng.between(1, 3), 0), horse)
+    promote(edit running, place, max(place - rng.between(1, 3), 0))
   }
-
-  running
 }
 
-// A motor gains or loses at most a cell a tick, so each band has to be in reach of those before it.
-fn band_at(stage: Stage, horse: Horse, dramas: [Drama]) -> Band {
-  for wanted in dramas {
-    (stars, others) = match (wanted, stage) {
-      (:fast_start(_), :opening) => (Band { low: 52 }, Band { high: 52 - half_length })
-      (:breakaway(_), :halfway) => (Band { low: 60 }, Band { high: 60 - breakaway_margin })
-      (:duel(_, _), :back_straight) => (Band { low: 54, high: 55 }, Band { high: 54 - half_length })
-      (:late_charge(_), :last_furlong) => (Band { high: 24 }, Band { low: 24 + half_length })
-      else => continue
-    }
-
-    return if wanted.horses().has(horse) { stars } else { others }
+// Sorts the horses with the highest scores to the front, and keeps the order of those that tie.
+inline fn rank(edit horses: [Horse], score: fn(Horse) -> Int) {
+  for from in 1..horses.size {
+    own = score(horses[from])
+    var to = from
+    while to > 0 and score(horses[to - 1]) < own { to -= 1 }
+    promote(edit horses, from, to)
   }
+}
 
-  Band {}
+// Moves a horse up to an earlier place, and those that it passes back by one.
+pub inline fn promote(edit horses: [Horse], from: Int, to: Int) {
+  for place in reverse to..from { horses.swap(place, place + 1) }
 }
 
 fn stumble(edit part: Part, start: Tick) {

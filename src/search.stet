@@ -1,0 +1,157 @@
+// Searches for routes one leg at a time. It writes a script for the leg, routes each horse around
+// those before it, and writes another script if one is boxed in. Starting over only for that leg
+// matters, since a crowded race almost never works out in a single try.
+import random { Rng }
+import ./cells
+import ./cues { CueSheet, Cues, LegNumber, leg_count }
+import ./drama { Drama }
+import ./field { Order }
+import ./part { Part }
+import ./reservations { Table }
+import ./router { Router }
+import ./script
+import ./track { Horse, Pose, Route, max_horses, tick_count, window_cells }
+
+// How hard it tries at a leg before it starts the race again.
+const scripts_per_leg = 24
+const priorities_per_script = 6
+
+// How far a horse may stray from its wish. A tight corridor makes it steer around a slower horse,
+// where a loose one would let it sit behind.
+const tolerances = [
+  cells.neighborhoods(2),
+  cells.neighborhoods(6),
+  cells.neighborhoods(window_cells),
+]
+
+// One start at the race, as far as it has got with the current cues.
+type Attempt {
+  routes: List<Route>,
+  // The generator as each leg began, up to the one that's next.
+  dice: List<Rng>,
+  // Whether the next leg has been tried, and can't be routed.
+  is_stuck: Bool = false,
+}
+
+// Remembers its attempts, since each search differs from the last by a moment, which leaves the
+// earlier legs as they were.
+pub type Search {
+  seed: Int,
+  order: Order,
+  max_starts: Int,
+  sheet: CueSheet = [Cues {}; leg_count],
+  attempts: List<Attempt> = [],
+  desk: Desk = Desk {},
+}
+
+pub fn Search.new(seed: Int, order: Order, max_starts: Int) -> Search {
+  Search { seed, order, max_starts }
+}
+
+// Returns each horse's route, from the first start that gets them all home with these moments.
+pub fn Search.routes(edit self, dramas: [Drama]) -> edit [Route]? {
+  sheet = cues.sheet(dramas)
+  for number in 0..leg_count {
+    if sheet[number] != @sheet[number] {
+      for edit attempt in @attempts { attempt.go_back_to(number) }
+    }
+  }
+
+  @sheet = sheet
+  for start in 0..@max_starts {
+    if start == @attempts.size {
+      routes = script.at_the_gate(@order.horses.size).map(pose => [pose; tick_count])
+      @attempts.push(Attempt { routes, dice: [random.stream(@seed, start)] })
+    }
+
+    if @attempts[start].finish(sheet, @order, edit @desk) { return @attempts[start].routes }
+  }
+
+  none
+}
+
+fn Attempt.next_leg(self) -> Int { @dice.size - 1 }
+
+// Forgets how a leg turned out, and those after it.
+fn Attempt.go_back_to(edit self, number: LegNumber) {
+  if @next_leg() < number { return }
+
+  @dice.truncate(number + 1)
+  @is_stuck = false
+}
+
+// Routes the legs that are left, and returns whether it could.
+fn Attempt.finish(edit self, sheet: CueSheet, order: Order, edit desk: Desk) -> Bool {
+  if @is_stuck { return false }
+
+  for number in @next_leg()..leg_count {
+    var rng = @dice[number]
+    if not desk.route_leg(number, sheet[number], order, edit @routes, edit rng) {
+      @is_stuck = true
+      return false
+    }
+
+    @dice.push(rng)
+  }
+
+  true
+}
+
+// The working space for one leg.
+type Desk {
+  router: Router = Router.new(),
+  table: Table = Table.new(),
+  parts: [Part; max_horses] = [Part {}; max_horses],
+}
+
+// Extends the routes through a leg, or returns false if no script for it works out.
+fn Desk.route_leg(
+  edit self,
+  number: LegNumber,
+  cued: Cues,
+  order: Order,
+  edit routes: [Route],
+  edit rng: Rng,
+) -> Bool {
+  leg = cues.leg(number)
+  starts = routes.map(route => route[leg.from])
+  if script.is_hopeless(number, cued, starts) { return false }
+
+  for _ in 0..scripts_per_leg {
+    script.write(number, cued, order, starts, edit @parts, edit rng)
+    var priority = List.filled_by(routes.size, horse => Horse(horse))
+    rng.shuffle(edit priority)
+    if not @reserve_all(edit priority) { continue }
+
+    for at, horse in priority {
+      for tick in leg.from..=leg.to { routes[horse][tick] = @table.paths[at].pose(tick - leg.from) }
+    }
+
+    return true
+  }
+
+  false
+}
+
+// Returns whether every horse got a path. If so, `priority` is the order of the table's paths.
+fn Desk.reserve_all(edit self, edit priority: [Horse]) -> Bool {
+  for _ in 0..priorities_per_script {
+    @table.clear(@parts[0].leg)
+    stuck = priority.find_where(horse => not @reserve_closest_path(horse)) else return true
+
+    // The horse that was boxed in gets first choice on the next try.
+    script.promote(edit priority, stuck, 0)
+  }
+
+  false
+}
+
+fn Desk.reserve_closest_path(edit self, horse: Horse) -> Bool {
+  for tolerance in tolerances {
+    found = @router.find_path(@table, @parts[horse], tolerance) else continue
+    if not @table.reserve(found) { panic("the router only uses free space") }
+    return true
+  }
+
+  false
+}
