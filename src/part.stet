@@ -1,7 +1,7 @@
 // What a script asks of one carriage in one leg.
 import ./cells { Cells }
-import ./path { Leg, Step, max_leg_ticks, row_size }
-import ./track { Lane, Offset, OffsetByte, Pose, Tick, pace }
+import ./path { Leg, Path, Step, max_leg_ticks, row_size }
+import ./track { Lane, LaneByte, Offset, OffsetByte, Pose, Tick, pace }
 
 // A set of drifts, with a bit for each. A drift is a carriage's speed, less the window's.
 pub type Drifts = u8 where it <= 7
@@ -68,4 +68,56 @@ pub inline fn Part.confine(edit self, offsets: Cells, from: Tick, to: Tick) {
 // Has the carriage lose ground on its way to each tick from one to another, including both.
 pub fn Part.must_ease(edit self, from: Tick, to: Tick) {
   for tick in from..=to { @drifts[@leg.step_at(tick)] &= easing }
+}
+
+// The path that has every wished offset and makes straight for each wished lane, if the motors and
+// the corridor allow it. No path is nearer to the wish, so the router would choose it if it's free.
+pub simd fn Part.ideal_path(self) -> Path? {
+  if not @is_wish_allowed() { return none }
+
+  // It steers on odd ticks, so these count the turns that it has had by each step.
+  parity = u8(@leg.from % 2)
+  turns_at_end = (u8(@leg.last_step()) + 1 - parity) / 2
+  turns_at_move = min((u8(max(@moves_over_at, 1)) - parity) / 2, turns_at_end)
+  (start, first, second) = (LaneByte(@start.lane), LaneByte(@first_lane), LaneByte(@second_lane))
+
+  var lanes = [start; row_size]
+  for step in 0..row_size {
+    turns = min((u8(step) + 1 - parity) / 2, turns_at_end)
+    early = min(turns, turns_at_move)
+    lanes[step] = toward(toward(start, first, early), second, turns - early)
+  }
+
+  Path { lanes, offsets: @wish }
+}
+
+// Where a carriage gets to in this many turns, on its way from one lane to another.
+inline fn toward(from: LaneByte, to: LaneByte, turns: u8) -> LaneByte {
+  require turns < row_size
+
+  max(min(to, from + turns), from - min(from, turns))
+}
+
+inline fn Part.is_wish_allowed(self) -> Bool {
+  var faults = u8(@drifts[0] & steady == 0) | u8(@drifts[1] & drift_bit(@drift_at(1)) == 0)
+
+  // This goes a little past the longest leg, to make whole vectors.
+  for step in 2..82 {
+    (before, drift) = (@drift_at(step - 1), @drift_at(step))
+    faults |= u8(@drifts[step] & drift_bit(drift) == 0) | u8((drift - before).abs() > 1)
+  }
+
+  var inside: Cells = 1
+  for step in 0..max_leg_ticks { inside &= @corridor[step] >> @wish[step] }
+  faults == 0 and inside == 1
+}
+
+inline fn Part.drift_at(self, step: Int) -> i8 {
+  require 0 < step < row_size
+
+  i8(@wish[step]) - i8(@wish[step - 1])
+}
+
+inline fn drift_bit(drift: i8) -> u8 {
+  if drift == -1 { easing } else if drift == 0 { steady } else if drift == 1 { gaining } else { 0 }
 }

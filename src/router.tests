@@ -155,3 +155,15 @@ test "it takes the same path as the plain router, around others that are moving"
     }
   }
 }
+
+test "a part has an ideal path exactly when the router can keep to its wish, and they're the same" (
+  seed: Int,
+  from: u8,
+) {
+  var rng = random.new(seed)
+  leg = Leg { from: from % 8, to: from % 8 + rng.between(1, max_leg_ticks - 1) }
+  for _ in 0..8 {
+    (part, _) = any_part(leg, edit rng)
+    expect part.ideal_path() == find_within(Table.new(), part, 0)
+  }
+}

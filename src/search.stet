@@ -7,6 +7,7 @@ import ./cues { CueSheet, Cues, LegNumber, leg_count }
 import ./drama { Drama }
 import ./field { Order }
 import ./part { Part }
+import ./path { Path }
 import ./reservations { Table }
 import ./router { Router }
 import ./script
@@ -102,6 +103,7 @@ type Desk {
   router: Router = Router.new(),
   table: Table = Table.new(),
   parts: [Part; max_horses] = [Part {}; max_horses],
+  ideals: [Path?; max_horses] = [none; max_horses],
 }
 
 // Extends the routes through a leg, or returns false if no script for it works out.
@@ -135,6 +137,7 @@ fn Desk.route_leg(
 
 // Returns whether every horse got a path. If so, `priority` is the order of the table's paths.
 fn Desk.reserve_all(edit self, edit priority: [Horse]) -> Bool {
+  for horse in priority { @ideals[horse] = @parts[horse].ideal_path() }
   for _ in 0..priorities_per_script {
     @table.clear(@parts[0].leg)
     stuck = priority.find_where(horse => not @reserve_closest_path(horse)) else return true
@@ -147,6 +150,8 @@ fn Desk.reserve_all(edit self, edit priority: [Horse]) -> Bool {
 }
 
 fn Desk.reserve_closest_path(edit self, horse: Horse) -> Bool {
+  if @ideals[horse] is some(ideal) and @table.reserve(ideal) { return true }
+
   for tolerance in tolerances {
     found = @router.find_path(@table, @parts[horse], tolerance) else continue
     if not @table.reserve(found) { panic("the router only uses free space") }
