@@ -120,7 +120,8 @@ spec fn is_honest(call: Call, routes: [Route], tick: Tick) -> Bool {
   every leader in call.leaders() {
     every rival in 0..routes.size {
       call.leaders().any(named => named == rival)
-        or (leader < routes.size and routes[leader][tick].offset > routes[rival][tick].offset)
+        or (leader < routes.size
+          and routes[leader].pose(tick).offset > routes[rival].pose(tick).offset)
     }
   }
 }

@@ -29,7 +29,9 @@ test "each horse that's mentioned is ahead of the rest, unless it stumbles or ch
 
     named = race.order.horses.filter(horse => words.contains("#{horse + 1}"))
     for rival in race.order.horses.filter(horse => not named.has(horse)) {
-      expect named.all(horse => race.routes[horse][tick].offset > race.routes[rival][tick].offset)
+      expect named.all(
+        horse => race.routes[horse].pose(tick).offset > race.routes[rival].pose(tick).offset
+      )
     }
   }
 }
@@ -55,10 +57,10 @@ test "the win is called from the moment it happens, and not before" {
 fn tied_race() -> Race {
   var routes = List<Route>()
   for horse in 0..3 {
-    var route = [Pose { lane: 4 * horse, offset: 40 }; tick_count]
-    for tick in 200..tick_count { route[tick].offset = Offset(40 - min(tick - 200, 3 * horse)) }
+    var route = Route.parked(Pose { lane: 4 * horse, offset: 40 })
+    for tick in 200..tick_count { route.offsets[tick] = u8(40 - min(tick - 200, 3 * horse)) }
     if horse == 0 {
-      for step, offset in [41, 42, 42, 41] { route[40 + step].offset = offset }
+      for step, offset in [41, 42, 42, 41] { route.offsets[40 + step] = u8(offset) }
     }
 
     routes.push(route)

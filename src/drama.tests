@@ -3,7 +3,7 @@ import ./track { Offset, Pose, tick_count }
 const order = Order { horses: [0, 1, 2] }
 
 fn steady(offsets: [Offset]) -> List<Route> {
-  offsets.map(offset => [Pose { lane: 0, offset }; tick_count])
+  offsets.map(offset => Route.parked(Pose { lane: 0, offset }))
 }
 
 fn shows(drama: Drama, offsets: [Offset]) -> Bool { drama.happens_in(steady(offsets), order) }
@@ -37,8 +37,8 @@ test "a late charge starts from last, and doesn't end there" {
 
 test "a stumble loses ground for eight ticks running" {
   var routes = steady([40, 40, 40])
-  for step in 1..=7 { routes[0][54 + step].offset = 40 - step }
+  for step in 1..=7 { routes[0].offsets[54 + step] = u8(40 - step) }
   expect not Drama.stumble(0).happens_in(routes, order)
-  routes[0][62].offset = 32
+  routes[0].offsets[62] = 32
   expect Drama.stumble(0).happens_in(routes, order)
 }

@@ -1,5 +1,5 @@
 // One carriage's way through one leg of the race, as rows of bytes that vectors can work on.
-import ./track { Lane, LaneByte, Offset, OffsetByte, Pose, Tick, are_apart }
+import ./track { Lane, LaneByte, Offset, OffsetByte, Pose, Route, Tick, are_apart }
 
 // The longest leg is the run-in, which has this many ticks, counting both ends.
 pub const max_leg_ticks = 70
@@ -29,6 +29,11 @@ pub inline fn Path.pose(self, step: Int) -> Pose {
   Pose { lane: @lanes[step], offset: @offsets[step] }
 }
 
+pub fn Path.copy_to(self, edit route: Route, leg: Leg) {
+  route.lanes[leg.from..leg.to + 1].copy_from(@lanes[..leg.last_step() + 1])
+  route.offsets[leg.from..leg.to + 1].copy_from(@offsets[..leg.last_step() + 1])
+}
+
 pub spec fn never_meet(a: Path, b: Path) -> Bool {
   every step in 0..row_size { are_apart(a.pose(step), b.pose(step)) }
 }
@@ -36,10 +41,5 @@ pub spec fn never_meet(a: Path, b: Path) -> Bool {
 pub inline fn Path.avoids(self, other: Path) -> Bool {
   tested claim result == never_meet(self, other)
 
-  var clashes: u8 = 0
-  for step in 0..row_size {
-    clashes |= track.clash(@lanes[step], @offsets[step], other.lanes[step], other.offsets[step])
-  }
-
-  clashes == 0
+  track.are_rows_apart(@lanes, @offsets, other.lanes, other.offsets)
 }

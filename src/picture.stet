@@ -49,7 +49,7 @@ pub fn frame(race: Race, tick: Tick, caption: Caption, look: Look) -> List<Text>
     }
 
     for across, line in sprite {
-      stamp(edit lanes[route[tick].lane + across], line, route[tick].offset, horse)
+      stamp(edit lanes[route.pose(tick).lane + across], line, route.pose(tick).offset, horse)
     }
   }
 

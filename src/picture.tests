@@ -13,7 +13,7 @@ test "every frame fits, and shows each horse's nose and number where its carriag
     expect lines.size == rows and lines.all(line => line.size <= columns)
     expect lines.last() == caption.words()
     for horse, route in race.routes {
-      (row, nose) = (route[tick].lane + 2, route[tick].offset)
+      (row, nose) = (route.pose(tick).lane + 2, route.pose(tick).offset)
       head_row = if posture(race, horse, tick) is :stumbling { row + 1 } else { row }
       expect lines[head_row][nose] == '>'
       expect lines[row + 1][nose - 5..].starts_with("_{horse + 1}_")

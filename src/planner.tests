@@ -101,14 +101,21 @@ expect plan(0, Order { horses: [0, 1] }, [], starts: 0) is none
 test "in a photo finish, the winner comes from behind and doesn't brake for the post" {
   made = plan(each(0..8), Order { horses: [1, 0] }, [:photo_finish]) else panic("no plan")
   [second, winner] = made.race.routes else panic("two horses ran")
-  expect winner[284].offset < second[284].offset and track.speed(winner, 300) >= track.pace
+  expect winner.pose(284).offset < second.pose(284).offset
+    and track.speed(winner, 300) >= track.pace
+}
+
+fn poses(route: track.Route) -> [track.Pose; tick_count] {
+  var all = [route.pose(0); tick_count]
+  for tick in 0..tick_count { all[tick] = route.pose(tick) }
+  all
 }
 
 fn expect_same_as_plain(seed: Int, order: Order, wanted: [Drama], starts: Int) {
   made = plan(seed, order, wanted, starts)
   plain = plain_planner.plan(seed, order, wanted, starts)
   expect made?.race.dramas == plain?.kept
-  expect made?.race.routes == plain?.routes
+  expect made.map(found => found.race.routes.map(route => poses(route))) == plain?.routes
 }
 
 // With only a start or two, moments are dropped in the middle of a request, and others follow them.

@@ -24,7 +24,7 @@ pub fn Race.accept(order: Order, dramas: [Drama], routes: [Route]) -> Race? {
   claim if result is some(race) { race.order == order and race.dramas == dramas }
 
   if routes.size != order.horses.size or not are_all_apart(routes) { return none }
-  if not routes.all(route => is_drivable(route)) or not finishes_in_order(routes, order) {
+  if not routes.all(route => route.can_be_driven()) or not finishes_in_order(routes, order) {
     return none
   }
 
@@ -33,14 +33,24 @@ pub fn Race.accept(order: Order, dramas: [Drama], routes: [Route]) -> Race? {
   Race { order, dramas, routes }
 }
 
-fn are_all_apart(routes: [Route]) -> Bool {
-  every horse in 0..routes.size {
+simd fn are_all_apart(routes: [Route]) -> Bool {
+  tested claim result == every horse in 0..routes.size {
     every rival in 0..horse { never_meet(routes[horse], routes[rival]) }
   }
+
+  for horse, route in routes {
+    for other in routes[..horse] {
+      if not track.are_rows_apart(route.lanes, route.offsets, other.lanes, other.offsets) {
+        return false
+      }
+    }
+  }
+
+  true
 }
 
-fn never_meet(a: Route, b: Route) -> Bool {
-  every tick in 0..tick_count { are_apart(a[tick], b[tick]) }
+spec fn never_meet(a: Route, b: Route) -> Bool {
+  every tick in 0..tick_count { are_apart(a.pose(tick), b.pose(tick)) }
 }
 
 // Every horse gets home, at least a tick after each one that's meant to beat it.
@@ -54,7 +64,12 @@ fn finishes_in_order(routes: [Route], order: Order) -> Bool {
 }
 
 fn beats(first: Route, second: Route) -> Bool {
-  every tick in 0..tick_count {
+  tested claim result == every tick in 0..tick_count {
     not is_home(second, tick) or (tick > 0 and is_home(first, tick - 1))
   }
+
+  every tick in post_in_reach..tick_count { not is_home(second, tick) or is_home(first, tick - 1) }
 }
+
+// The first tick at which the post is inside the window.
+const post_in_reach = track.winning_tick - (track.max_offset - track.winning_offset) / track.pace

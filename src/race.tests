@@ -2,10 +2,10 @@ import ./track { Offset, Pose }
 
 // Each horse holds one offset for the whole race.
 fn holding(offsets: [Offset]) -> List<Route> {
-  List.filled_by(
-    offsets.size,
-    horse => [Pose { lane: 4 * horse, offset: offsets[horse] }; tick_count],
-  )
+  List.filled_by(offsets.size, horse => Route.parked(Pose {
+    lane: 4 * horse,
+    offset: offsets[horse],
+  }))
 }
 
 test "a plan is accepted only for the order that it finishes in" {
@@ -21,9 +21,9 @@ test "reaching the post on the same tick is a dead heat" {
 }
 
 test "a missing horse or an undrivable route is refused" {
-  var routes = holding([50]), jumping = [Pose { lane: 8, offset: 30 }; tick_count]
+  var routes = holding([50]), jumping = Route.parked(Pose { lane: 8, offset: 30 })
   expect Race.accept(Order { horses: [0, 1] }, [], routes) is none
-  jumping[100].offset = 35
+  jumping.offsets[100] = 35
   routes.push(jumping)
   expect Race.accept(Order { horses: [0, 1] }, [], routes) is none
 }
@@ -36,11 +36,11 @@ test "a plan is refused if it lacks one of its moments" {
 
 test "a plan is refused if two carriages share a corner at one tick" {
   var routes = holding([50, 39])
-  routes[1] = [Pose { lane: 3, offset: 39 }; tick_count]
+  routes[1] = Route.parked(Pose { lane: 3, offset: 39 })
   expect Race.accept(Order { horses: [0, 1] }, [], routes) is not none
 
   // It gains a cell, holds it for a tick and gives it back, so the route is still drivable.
   from = each(10, 150, tick_count - 2)
-  for tick in from..from + 2 { routes[1][tick].offset = 40 }
-  expect is_drivable(routes[1]) and Race.accept(Order { horses: [0, 1] }, [], routes) is none
+  for tick in from..from + 2 { routes[1].offsets[tick] = 40 }
+  expect routes[1].can_be_driven() and Race.accept(Order { horses: [0, 1] }, [], routes) is none
 }

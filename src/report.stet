@@ -46,7 +46,7 @@ pub fn motor_schedule(race: Race) -> Text {
   var text = "tick,horse,lane,position,speed"
   for tick in 0..tick_count {
     for horse, route in race.routes {
-      text.add("\n{tick},{field.number(horse)},{route[tick].lane}")
+      text.add("\n{tick},{field.number(horse)},{route.pose(tick).lane}")
       text.add(",{track.position(route, tick)},{track.speed(route, tick)}")
     }
   }

@@ -1,5 +1,6 @@
 // The reservation table for one leg, which has a bit for each offset in each lane at each tick. The
 // bit is set while there's room for a carriage there.
+import cpu/simd512
 import ./cells { Cells }
 import ./path { Leg, Path, Step, max_leg_ticks, never_meet }
 import ./track { Lane, carriage_lanes, last_lane, max_horses, max_offset, min_offset }
@@ -57,6 +58,7 @@ pub simd fn Table.reserve(edit self, path: Path) -> Bool {
     identical(self, old self)
   }
 
+  simd512.enable()
   for earlier in 0..@count {
     if not path.avoids(@paths[earlier]) { return false }
   }

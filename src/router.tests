@@ -32,6 +32,15 @@ fn whole_route(found: Path, leg: Leg) -> [Pose; tick_count] {
   route
 }
 
+fn is_drivable(poses: [Pose; tick_count]) -> Bool {
+  var route = track.Route.parked(poses[0])
+  for tick, pose in poses {
+    (route.lanes[tick], route.offsets[tick]) = (u8(pose.lane), u8(pose.offset))
+  }
+
+  route.can_be_driven()
+}
+
 test "on an empty floor, a drivable wish is followed exactly" {
   expect find_within(Table.new(), staying(4, 20)) == Path.parked(4, 20)
 }
@@ -99,7 +108,7 @@ test "it finds a route exactly when the plain search does" {
     found = find_within(table, part)
     expect (found is not none) == offsets.has(offset)
     if found.map(way => whole_route(way, longest)) is some(route) {
-      expect route[0] == start and route[goal].offset == offset and track.is_drivable(route)
+      expect route[0] == start and route[goal].offset == offset and is_drivable(route)
       expect route.all(pose => others.all(other => track.are_apart(pose, other)))
     }
   }

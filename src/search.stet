@@ -11,7 +11,7 @@ import ./path { Path }
 import ./reservations { Table }
 import ./router { Router }
 import ./script
-import ./track { Horse, Pose, Route, max_horses, tick_count, window_cells }
+import ./track { Horse, Route, max_horses, window_cells }
 
 // How hard it tries at a leg before it starts the race again.
 const scripts_per_leg = 24
@@ -61,7 +61,7 @@ pub fn Search.routes(edit self, dramas: [Drama]) -> edit [Route]? {
   @sheet = sheet
   for start in 0..@max_starts {
     if start == @attempts.size {
-      routes = script.at_the_gate(@order.horses.size).map(pose => [pose; tick_count])
+      routes = script.at_the_gate(@order.horses.size).map(pose => Route.parked(pose))
       @attempts.push(Attempt { routes, dice: [random.stream(@seed, start)] })
     }
 
@@ -116,7 +116,7 @@ fn Desk.route_leg(
   edit rng: Rng,
 ) -> Bool {
   leg = cues.leg(number)
-  starts = routes.map(route => route[leg.from])
+  starts = routes.map(route => route.pose(leg.from))
   if script.is_hopeless(number, cued, starts) { return false }
 
   for _ in 0..scripts_per_leg {
@@ -125,9 +125,7 @@ fn Desk.route_leg(
     rng.shuffle(edit priority)
     if not @reserve_all(edit priority) { continue }
 
-    for at, horse in priority {
-      for tick in leg.from..=leg.to { routes[horse][tick] = @table.paths[at].pose(tick - leg.from) }
-    }
+    for at, horse in priority { @table.paths[at].copy_to(edit routes[horse], leg) }
 
     return true
   }

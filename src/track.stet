@@ -2,6 +2,7 @@
 //
 // The floor under the turf is a grid, with lanes across it and cells along it. The field always
 // runs inside a window of 64 cells that travels down the track, so one lane at one tick is one u64.
+import masks
 
 pub const lane_count = 16
 pub const window_cells = 64
@@ -45,7 +46,15 @@ pub type OffsetByte = u8 where min_offset <= it <= max_offset
 pub data Pose { lane: Lane, offset: Offset }
 
 // Where one carriage is at each tick.
-pub type Route = [Pose; tick_count]
+pub data Route { lanes: [LaneByte; tick_count], offsets: [OffsetByte; tick_count] }
+
+pub inline fn Route.parked(pose: Pose) -> Route {
+  Route { lanes: [LaneByte(pose.lane); tick_count], offsets: [OffsetByte(pose.offset); tick_count] }
+}
+
+pub inline fn Route.pose(self, tick: Tick) -> Pose {
+  Pose { lane: @lanes[tick], offset: @offsets[tick] }
+}
 
 // How far down the track the window has traveled.
 pub fn window_start(tick: Tick) -> Int {
@@ -53,7 +62,7 @@ pub fn window_start(tick: Tick) -> Int {
 }
 
 // The cell of the track that holds the horse's nose.
-pub fn position(route: Route, tick: Tick) -> Int { window_start(tick) + route[tick].offset }
+pub fn position(route: Route, tick: Tick) -> Int { window_start(tick) + route.offsets[tick] }
 
 pub fn is_home(route: Route, tick: Tick) -> Bool { position(route, tick) >= post }
 
@@ -73,8 +82,28 @@ pub fn speed(route: Route, tick: Tick) -> Int {
 pub fn steering(tick: Tick) -> Int { tick % 2 }
 
 // Whether the motors can follow a route.
-pub fn is_drivable(route: Route) -> Bool {
+pub spec fn is_drivable(route: Route) -> Bool {
   every tick in 1..tick_count { can_reach(route, tick) }
+}
+
+// The same, with most of the ticks judged side by side.
+pub simd fn Route.can_be_driven(self) -> Bool {
+  tested claim result == is_drivable(self)
+
+  // Once the window holds its pace, the offsets alone say how the speed changes. Each block starts
+  // on an even tick, and the last overlaps the one before it.
+  var faults: u32 = 0
+  for block in 0..tick_count / 32 {
+    first = min(pace + 1 + 32 * block, tick_count - 32)
+    faults |= masks.bitmask_x32(k => {
+      tick = first + k
+      (distance(@offsets[tick], @offsets[tick - 1]) > 1)
+        | (distance(@offsets[tick] + @offsets[tick - 2], 2 * @offsets[tick - 1]) > 1)
+        | (distance(@lanes[tick], @lanes[tick - 1]) > u8(k % 2))
+    })
+  }
+
+  faults == 0 and every tick in 1..pace + 1 { can_reach(self, tick) }
 }
 
 fn can_reach(route: Route, tick: Tick) -> Bool {
@@ -82,8 +111,8 @@ fn can_reach(route: Route, tick: Tick) -> Bool {
 
   speed(route, tick) > 0
     and (speed(route, tick) - speed(route, tick - 1)).abs() <= 1
-    and (route[tick].offset - route[tick - 1].offset).abs() <= 1
-    and (route[tick].lane - route[tick - 1].lane).abs() <= steering(tick)
+    and (route.pose(tick).offset - route.pose(tick - 1).offset).abs() <= 1
+    and (route.pose(tick).lane - route.pose(tick - 1).lane).abs() <= steering(tick)
 }
 
 pub fn Pose.reserves(self, lane: Int, cell: Int) -> Bool {
@@ -94,12 +123,37 @@ pub fn are_apart(a: Pose, b: Pose) -> Bool {
   (a.lane - b.lane).abs() >= carriage_lanes or (a.offset - b.offset).abs() >= reserved_cells
 }
 
-// Nonzero unless the two poses are apart. It has no branches, so a loop of these is vectorized.
-pub inline fn clash(lane: u8, offset: u8, other_lane: u8, other_offset: u8) -> u8 {
-  across = max(lane, other_lane) - min(lane, other_lane)
-  along = max(offset, other_offset) - min(offset, other_offset)
-  u8((across < carriage_lanes) & (along < reserved_cells))
+// The same for each pose in two rows, which are judged side by side.
+pub inline fn are_rows_apart(
+  lanes: [LaneByte],
+  offsets: [OffsetByte],
+  other_lanes: [LaneByte],
+  other_offsets: [OffsetByte],
+) -> Bool {
+  require offsets.size == lanes.size,
+    other_lanes.size == lanes.size,
+    other_offsets.size == lanes.size
+  require lanes.size % 32 == 0
+  tested claim result == every at in 0..lanes.size {
+    are_apart(
+      Pose { lane: lanes[at], offset: offsets[at] },
+      Pose { lane: other_lanes[at], offset: other_offsets[at] },
+    )
+  }
+
+  var clashes: u32 = 0
+  for block in 0..lanes.size / 32 {
+    clashes |= masks.bitmask_x32(k => {
+      at = 32 * block + k
+      (distance(lanes[at], other_lanes[at]) < carriage_lanes)
+        & (distance(offsets[at], other_offsets[at]) < reserved_cells)
+    })
+  }
+
+  clashes == 0
 }
+
+inline fn distance(a: u8, b: u8) -> u8 { max(a, b) - min(a, b) }
 
 // Two carriages are apart exactly when there's no space that both reserve.
 pub proof fn apart_means_no_shared_space(a: Pose, b: Pose, lane: Int, cell: Int) {
@@ -113,11 +167,17 @@ pub proof fn apart_means_no_shared_space(a: Pose, b: Pose, lane: Int, cell: Int)
 // hundredth of the way, they're in different lanes or have a whole cell between them.
 pub proof fn no_touch_between_ticks(a: Route, b: Route, tick: Tick, percent: Int) {
   require is_drivable(a), is_drivable(b), tick > 0, 0 <= percent <= 100
-  require are_apart(a[tick - 1], b[tick - 1]), are_apart(a[tick], b[tick])
-  claim gap(a[tick - 1].lane - b[tick - 1].lane, a[tick].lane - b[tick].lane, percent)
-      >= 100 * carriage_lanes
-    or gap(a[tick - 1].offset - b[tick - 1].offset, a[tick].offset - b[tick].offset, percent)
-      >= 100 * (horse_length + 1)
+  require are_apart(a.pose(tick - 1), b.pose(tick - 1)), are_apart(a.pose(tick), b.pose(tick))
+  claim gap(
+    a.pose(tick - 1).lane - b.pose(tick - 1).lane,
+    a.pose(tick).lane - b.pose(tick).lane,
+    percent,
+  ) >= 100 * carriage_lanes
+    or gap(
+      a.pose(tick - 1).offset - b.pose(tick - 1).offset,
+      a.pose(tick).offset - b.pose(tick).offset,
+      percent,
+    ) >= 100 * (horse_length + 1)
 }
 
 // The size, in hundredths, of a difference that's part of the way from one value to another.
