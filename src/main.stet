@@ -79,9 +79,9 @@ fn main() -> u8 {
 
       Console.print(report.result(race))
     }
-    :highlights => Console.print(report.highlights(race, look) + report.result(race))
+    :highlights => report.highlights(race, look, bytes => Stdout.write(bytes))
     :commentary => Console.print("{report.transcript(race)}\n{report.result(race)}")
-    :motors => Console.print(report.motor_schedule(race))
+    :motors => report.motor_schedule(race, bytes => Stdout.write(bytes))
   }
 
   0

@@ -1,10 +1,11 @@
 // Draws one tick of a race as text. A column is one cell of the track and a row is one lane, so the
 // horse that looks ahead is the one that is.
-import ./commentary { Caption }
+import masks
 import ./drama { stumble_ticks }
 import ./field
 import ./race { Race }
-import ./track { Horse, Tick, lane_count, post }
+import ./sheet { Sheet }
+import ./track { Horse, Pose, Tick, lane_count, post, tick_count }
 
 // The camera follows the window, and sees a little way in front of it.
 pub const columns = track.window_cells + 12
@@ -15,13 +16,38 @@ pub const rows = lane_count + 4
 pub data Look { has_color: Bool = false, shows_underside: Bool = false }
 
 // A terminal's code for a color.
-type Color = Int
+type Color = u8
 const plain: Color = 39
 const green: Color = 32
 const silks: [Color; track.max_horses] = [91, 96, 93, 95, 94, 33, 36, 35]
 
-data Spot { symbol: u8 = ' ', color: Color = plain }
-type Row = [Spot; columns]
+// A row is rounded up to whole vectors, and what's past its columns is never shown.
+const row_size = 80
+type Row = [u8; row_size]
+
+// The scenery is drawn as the program is built, in strips as long as the track.
+const strip_size = track.pace * tick_count + row_size
+type Strip = [u8; strip_size]
+
+const turf: List<Strip> = List.filled_by(lane_count, lane => ground(lane, has_grass: true))
+const bare_floor = [ground(0, has_grass: false), ground(1, has_grass: false)]
+const rail = strip_of(cell => if cell == post { 'O' } else if cell % 16 == 0 { '+' } else { '=' })
+
+fn ground(lane: Int, has_grass: Bool) -> Strip {
+  strip_of(cell => {
+    if cell == post {
+      return if lane % 2 == 0 { '#' } else { ':' }
+    }
+
+    if has_grass and (cell + 17 * lane * lane) % (59 + lane) == 0 { '"' } else { ' ' }
+  })
+}
+
+fn strip_of(symbol_at: fn(Int) -> u8) -> Strip {
+  var strip = [u8(0); strip_size]
+  for cell in 0..strip_size { strip[cell] = symbol_at(cell) }
+  strip
+}
 
 // A horse's three rows, with N for its number. The last column is its nose.
 table Posture | top: Str   | middle: Str | legs: Str {
@@ -35,95 +61,152 @@ table Posture | top: Str   | middle: Str | legs: Str {
 
 const gallop: [Posture; 4] = [:stretched, :landing, :gathered, :pushing]
 const cells_per_posture = 5
+
+// Each posture's rows, at a size that can be copied in one move.
+const sprites: List<[[u8; track.horse_length]; 3]> = Posture.all.map(shape => {
+  var sprite = [[u8(0); track.horse_length]; 3]
+  for across, line in [shape.top, shape.middle, shape.legs] { sprite[across].copy_from(line) }
+  sprite
+})
+
+// All that a carriage reserves: its clearance, its magnet, and room for an arrow for each step of
+// speed.
+const carriage = ["...o======o", "...|  (N) |", "...|      |", "...o======o"]
+
+// How far behind its nose the N is, in a horse's second row and in a carriage's.
+const horse_number_at = 4
+const carriage_number_at = 3
+const arrows_at = 5
+
 const progress_cells = 40
+const progress_bar = ">".repeat(progress_cells) + ".".repeat(progress_cells)
 
-// Returns `rows` lines, each at most `columns` wide.
-pub fn frame(race: Race, tick: Tick, caption: Caption, look: Look) -> List<Text> {
+// Adds `rows` lines, each at most `columns` wide. The caption's words are on the last. A live frame
+// also erases what the frame before it left at the end of each line.
+pub simd fn draw(edit page: Sheet, race: Race, tick: Tick, words: Str, look: Look, is_live: Bool) {
   camera = track.window_start(tick)
-  var lanes = List.filled_by(lane_count, lane => ground(lane, camera, look))
-  for horse, route in race.routes {
-    sprite = if look.shows_underside {
-      carriage(track.speed(route, tick))
-    } else {
-      posture(race, horse, tick).sprite()
-    }
+  var lanes = [[u8(0); row_size]; lane_count]
+  for lane in 0..lane_count {
+    strip = if look.shows_underside { bare_floor[lane % 2] } else { turf[lane] }
+    lanes[lane].copy_from(strip[camera..camera + row_size])
+  }
 
-    for across, line in sprite {
-      stamp(edit lanes[route.pose(tick).lane + across], line, route.pose(tick).offset, horse)
+  for horse in 0..race.routes.size {
+    if look.shows_underside {
+      stamp_carriage(edit lanes, race, horse, tick)
+    } else {
+      stamp_horse(edit lanes, race, horse, tick)
     }
   }
 
-  var lines: List<Text> = [heading(race, tick), rail(camera)]
-  for lane in lanes { lines.push(painted(lane, look)) }
-  lines + [rail(camera), caption.words()]
+  (ending, ending_size) = if is_live { (erasing_newline, 4) } else { (bare_newline, 1) }
+  add_heading(edit page, race, tick)
+  page.add_first(ending, ending_size)
+  page.add_first(rail[camera..camera + row_size], columns)
+  page.add_first(ending, ending_size)
+  for lane in 0..lane_count {
+    if look.has_color {
+      paint(edit page, lanes[lane][..width(lanes[lane])], silks_in(race, tick, lane))
+    } else {
+      page.add_first(lanes[lane], width(lanes[lane]))
+    }
+
+    page.add_first(ending, ending_size)
+  }
+
+  page.add_first(rail[camera..camera + row_size], columns)
+  page.add_first(ending, ending_size)
+  page.add(words)
+  page.add_first(ending, ending_size)
 }
 
+const erasing_newline: [u8; 4] = [0x1b, '[', 'K', '\n']
+const bare_newline: [u8; 4] = ['\n', 0, 0, 0]
+
 // The legs are geared to the wheels, so they move faster when the horse does.
-fn posture(race: Race, horse: Horse, tick: Tick) -> Posture {
+inline fn posture(race: Race, horse: Horse, tick: Tick) -> Posture {
   route = race.routes[horse]
   if track.speed(route, tick) == 0 { return :standing }
-  if race.dramas.has(:stumble(horse)) and 0 < tick - drama.stumble_start(horse) <= stumble_ticks {
+  if 0 < tick - drama.stumble_start(horse) <= stumble_ticks and race.dramas.has(:stumble(horse)) {
     return :stumbling
   }
 
   gallop[track.position(route, tick) / cells_per_posture % gallop.size]
 }
 
-fn Posture.sprite(self) -> List<Text> { [@top, @middle, @legs] }
-
-// All that a carriage reserves: its clearance, its magnet, and an arrow for each step of speed.
-fn carriage(speed: Size) -> List<Text> {
-  ["...o======o", "...|  (N) |", "...| {">".repeat(speed).pad_end(4)} |", "...o======o"]
+inline fn stamp_horse(edit lanes: [Row; lane_count], race: Race, horse: Horse, tick: Tick) {
+  Pose { lane, offset } = race.routes[horse].pose(tick)
+  sprite = sprites[Int(posture(race, horse, tick))]
+  for across in 0..3 { stamp(edit lanes[lane + across], sprite[across], offset) }
+  lanes[lane + 1][offset - horse_number_at] = digit(horse)
 }
 
-fn stamp(edit row: Row, line: Str, nose: Int, horse: Horse) {
-  for at, symbol in line.bytes {
-    shown = if symbol == 'N' { u8('0') + u8(field.number(horse)) } else { symbol }
-    row[nose + 1 - line.size + at] = Spot { symbol: shown, color: silks[horse] }
-  }
+fn stamp_carriage(edit lanes: [Row; lane_count], race: Race, horse: Horse, tick: Tick) {
+  Pose { lane, offset } = race.routes[horse].pose(tick)
+  for across, line in carriage { stamp(edit lanes[lane + across], line, offset) }
+  lanes[lane + 1][offset - carriage_number_at] = digit(horse)
+  lanes[lane + 2][offset - arrows_at..][..track.speed(race.routes[horse], tick)].fill('>')
 }
 
-fn ground(lane: Int, camera: Int, look: Look) -> Row {
-  var row = [Spot {}; columns]
-  for column in 0..columns {
-    cell = camera + column
-    if cell == post {
-      row[column] = Spot { symbol: if lane % 2 == 0 { '#' } else { ':' } }
-    } else if not look.shows_underside and (cell + 17 * lane * lane) % (59 + lane) == 0 {
-      row[column] = Spot { symbol: '"', color: green }
-    }
-  }
-
-  row
+inline fn stamp(edit row: Row, line: [u8], nose: Int) {
+  row[nose + 1 - line.size..nose + 1].copy_from(line)
 }
 
-fn rail(camera: Int) -> Text {
-  var text = ""
-  for cell in camera..camera + columns {
-    text.push(if cell == post { 'O' } else if cell % 16 == 0 { '+' } else { '=' })
-  }
+inline fn digit(horse: Horse) -> u8 { u8('0') + u8(field.number(horse)) }
 
-  text
+// The columns up to the last that isn't blank.
+inline fn width(row: Row) -> Int {
+  split = columns - 64
+  right = masks.bitmask_x64(k => row[split + k] != ' ')
+  left = masks.bitmask_x16(k => row[k] != ' ')
+  if right != 0 { split + right.bit_width() } else { left.bit_width() }
 }
 
 // The bar shows how much of the way to the post the leader has come.
-fn heading(race: Race, tick: Tick) -> Text {
-  front = track.position(race.routes[track.running_order(race.routes, tick)[0]], tick)
+inline fn add_heading(edit page: Sheet, race: Race, tick: Tick) {
   start = track.position(race.routes[0], 0)
-  done = (min(front, post) - start) * progress_cells / (post - start)
-  "MINIATURE DERBY   [{">".repeat(done).pad_end(progress_cells, '.')}]   tick {tick}"
+  var front = start
+  for route in race.routes { front = max(front, track.position(route, tick)) }
+  left = progress_cells - (min(front, post) - start) * progress_cells / (post - start)
+  page.add("MINIATURE DERBY   [")
+  page.add(progress_bar.bytes[left..left + progress_cells])
+  page.add("]   tick ")
+  page.add_number(tick)
 }
 
-fn painted(row: Row, look: Look) -> Text {
-  var text = "", color = plain
-  for spot in row {
-    if look.has_color and spot.symbol != ' ' and spot.color != color {
-      color = spot.color
-      text.add("\u{1b}[{color}m")
+// The color of the horse whose carriage is under each column of a lane, if there is one.
+fn silks_in(race: Race, tick: Tick, lane: Int) -> [Color; row_size] {
+  var colors = [plain; row_size]
+  for horse, route in race.routes {
+    pose = route.pose(tick)
+    if pose.reserves(lane, pose.offset) {
+      colors[pose.offset + 1 - track.reserved_cells..pose.offset + 1].fill(silks[horse])
     }
-
-    text.push(spot.symbol)
   }
 
-  text.trim_end() + if color == plain { "" } else { "\u{1b}[{plain}m" }
+  colors
+}
+
+fn paint(edit page: Sheet, symbols: [u8], colors: [Color; row_size]) {
+  var current = plain
+  for column, symbol in symbols {
+    color = match symbol {
+      ' ' => current
+      '"' => green
+      '#' | ':' => plain
+      else => colors[column]
+    }
+
+    if color != current { add_color(edit page, color) }
+    current = color
+    page.add([symbol])
+  }
+
+  if current != plain { add_color(edit page, plain) }
+}
+
+fn add_color(edit page: Sheet, color: Color) {
+  page.add("\u{1b}[")
+  page.add_number(color)
+  page.add("m")
 }

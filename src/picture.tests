@@ -1,9 +1,44 @@
+import ./commentary { Caption }
 import ./field { Order }
+import ./plain_picture
 import ./planner
 
 fn full_race() -> Race {
   order = Order { horses: [6, 4, 0, 7, 2, 1, 5, 3] }
   (planner.plan(3, order, [:stumble(0), :duel(4, 6), :late_charge(6)]) else panic("no plan")).race
+}
+
+fn written(fill: fn(edit Sheet)) -> Text {
+  var page = Sheet.new(), text = ""
+  fill(edit page)
+  page.flush(bytes => text.add(bytes.utf8() else panic("not text")))
+  text
+}
+
+fn frame(race: Race, tick: Tick, caption: Caption, look: Look) -> List<Text> {
+  text = written((edit page) => draw(edit page, race, tick, caption.words(), look, is_live: false))
+  text.lines().map(line => copy line)
+}
+
+test "every frame is drawn as the plain version draws it" {
+  race = full_race()
+  look = Look { has_color: each(false, true), shows_underside: each(false, true) }
+  for tick, caption in commentary.captions(race) {
+    lines = plain_picture.frame(race, tick, caption, look)
+    expect frame(race, tick, caption, look) == lines
+    expect written((edit page) => draw(edit page, race, tick, caption.words(), look, is_live: true))
+      == lines.map(line => "{line}\u{1b}[K\n").join("")
+  }
+}
+
+test "a row's width is up to its last mark, wherever that is" {
+  var row = [u8(' '); row_size]
+  row[columns..].fill('"')
+  expect width(row) == 0
+  for column in 0..columns {
+    row[column] = '>'
+    expect width(row) == column + 1
+  }
 }
 
 test "every frame fits, and shows each horse's nose and number where its carriage is" {
@@ -40,8 +75,6 @@ test "a horse stands at the gate, gallops, and stumbles only while it's slowing 
 }
 
 test "a colored line ends in the plain color" {
-  var row = [Spot {}; columns]
-  stamp(edit row, "N>", 2, 0)
-  expect painted(row, Look { has_color: true }) == " \u{1b}[91m1>\u{1b}[39m"
-  expect painted(row, Look {}) == " 1>"
+  expect written((edit page) => paint(edit page, " 1>", [silks[0]; row_size]))
+    == " \u{1b}[91m1>\u{1b}[39m"
 }

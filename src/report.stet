@@ -1,9 +1,11 @@
 // The plain text that's printed about a race.
+import hint
 import ./commentary
 import ./field
 import ./picture { Look }
 import ./planner { Dropped }
 import ./race { Race }
+import ./sheet { Sheet }
 import ./track { tick_count }
 
 // Each call on a line of its own, after the tick at which it's made.
@@ -13,16 +15,20 @@ pub fn transcript(race: Race) -> Text {
   calls.map(caption => "{"{caption.since}".pad_start(3)}  {caption.words()}").join("\n")
 }
 
-// A frame for each call that the commentator makes.
-pub fn highlights(race: Race, look: Look) -> Text {
-  var text = ""
+// A frame for each call that the commentator makes, and then the result.
+pub fn highlights(race: Race, look: Look, write: fn([u8])) {
+  hint.no_inline()
+  var page = Sheet.new()
   for tick, caption in commentary.captions(race) {
-    if caption.since == tick {
-      text.add("{picture.frame(race, tick, caption, look).join("\n")}\n\n")
-    }
+    if caption.since != tick { continue }
+
+    picture.draw(edit page, race, tick, caption.words(), look, is_live: false)
+    page.add("\n")
+    page.make_room(write)
   }
 
-  text
+  page.add("{result(race)}\n")
+  page.flush(write)
 }
 
 pub fn result(race: Race) -> Text {
@@ -42,14 +48,21 @@ pub fn dropped(moment: Dropped) -> Text {
 }
 
 // What each motor does at each tick, as CSV.
-pub fn motor_schedule(race: Race) -> Text {
-  var text = "tick,horse,lane,position,speed"
+pub fn motor_schedule(race: Race, write: fn([u8])) {
+  hint.no_inline()
+  var page = Sheet.new()
+  page.add("tick,horse,lane,position,speed\n")
   for tick in 0..tick_count {
     for horse, route in race.routes {
-      text.add("\n{tick},{field.number(horse)},{route.pose(tick).lane}")
-      text.add(",{track.position(route, tick)},{track.speed(route, tick)}")
+      page.add_field(tick, ',')
+      page.add_field(field.number(horse), ',')
+      page.add_field(route.lanes[tick], ',')
+      page.add_field(track.position(route, tick), ',')
+      page.add_field(track.speed(route, tick), '\n')
     }
+
+    page.make_room(write)
   }
 
-  text
+  page.flush(write)
 }

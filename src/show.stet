@@ -1,9 +1,11 @@
 // Plays a race on the terminal. Each frame is drawn over the last, and no terminal mode is changed,
 // so Ctrl-C leaves nothing to restore.
+import hint
 import io
 import ./commentary
 import ./picture { Look }
 import ./race { Race }
+import ./sheet { Sheet }
 import ./track { winning_tick }
 
 // The picture freezes for this many ticks at the gate, and for the photo at the post.
@@ -19,16 +21,27 @@ pub fn fits_terminal() -> Bool {
   }
 }
 
-pub fn play(race: Race, look: Look, tick_time: Duration) {
-  for tick, caption in commentary.captions(race) {
-    var text: Text = if tick == 0 { "" } else { "\r\u{1b}[{picture.rows}A" }
-    for line in picture.frame(race, tick, caption, look) { text.add("{line}\u{1b}[K\n") }
-    io.write_stdout(text)
-    if tick_time == 0s { continue }
+const back_to_top = "\r\u{1b}[{picture.rows}A"
 
+// With no time between ticks, it writes many frames at once.
+pub fn play(race: Race, look: Look, tick_time: Duration) {
+  hint.no_inline()
+  var page = Sheet.new(), words = ""
+  for tick, caption in commentary.captions(race) {
+    if caption.since == tick { words = caption.words() }
+    if tick > 0 { page.add(back_to_top) }
+    picture.draw(edit page, race, tick, words, look, is_live: true)
+    if tick_time == 0s {
+      page.make_room(bytes => io.write_stdout(bytes))
+      continue
+    }
+
+    page.flush(bytes => io.write_stdout(bytes))
     is_held = tick == 0 or tick == winning_tick
 
     // `tasks.sleep` would bring in the runtime for tasks, which takes twice as long to start.
     if Timer.sleep(if is_held { tick_time * held_ticks } else { tick_time }) is not :woke { return }
   }
+
+  page.flush(bytes => io.write_stdout(bytes))
 }
