@@ -32,11 +32,12 @@ pub fn captions(race: Race) -> List<Caption> {
 
   var shown = List<Caption>(), caption = Caption { call: :at_the_gate, since: 0 }
   var last_named: Horse? = none
+  shown.reserve(tick_count)
   for tick in 0..tick_count {
     invariant shown.size == tick
 
     caption = next_caption(race, tick, caption, last_named)
-    if caption.call.leaders() is [leader] { last_named = leader }
+    if caption.call.front_runners() is some((first, last)) and first == last { last_named = first }
     shown.push(caption)
   }
 
@@ -50,28 +51,41 @@ fn next_caption(race: Race, tick: Tick, caption: Caption, last_named: Horse?) ->
     return Caption { call, since: tick }
   }
 
-  state = state_of_race(race.routes, tick, last_named)
-  keeps = is_fresh(caption, state, race.routes, tick)
+  keeps = is_fresh(caption, race.routes, tick, last_named)
   if keeps and names_real_leaders(caption.call, race.routes, tick) { return caption }
 
-  Caption { call: state, since: tick }
+  Caption { call: state_of_race(race.routes, tick, last_named), since: tick }
 }
 
-// Whether a caption is still worth showing, when `state` could replace it.
-fn is_fresh(caption: Caption, state: Call, routes: [Route], tick: Tick) -> Bool {
+// Whether a caption is still worth showing, when the state of the race could replace it.
+fn is_fresh(caption: Caption, routes: [Route], tick: Tick, last_named: Horse?) -> Bool {
   if caption.call is :wins(_, _) { return true }
-  if caption.call is :neck_and_neck(_, _) | :bunched and lead(routes, tick) >= half_length {
+  if caption.call is :neck_and_neck(_, _) | :bunched and front(routes, tick).lead >= half_length {
     return false
   }
 
-  has_changed = state is not :holds_lead(_) and state != caption.call
-  tick - caption.since < if has_changed { min_ticks } else { max_ticks }
+  age = tick - caption.since
+  if age < min_ticks { return true }
+
+  state = state_of_race(routes, tick, last_named)
+  age < max_ticks and (state is :holds_lead(_) or state == caption.call)
 }
 
-// The cells between the first horse and the second.
-fn lead(routes: [Route], tick: Tick) -> Int {
-  running = track.running_order(routes, tick)
-  position(routes[running[0]], tick) - position(routes[running[1]], tick)
+// The first two horses, and the cells between them. Those that are level go by their numbers.
+data Front { first: Horse, second: Horse, lead: Int }
+
+fn front(routes: [Route], tick: Tick) -> Front {
+  var first: Horse = 0, second: Horse = 0, best = 0, next_best = 0
+  for horse, route in routes {
+    offset = Int(route.offsets[tick])
+    if offset > best {
+      (first, best, second, next_best) = (horse, offset, first, best)
+    } else if offset > next_best {
+      (second, next_best) = (horse, offset)
+    }
+  }
+
+  Front { first, second, lead: best - next_best }
 }
 
 // The start, the finish or a dramatic moment, if one happens at this tick.
@@ -102,16 +116,15 @@ fn news(race: Race, tick: Tick) -> Call? {
 fn state_of_race(routes: [Route], tick: Tick, last_named: Horse?) -> Call {
   claim is_honest(result, routes, tick)
 
-  running = track.running_order(routes, tick)
-  first = running[0]
+  Front { first, second, lead } = front(routes, tick)
   if names_real_leaders(:holds_lead(first), routes, tick) {
     if last_named == first { return :holds_lead(first) }
 
     // A lead of one cell is often gone before anyone could read about it.
-    if lead(routes, tick) > 1 { return :takes_lead(first) }
+    if lead > 1 { return :takes_lead(first) }
   }
 
-  pair = Call.neck_and_neck(min(first, running[1]), max(first, running[1]))
+  pair = Call.neck_and_neck(min(first, second), max(first, second))
   if names_real_leaders(pair, routes, tick) { pair } else { :bunched }
 }
 
@@ -127,17 +140,30 @@ spec fn is_honest(call: Call, routes: [Route], tick: Tick) -> Bool {
 }
 
 fn names_real_leaders(call: Call, routes: [Route], tick: Tick) -> Bool {
-  claim result == is_honest(call, routes, tick)
+  tested claim result == is_honest(call, routes, tick)
 
-  leaders = call.leaders()
+  (first, last) = call.front_runners() else return true
+  slower = min(routes[first].offsets[tick], routes[last].offsets[tick])
   every rival in 0..routes.size {
-    leaders.has(Horse(rival))
-      or leaders.all(leader => position(routes[leader], tick) > position(routes[rival], tick))
+    rival == first or rival == last or routes[rival].offsets[tick] < slower
+  }
+}
+
+// The first and the last of the call's leaders, which are the same horse if it has only one.
+inline fn Call.front_runners(self) -> (Horse, Horse)? {
+  match self {
+    :takes_lead(horse)
+      | :holds_lead(horse)
+      | :flies_out(horse)
+      | :goes_clear(horse)
+      | :wins(horse, _) => (horse, horse)
+    :neck_and_neck(a, b) | :duel(a, b) => (a, b)
+    :at_the_gate | :off | :bunched | :stumbles(_) | :charges(_) => none
   }
 }
 
 // The horses that the call's words put in the lead.
-fn Call.leaders(self) -> List<Horse> {
+spec fn Call.leaders(self) -> [Horse] {
   match self {
     :takes_lead(horse)
       | :holds_lead(horse)

@@ -99,7 +99,7 @@ fn rail(camera: Int) -> Text {
 
 // The bar shows how much of the way to the post the leader has come.
 fn heading(race: Race, tick: Tick) -> Text {
-  front = track.position(race.routes[track.running_order(race.routes, tick)[0]], tick)
+  front = race.routes.map(route => track.position(route, tick)).max() else panic("no horses")
   start = track.position(race.routes[0], 0)
   done = (min(front, post) - start) * progress_cells / (post - start)
   "MINIATURE DERBY   [{">".repeat(done).pad_end(progress_cells, '.')}]   tick {tick}"

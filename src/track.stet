@@ -66,13 +66,6 @@ pub fn position(route: Route, tick: Tick) -> Int { window_start(tick) + route.of
 
 pub fn is_home(route: Route, tick: Tick) -> Bool { position(route, tick) >= post }
 
-// The horses from first to last. Those that are level are in order of their numbers.
-pub fn running_order(routes: [Route], tick: Tick) -> List<Horse> {
-  List
-    .filled_by(routes.size, horse => Horse(horse))
-    .sorted_by(horse => -position(routes[horse], tick))
-}
-
 // The cells covered since the tick before.
 pub fn speed(route: Route, tick: Tick) -> Int {
   if tick == 0 { 0 } else { position(route, tick) - position(route, tick - 1) }
