@@ -1,14 +1,8 @@
 // What a script asks of one carriage in one leg.
 import ./cells { Cells }
+import ./moves { Drifts, any_drift, easing, gaining, steady }
 import ./path { Leg, Path, Step, max_leg_ticks, row_size }
 import ./track { Lane, LaneByte, Offset, OffsetByte, Pose, Tick, pace }
-
-// A set of drifts, with a bit for each. A drift is a carriage's speed, less the window's.
-pub type Drifts = u8 where it <= 7
-pub const easing: Drifts = 1
-pub const steady: Drifts = 2
-pub const gaining: Drifts = 4
-pub const any_drift: Drifts = 7
 
 pub data Part {
   leg: Leg = Leg { from: 0, to: 1 },
@@ -21,7 +15,7 @@ pub data Part {
   wish: [OffsetByte; row_size] = [OffsetByte(track.min_offset); row_size],
   // The offsets that it may have at each step, and the drifts with which it may arrive.
   corridor: [Cells; max_leg_ticks] = [u64(0); max_leg_ticks],
-  drifts: [Drifts; row_size] = [any_drift; row_size],
+  drifts: [Drifts; row_size] = [Drifts(0); row_size],
 }
 
 // Starts again, as a part that would like to stay where it is, and may go anywhere.
@@ -41,23 +35,28 @@ pub inline fn Part.wished_lane(self, step: Int) -> Lane {
   if step < @moves_over_at { @first_lane } else { @second_lane }
 }
 
+// Whether it may have any drift at this step and the three after it.
+pub inline fn Part.has_no_forced_drift(self, step: Step) -> Bool {
+  @drifts.load_le32(step) == 0x0101_0101 * u32(any_drift)
+}
+
 // Wishes to move evenly to an offset between two ticks, and then to stay there.
-pub simd fn Part.head_for(edit self, offset: Offset, from: Tick, to: Tick) {
-  require from < to
+pub fn Part.head_for(edit self, offset: Offset, from: Tick, to: Tick) {
+  // The router counts on a wish that moves less than 20 cells in a tick.
+  require to - from >= 3
 
-  first = i16(@leg.step_at(from))
-  ticks = i16(Step(to - from))
-  start = @wish[first]
-  is_forward = offset > start
-
-  // The cells for each tick, in 65,536ths. Rounding it up adds too little in a leg to reach the
-  // next cell, so the product comes out as a division would.
-  slope = u32(((offset - start).abs() << 16).ceil_div(ticks))
-  for step in 0..row_size {
-    moved = u8.wrap((u32((i16(step) - first).clamp(0, ticks)) * slope) >> 16)
-    wished = (if is_forward { start +% moved } else { start -% moved }).clamp(10, 63)
-    @wish[step] = if i16(step) > first { wished } else { @wish[step] }
+  // This counts in 65,536ths of a cell, from the side of the cell that rounds toward the start.
+  // Rounding the slope up adds too little in a leg to reach another cell.
+  (first, last) = (@leg.step_at(from), @leg.step_at(to))
+  start = Int(@wish[first])
+  slope = (offset - start).sign() * ((offset - start).abs() << 16).ceil_div(last - first)
+  var exact = (start << 16) + if slope < 0 { 0xffff } else { 0 }
+  for edit wished in @wish[first + 1..last] {
+    exact += slope
+    wished = OffsetByte(exact >> 16)
   }
+
+  @wish[last..].fill(OffsetByte(offset))
 }
 
 // Keeps the carriage within some offsets from one tick to another, including both.

@@ -9,6 +9,7 @@ import ./track { Lane, carriage_lanes, last_lane, max_horses, max_offset, min_of
 // the track are always empty, so that every lane has two neighbors.
 pub const slots = 16
 pub type Floor = [Cells; slots]
+pub type Space = [Floor; max_leg_ticks]
 
 pub inline fn slot(lane: Int) -> Int { lane + 1 }
 
@@ -30,10 +31,12 @@ fn floor_of(first: Int, last: Int, offsets: Cells) -> Floor {
 type Count = Int where 0 <= it <= max_horses
 
 pub type Table {
-  pub readonly floors: [Floor; max_leg_ticks] = [empty_floor; max_leg_ticks],
+  floors: Space = [[u64(0); slots]; max_leg_ticks],
   // The first `count` are the paths that have been reserved, in order.
   pub readonly paths: [Path; max_horses] = [Path.parked(0, min_offset); max_horses],
   pub readonly count: Count = 0,
+  // How many of them `floors` allows for, or 0 if it may be left over from another try.
+  marked: Count = 0,
   last_step: Step = max_leg_ticks - 1,
 }
   // No two carriages ever reserve the same space at the same tick.
@@ -44,10 +47,7 @@ pub type Table {
 pub fn Table.new() -> Table { Table {} }
 
 // Frees all of the space, for a try at this leg.
-pub simd fn Table.clear(edit self, leg: Leg) {
-  (@count, @last_step) = (0, leg.last_step())
-  for step in 0..=@last_step { @floors[step] = empty_floor }
-}
+pub fn Table.clear(edit self, leg: Leg) { (@count, @marked, @last_step) = (0, 0, leg.last_step()) }
 
 // Reserves all of a path, or returns false and changes nothing if any of it is taken.
 pub simd fn Table.reserve(edit self, path: Path) -> Bool {
@@ -58,18 +58,37 @@ pub simd fn Table.reserve(edit self, path: Path) -> Bool {
     identical(self, old self)
   }
 
-  simd512.enable()
   for earlier in 0..@count {
     if not path.avoids(@paths[earlier]) { return false }
-  }
-
-  for step in 0..=@last_step {
-    lanes = lanes_near[path.lanes[step]]
-    offsets = offsets_near[path.offsets[step]]
-    for k in 0..slots { @floors[step][k] &= ~(lanes[k] & offsets) }
   }
 
   @paths[@count] = path
   @count += 1
   true
+}
+
+// The space that's free at each step. The bits are only brought up to date here, since many paths
+// are reserved with no need to look at them.
+pub simd fn Table.free_space(edit self) -> edit Space {
+  simd512.enable()
+  if @count == 0 { @floors[..@last_step + 1].fill(empty_floor) }
+  for at in @marked..@count {
+    path = @paths[at]
+    if at == 0 {
+      for step in 0..@last_step + 1 { @floors[step] = without(empty_floor, path, step) }
+    } else {
+      for step in 0..@last_step + 1 { @floors[step] = without(@floors[step], path, step) }
+    }
+  }
+
+  @marked = @count
+  @floors
+}
+
+inline fn without(floor: Floor, path: Path, step: Step) -> Floor {
+  lanes = lanes_near[path.lanes[step]]
+  offsets = offsets_near[path.offsets[step]]
+  var left = floor
+  for k in 0..slots { left[k] &= ~(lanes[k] & offsets) }
+  left
 }

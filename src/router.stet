@@ -3,15 +3,25 @@
 // A sweep from a leg's last tick back to its first works out every state from which the leg can be
 // completed, for all lanes and offsets at once. A walk forward then stays inside those states, so
 // it can follow its wishes greedily and never reach a dead end.
+import arrays
+import masks
 import cpu/simd512
 import ./cells { Cells }
-import ./part { Drifts, Part, any_drift, easing, gaining, steady }
-import ./path { Path, max_leg_ticks }
-import ./reservations { Floor, Table, slot, slots }
-import ./track { LaneByte, OffsetByte, window_cells }
+import ./moves { Unit, easing, gaining, steady }
+import ./part { Part }
+import ./path { Path, Step, max_leg_ticks }
+import ./reservations { Floor, Space, slot, slots }
+import ./track { Lane, LaneByte, Offset, OffsetByte, last_lane, window_cells }
 
-// For each wish, the offsets that are near enough to it.
-pub type Tolerance = [Cells; window_cells]
+// For each wish, the offsets that are near enough to it. A tight tolerance makes a carriage steer
+// around a slower one, where a loose one would let it sit behind.
+const tight = cells.neighborhoods(2)
+const loose = cells.neighborhoods(6)
+
+// Those two leave most of each word empty, so one sweep does both. The tight one's bits are rotated
+// by half a word, and no wish changes fast enough for them to meet the others.
+const half_word = window_cells / 2
+const rotated_tight = arrays.map(tight, offsets => offsets.rotate_left(half_word))
 
 // The poses at one tick from which the leg can be completed, by a carriage that eased to get there
 // and by one that gained. A motor can't go straight from one of those to the other, but it can go
@@ -23,46 +33,89 @@ pub type Router { layers: [Layer; max_leg_ticks] = [Layer {}; max_leg_ticks] }
 
 pub fn Router.new() -> Router { Router {} }
 
-// Returns none if no drivable path plays the part, avoids reserved space, and stays within the
-// tolerance of the wish.
-pub fn Router.find_path(edit self, table: Table, part: Part, tolerance: Tolerance) -> Path? {
-  if @sweep(table, part, tolerance) { @walk(part) } else { none }
+// Returns a drivable path that plays the part in the free space, within the tightest tolerance that
+// has one, or else at any distance from the wish.
+pub fn Router.find_path(edit self, free: Space, part: Part) -> Path? {
+  if @sweep_near(free, part) {
+    if @can_start(part, half_word) { return @walk(part, half_word) }
+    if @can_start(part, 0) { return @walk(part, 0) }
+  }
+
+  if @sweep_anywhere(free, part) and @can_start(part, 0) { @walk(part, 0) } else { none }
 }
 
-// Returns whether the leg can be completed from the part's start.
-simd fn Router.sweep(edit self, table: Table, part: Part, tolerance: Tolerance) -> Bool {
+inline fn Router.can_start(self, part: Part, rotation: Int) -> Bool {
+  @layers[0].drifts_from(part.start.lane, part.start.offset + rotation) & steady & part.drifts[0]
+    != 0
+}
+
+simd fn Router.sweep_near(edit self, free: Space, part: Part) -> Bool {
   simd512.enable()
+  @sweep(free, part, is_near: true)
+}
 
-  // The poses from which the next step's layer can be reached with each drift, before allowing for
-  // the cell that it's lost or gained.
-  var by_easing = [u64.max_value(); slots], by_holding = copy by_easing, by_gaining = copy by_easing
-  for step in reverse 0..part.leg.last_step() + 1 {
-    allowed = part.corridor[step] & tolerance[part.wish[step]]
-    for k in 0..slots {
-      open = table.floors[step][k] & allowed
-      by_easing[k] = open & ((by_easing[k] <<% 1) | by_holding[k])
-      by_gaining[k] = open & ((by_gaining[k] >> 1) | by_holding[k])
-    }
+simd fn Router.sweep_anywhere(edit self, free: Space, part: Part) -> Bool {
+  simd512.enable()
+  @sweep(free, part, is_near: false)
+}
 
-    @layers[step].eased = by_easing
-    @layers[step].gained = by_gaining
-    if track.steering(part.leg.from + step) == 1 {
-      by_easing = with_neighbors(by_easing)
-      by_gaining = with_neighbors(by_gaining)
-    }
+// Fills the layers, or gives up and returns false once one of them is empty.
+inline fn Router.sweep(edit self, free: Space, part: Part, is_near: Bool) -> Bool {
+  // The poses from which the next tick's layer can be reached with each drift, before allowing for
+  // the cell that's lost or gained. They aren't in a record, which would keep them out of
+  // registers.
+  var ease = [u64.max_value(); slots], hold = copy ease, gain = copy ease
+  var left: Int = part.leg.last_step() + 1
+  while left > 0 {
+    invariant left <= max_leg_ticks
 
-    for k in 0..slots { by_holding[k] = by_easing[k] | by_gaining[k] }
-    if step % 8 == 0 and is_empty(by_holding) { return false }
-
-    drifts = part.drifts[step]
-    if drifts != any_drift {
-      if drifts & easing == 0 { by_easing = [u64(0); slots] }
-      if drifts & steady == 0 { by_holding = [u64(0); slots] }
-      if drifts & gaining == 0 { by_gaining = [u64(0); slots] }
+    can_steer = track.steering(part.leg.from + left - 1) == 1
+    if left >= 4 and can_steer and part.has_no_forced_drift(left - 4) {
+      @step_back(edit ease, edit hold, edit gain, free, part, left - 1, is_near, can_steer: true)
+      @step_back(edit ease, edit hold, edit gain, free, part, left - 2, is_near, can_steer: false)
+      @step_back(edit ease, edit hold, edit gain, free, part, left - 3, is_near, can_steer: true)
+      @step_back(edit ease, edit hold, edit gain, free, part, left - 4, is_near, can_steer: false)
+      left -= 4
+      if is_empty(hold) { return false }
+    } else {
+      left -= 1
+      @step_back(edit ease, edit hold, edit gain, free, part, left, is_near, can_steer)
+      drifts = part.drifts[left]
+      if drifts & easing == 0 { ease = [u64(0); slots] }
+      if drifts & steady == 0 { hold = [u64(0); slots] }
+      if drifts & gaining == 0 { gain = [u64(0); slots] }
     }
   }
 
-  @layers[0].drifts_into(part.start.lane, part.start.offset) & Int(steady & part.drifts[0]) != 0
+  true
+}
+
+inline fn Router.step_back(
+  edit self,
+  edit ease: Floor,
+  edit hold: Floor,
+  edit gain: Floor,
+  free: Space,
+  part: Part,
+  step: Step,
+  is_near: Bool,
+  can_steer: Bool,
+) {
+  wished = part.wish[step]
+  allowed = if is_near { part.corridor[step] & loose[wished] } else { part.corridor[step] }
+  var eased = [u64(0); slots], gained = [u64(0); slots]
+  for k in 0..slots {
+    var open = free[step][k] & allowed
+    if is_near { open |= open.rotate_left(half_word) & rotated_tight[wished] }
+    eased[k] = open & (ease[k].rotate_left(1) | hold[k])
+    gained[k] = open & (gain[k].rotate_right(1) | hold[k])
+  }
+
+  @layers[step].eased = eased
+  @layers[step].gained = gained
+  ease = if can_steer { with_neighbors(eased) } else { eased }
+  gain = if can_steer { with_neighbors(gained) } else { gained }
+  for k in 0..slots { hold[k] = ease[k] | gain[k] }
 }
 
 inline fn with_neighbors(floor: Floor) -> Floor {
@@ -76,54 +129,40 @@ inline fn with_neighbors(floor: Floor) -> Floor {
   merged
 }
 
-inline fn is_empty(floor: Floor) -> Bool {
-  var anywhere: Cells = 0
-  for k in 0..slots { anywhere |= floor[k] }
-  anywhere == 0
+inline fn is_empty(floor: Floor) -> Bool { masks.bitmask_x16(k => floor[k] != 0) == 0 }
+
+// The drifts that take a carriage from a bit of its lane's word to one of this layer's poses.
+inline fn Layer.drifts_from(self, lane: Int, bit: Int) -> u64 {
+  require -1 <= lane <= last_lane + 1, 0 <= bit < 2 * window_cells
+
+  // This brings the bit before it to the bottom of the word.
+  turn = (1 - bit) & (window_cells - 1)
+  (@eased[slot(lane)].rotate_left(turn) & (easing | steady))
+    | (@gained[slot(lane)].rotate_left(turn) & (steady | gaining))
 }
 
-// The drifts that take a carriage from an offset to one of this layer's poses in a lane.
-inline fn Layer.drifts_into(self, lane: Int, offset: Int) -> Int {
-  require -1 <= lane <= track.last_lane + 1, 0 < offset < window_cells
+simd fn Router.walk(self, part: Part, rotation: Int) -> Path {
+  require 0 <= rotation <= half_word
 
-  eased = (@eased[slot(lane)] >> (offset - 1)) & (easing | steady)
-  gained = (@gained[slot(lane)] >> (offset - 1)) & (steady | gaining)
-  Int(eased | gained)
-}
-
-// A move is one of three turns with one of three drifts. A set of moves has three bits for each
-// turn, from left to right, which hold its `Drifts`.
-const move_sets = 512
-const every_turn = 0b001_001_001
-
-data Move { turn: i8, drift: i8 }
-
-// For each direction in which the wish may lie, and each set of moves, the one that ends nearest to
-// it. How far off the wish is makes no difference, since it adds the same to each move's distance.
-const best_moves: List<Move> =
-  List.filled_by(9 * move_sets, at => { nearest_move(at % move_sets, move_at(at / move_sets)) })
-
-fn move_at(bit: Int) -> Move { Move { turn: i8(bit / 3 - 1), drift: i8(bit % 3 - 1) } }
-
-fn nearest_move(moves: Int, wish: Move) -> Move {
-  offered = List.filled_by(9, bit => bit).filter(bit => (moves >> bit) & 1 == 1).map(move_at)
-  offered.min_by(move => (move.turn - wish.turn).abs() + (move.drift - wish.drift).abs()) else wish
-}
-
-simd fn Router.walk(self, part: Part) -> Path {
   var path = Path.parked(part.start.lane, part.start.offset)
-  var lane: Int = part.start.lane, offset: Int = part.start.offset, drift = 0
-  for step in 1..=part.leg.last_step() {
+  var lane: Lane = part.start.lane, offset: Offset = part.start.offset, drift: Unit = 0
+  for step in 1..part.leg.last_step() + 1 {
     layer = @layers[step]
-    var moves = layer.drifts_into(lane, offset) << 3
-    if track.steering(part.leg.from + step) == 1 {
-      moves |= layer.drifts_into(lane - 1, offset) | (layer.drifts_into(lane + 1, offset) << 6)
+    allowed = moves.drifts_after[drift + 1] & part.drifts[step]
+    straight = layer.drifts_from(lane, offset + rotation) & allowed
+    drift = moves.direction(part.wish[step] - offset)
+    is_on_course = (straight >> (drift + 1)) & 1 == 1
+    if track.steering(part.leg.from + step) == 0 {
+      if not is_on_course { drift = moves.nearest(0, straight, 0, 0, drift).drift }
+    } else if not is_on_course or part.wished_lane(step) != lane {
+      left = layer.drifts_from(lane - 1, offset + rotation) & allowed
+      right = layer.drifts_from(lane + 1, offset + rotation) & allowed
+      move =
+        moves.nearest(left, straight, right, moves.direction(part.wished_lane(step) - lane), drift)
+      (lane, drift) = (lane + move.turn, move.drift)
     }
 
-    moves &= (drifts_after[drift + 1] & Int(part.drifts[step])) * every_turn
-    direction = 3 * (part.wished_lane(step) - lane).sign() + (part.wish[step] - offset).sign() + 4
-    move = best_moves[direction * move_sets + moves]
-    (lane, offset, drift) = (lane + move.turn, offset + move.drift, move.drift)
+    offset += drift
     (path.lanes[step], path.offsets[step]) = (LaneByte(lane), OffsetByte(offset))
   }
 
@@ -131,5 +170,3 @@ simd fn Router.walk(self, part: Part) -> Path {
   path.offsets[part.leg.last_step()..].fill(OffsetByte(offset))
   path
 }
-
-const drifts_after = [3, 7, 6]

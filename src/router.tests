@@ -1,13 +1,14 @@
 import random
 import ./path { Leg }
 import ./plain_router
-import ./track { Lane, Offset, Pose, Tick, tick_count }
+import ./reservations { Table }
+import ./track { Pose, Tick, tick_count }
 
 const longest = Leg { from: 0, to: max_leg_ticks - 1 }
 
-fn find_within(table: Table, part: Part, tolerance: Int = 64) -> Path? {
-  var router = Router.new()
-  router.find_path(table, part, cells.neighborhoods(tolerance))
+fn find(table: Table, part: Part) -> Path? {
+  var router = Router.new(), looked_at = copy table
+  router.find_path(looked_at.free_space(), part)
 }
 
 fn staying(lane: Lane, offset: Offset, leg: Leg = longest) -> Part {
@@ -42,23 +43,25 @@ fn is_drivable(poses: [Pose; tick_count]) -> Bool {
 }
 
 test "on an empty floor, a drivable wish is followed exactly" {
-  expect find_within(Table.new(), staying(4, 20)) == Path.parked(4, 20)
+  expect find(Table.new(), staying(4, 20)) == Path.parked(4, 20)
 }
 
 test "a carriage passes through a gap, but not through a wall" {
   var part = staying(0, 20)
   part.confine(cells.only(60), 65, 65)
-  found = find_within(table_with_wall([0, 4, 12]), part) else panic("no path")
+  found = find(table_with_wall([0, 4, 12]), part) else panic("no path")
   expect found.offsets[65] == 60 and whole_route(found, longest).has(Pose { lane: 8, offset: 35 })
-  expect find_within(table_with_wall([0, 4, 8, 12]), part) is none
+  expect find(table_with_wall([0, 4, 8, 12]), part) is none
 }
 
 test "a path begins at its start, eases where it has to, and holds its last pose" {
   var part = staying(4, 20, Leg { from: 54, to: 60 })
   part.must_ease(55, 59)
-  found = find_within(Table.new(), part, 5) else panic("no path")
+  part.confine(cells.span(15, 63), 54, 60)
+  found = find(Table.new(), part) else panic("no path")
   expect found.pose(0) == part.start and found.offsets[5..].all(offset => offset == 15)
-  expect find_within(Table.new(), part, 4) is none
+  part.confine(cells.span(16, 63), 54, 60)
+  expect find(Table.new(), part) is none
 }
 
 // The plain version searches forward a state at a time, and returns the offsets that it can reach.
@@ -105,7 +108,7 @@ test "it finds a route exactly when the plain search does" {
   for offset in 0..64 {
     var part = staying(start.lane, start.offset)
     part.confine(cells.only(offset), goal, goal)
-    found = find_within(table, part)
+    found = find(table, part)
     expect (found is not none) == offsets.has(offset)
     if found.map(way => whole_route(way, longest)) is some(route) {
       expect route[0] == start and route[goal].offset == offset and is_drivable(route)
@@ -119,9 +122,9 @@ fn any_part(leg: Leg, edit rng: random.Rng) -> (Part, plain_router.Part) {
   var part = staying(rng.between(0, 12), rng.between(10, 63), leg)
   (part.first_lane, part.second_lane) = (rng.between(0, 12), rng.between(0, 12))
   part.moves_over_at = rng.between(1, leg.last_step())
-  for _ in 0..rng.below(3) {
-    from = rng.between(leg.from, leg.to - 1)
-    part.head_for(rng.between(10, 63), from, rng.between(from + 1, leg.to))
+  for _ in 0..if leg.last_step() < 3 { 0 } else { rng.below(3) } {
+    from = rng.between(leg.from, leg.to - 3)
+    part.head_for(rng.between(10, 63), from, rng.between(from + 3, leg.to))
   }
 
   var plain = plain_router.Part { wish: [part.start; tick_count] }
@@ -144,6 +147,25 @@ fn any_part(leg: Leg, edit rng: random.Rng) -> (Part, plain_router.Part) {
   (part, plain)
 }
 
+fn plain_route(
+  table: plain_router.Table,
+  leg: Leg,
+  part: plain_router.Part,
+  tolerances: [Int],
+) -> plain_router.Route? {
+  for tolerance in tolerances {
+    found = plain_router.find_route(
+      table,
+      plain_router.Leg { from: leg.from, to: leg.to },
+      part,
+      tolerance,
+    )
+    if found is some(route) { return route }
+  }
+
+  none
+}
+
 test "it takes the same path as the plain router, around others that are moving" (
   seed: Int,
   from: u8,
@@ -153,10 +175,8 @@ test "it takes the same path as the plain router, around others that are moving"
   table.clear(leg)
   for _ in 0..track.max_horses {
     (part, plain_part) = any_part(leg, edit rng)
-    tolerance = [0, 2, 6, 64, 64][rng.below(5)]
-    found = find_within(table, part, tolerance)
-    plain_leg = plain_router.Leg { from: leg.from, to: leg.to }
-    plain = plain_router.find_route(plain_table, plain_leg, plain_part, tolerance)
+    found = find(table, part)
+    plain = plain_route(plain_table, leg, plain_part, [2, 6, 64])
     expect found.map(way => whole_route(way, leg)) == plain
     if (found, plain) is (some(way), some(route)) {
       expect table.reserve(way)
@@ -172,7 +192,8 @@ test "a part has an ideal path exactly when the router can keep to its wish, and
   var rng = random.new(seed)
   leg = Leg { from: from % 8, to: from % 8 + rng.between(1, max_leg_ticks - 1) }
   for _ in 0..8 {
-    (part, _) = any_part(leg, edit rng)
-    expect part.ideal_path() == find_within(Table.new(), part, 0)
+    (part, plain_part) = any_part(leg, edit rng)
+    expect part.ideal_path().map(way => whole_route(way, leg))
+      == plain_route(plain_router.Table {}, leg, plain_part, [0])
   }
 }

@@ -2,7 +2,6 @@
 // those before it, and writes another script if one is boxed in. Starting over only for that leg
 // matters, since a crowded race almost never works out in a single try.
 import random { Rng }
-import ./cells
 import ./cues { CueSheet, Cues, LegNumber, leg_count }
 import ./drama { Drama }
 import ./field { Order }
@@ -11,19 +10,11 @@ import ./path { Path }
 import ./reservations { Table }
 import ./router { Router }
 import ./script
-import ./track { Horse, Route, max_horses, window_cells }
+import ./track { Horse, Route, max_horses }
 
 // How hard it tries at a leg before it starts the race again.
 const scripts_per_leg = 24
 const priorities_per_script = 6
-
-// How far a horse may stray from its wish. A tight corridor makes it steer around a slower horse,
-// where a loose one would let it sit behind.
-const tolerances = [
-  cells.neighborhoods(2),
-  cells.neighborhoods(6),
-  cells.neighborhoods(window_cells),
-]
 
 // One start at the race, as far as it has got with the current cues.
 type Attempt {
@@ -150,11 +141,7 @@ fn Desk.reserve_all(edit self, edit priority: [Horse]) -> Bool {
 fn Desk.reserve_closest_path(edit self, horse: Horse) -> Bool {
   if @ideals[horse] is some(ideal) and @table.reserve(ideal) { return true }
 
-  for tolerance in tolerances {
-    found = @router.find_path(@table, @parts[horse], tolerance) else continue
-    if not @table.reserve(found) { panic("the router only uses free space") }
-    return true
-  }
-
-  false
+  found = @router.find_path(@table.free_space(), @parts[horse]) else return false
+  if not @table.reserve(found) { panic("the router only uses free space") }
+  true
 }
