@@ -127,15 +127,30 @@ fn Desk.route_leg(
 // Returns whether every horse got a path. If so, `priority` is the order of the table's paths.
 fn Desk.reserve_all(edit self, edit priority: [Horse]) -> Bool {
   for horse in priority { @ideals[horse] = @parts[horse].ideal_path() }
-  for _ in 0..priorities_per_script {
-    @table.clear(@parts[0].leg)
-    stuck = priority.find_where(horse => not @reserve_closest_path(horse)) else return true
-
-    // The horse that was boxed in gets first choice on the next try.
-    script.promote(edit priority, stuck, 0)
+  @table.clear(@parts[0].leg)
+  for tries in 1..=priorities_per_script {
+    while @table.count < priority.size and @reserve_closest_path(priority[@table.count]) {}
+    if @table.count == priority.size { return true }
+    if tries < priorities_per_script and not @give_first_choice(edit priority) { break }
   }
 
   false
+}
+
+// Starts another try with the horse that was boxed in, or returns false if it has no path even so.
+fn Desk.give_first_choice(edit self, edit priority: [Horse]) -> Bool {
+  (earlier, stuck) = (@table.paths, @table.count)
+  script.promote(edit priority, stuck, 0)
+  @table.clear(@parts[0].leg)
+  if not @reserve_closest_path(priority[0]) { return false }
+
+  // A path that was the best among more choices is still the best if it's free. That holds until
+  // one of them has to change, since the space that it leaves is a new choice for the rest.
+  for at in 0..stuck {
+    if not @table.reserve(earlier[at]) { break }
+  }
+
+  true
 }
 
 fn Desk.reserve_closest_path(edit self, horse: Horse) -> Bool {
