@@ -15,6 +15,12 @@ pub const rows = lane_count + 4
 
 pub data Look { has_color: Bool = false, shows_underside: Bool = false }
 
+// Enough bytes for a frame, with its escape codes and the padding of its last block. A spot that
+// changes the color takes six.
+pub fn max_frame_size(look: Look) -> Size {
+  (rows + 1) * (row_size + 10) * if look.has_color { 6 } else { 1 }
+}
+
 // A terminal's code for a color.
 type Color = u8
 const plain: Color = 39

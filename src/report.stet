@@ -1,5 +1,4 @@
 // The plain text that's printed about a race.
-import hint
 import ./commentary
 import ./field
 import ./picture { Look }
@@ -17,14 +16,13 @@ pub fn transcript(race: Race) -> Text {
 
 // A frame for each call that the commentator makes, and then the result.
 pub fn highlights(race: Race, look: Look, write: fn([u8])) {
-  hint.no_inline()
   var page = Sheet.new()
   for tick, caption in commentary.captions(race) {
     if caption.since != tick { continue }
 
     picture.draw(edit page, race, tick, caption.words(), look, is_live: false)
     page.add("\n")
-    page.make_room(write)
+    page.make_room(picture.max_frame_size(look), write)
   }
 
   page.add("{result(race)}\n")
@@ -47,9 +45,11 @@ pub fn dropped(moment: Dropped) -> Text {
   "dropped {moment.drama}, because {why}"
 }
 
+// Five numbers, each of up to four digits and a comma.
+const max_line_size = 25
+
 // What each motor does at each tick, as CSV.
 pub fn motor_schedule(race: Race, write: fn([u8])) {
-  hint.no_inline()
   var page = Sheet.new()
   page.add("tick,horse,lane,position,speed\n")
   for tick in 0..tick_count {
@@ -61,7 +61,7 @@ pub fn motor_schedule(race: Race, write: fn([u8])) {
       page.add_field(track.speed(route, tick), '\n')
     }
 
-    page.make_room(write)
+    page.make_room(max_line_size * race.routes.size, write)
   }
 
   page.flush(write)

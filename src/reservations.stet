@@ -31,7 +31,7 @@ fn floor_of(first: Int, last: Int, offsets: Cells) -> Floor {
 type Count = Int where 0 <= it <= max_horses
 
 pub type Table {
-  floors: Space = [[u64(0); slots]; max_leg_ticks],
+  floors: Box<Space>,
   // The first `count` are the paths that have been reserved, in order.
   pub readonly paths: [Path; max_horses] = [Path.parked(0, min_offset); max_horses],
   pub readonly count: Count = 0,
@@ -44,7 +44,7 @@ pub type Table {
     every earlier in 0..later { never_meet(@paths[later], @paths[earlier]) }
   }
 
-pub fn Table.new() -> Table { Table {} }
+pub fn Table.new() -> Table { Table { floors: Box.of([[u64(0); slots]; max_leg_ticks]) } }
 
 // Frees all of the space, for a try at this leg.
 pub fn Table.clear(edit self, leg: Leg) { (@count, @marked, @last_step) = (0, 0, leg.last_step()) }
@@ -71,18 +71,20 @@ pub simd fn Table.reserve(edit self, path: Path) -> Bool {
 // are reserved with no need to look at them.
 pub simd fn Table.free_space(edit self) -> edit Space {
   simd512.enable()
-  if @count == 0 { @floors[..@last_step + 1].fill(empty_floor) }
+  if @count == 0 { @floors.value[..@last_step + 1].fill(empty_floor) }
   for at in @marked..@count {
     path = @paths[at]
     if at == 0 {
-      for step in 0..@last_step + 1 { @floors[step] = without(empty_floor, path, step) }
+      for step in 0..@last_step + 1 { @floors.value[step] = without(empty_floor, path, step) }
     } else {
-      for step in 0..@last_step + 1 { @floors[step] = without(@floors[step], path, step) }
+      for step in 0..@last_step + 1 {
+        @floors.value[step] = without(@floors.value[step], path, step)
+      }
     }
   }
 
   @marked = @count
-  @floors
+  @floors.value
 }
 
 inline fn without(floor: Floor, path: Path, step: Step) -> Floor {

@@ -29,9 +29,9 @@ const rotated_tight = arrays.map(tight, offsets => offsets.rotate_left(half_word
 data Layer { eased: Floor = [u64(0); slots], gained: Floor = [u64(0); slots] }
 
 // The sweep's working space, which is kept from one search to the next.
-pub type Router { layers: [Layer; max_leg_ticks] = [Layer {}; max_leg_ticks] }
+pub type Router { layers: Box<[Layer; max_leg_ticks]> }
 
-pub fn Router.new() -> Router { Router {} }
+pub fn Router.new() -> Router { Router { layers: Box.of([Layer {}; max_leg_ticks]) } }
 
 // Returns a drivable path that plays the part in the free space, within the tightest tolerance that
 // has one, or else at any distance from the wish.
@@ -45,7 +45,9 @@ pub fn Router.find_path(edit self, free: Space, part: Part) -> Path? {
 }
 
 inline fn Router.can_start(self, part: Part, rotation: Int) -> Bool {
-  @layers[0].drifts_from(part.start.lane, part.start.offset + rotation) & steady & part.drifts[0]
+  @layers.value[0].drifts_from(part.start.lane, part.start.offset + rotation)
+      & steady
+      & part.drifts[0]
     != 0
 }
 
@@ -111,8 +113,8 @@ inline fn Router.step_back(
     gained[k] = open & (gain[k].rotate_right(1) | hold[k])
   }
 
-  @layers[step].eased = eased
-  @layers[step].gained = gained
+  @layers.value[step].eased = eased
+  @layers.value[step].gained = gained
   ease = if can_steer { with_neighbors(eased) } else { eased }
   gain = if can_steer { with_neighbors(gained) } else { gained }
   for k in 0..slots { hold[k] = ease[k] | gain[k] }
@@ -147,7 +149,7 @@ simd fn Router.walk(self, part: Part, rotation: Int) -> Path {
   var path = Path.parked(part.start.lane, part.start.offset)
   var lane: Lane = part.start.lane, offset: Offset = part.start.offset, drift: Unit = 0
   for step in 1..part.leg.last_step() + 1 {
-    layer = @layers[step]
+    layer = @layers.value[step]
     allowed = moves.drifts_after[drift + 1] & part.drifts[step]
     straight = layer.drifts_from(lane, offset + rotation) & allowed
     drift = moves.direction(part.wish[step] - offset)

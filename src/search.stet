@@ -10,7 +10,7 @@ import ./path { Path }
 import ./reservations { Table }
 import ./router { Router }
 import ./script
-import ./track { Horse, Route, max_horses }
+import ./track { Horse, Route }
 
 // How hard it tries at a leg before it starts the race again.
 const scripts_per_leg = 24
@@ -33,11 +33,11 @@ pub type Search {
   max_starts: Int,
   sheet: CueSheet = [Cues {}; leg_count],
   attempts: List<Attempt> = [],
-  desk: Desk = Desk {},
+  desk: Desk,
 }
 
 pub fn Search.new(seed: Int, order: Order, max_starts: Int) -> Search {
-  Search { seed, order, max_starts }
+  Search { seed, order, max_starts, desk: Desk { parts: List.filled(order.horses.size, Part {}) } }
 }
 
 // Returns each horse's route, from the first start that gets them all home with these moments.
@@ -93,8 +93,8 @@ fn Attempt.finish(edit self, sheet: CueSheet, order: Order, edit desk: Desk) -> 
 type Desk {
   router: Router = Router.new(),
   table: Table = Table.new(),
-  parts: [Part; max_horses] = [Part {}; max_horses],
-  ideals: [Path?; max_horses] = [none; max_horses],
+  parts: List<Part>,
+  ideals: List<Path?> = [],
 }
 
 // Extends the routes through a leg, or returns false if no script for it works out.
@@ -126,7 +126,8 @@ fn Desk.route_leg(
 
 // Returns whether every horse got a path. If so, `priority` is the order of the table's paths.
 fn Desk.reserve_all(edit self, edit priority: [Horse]) -> Bool {
-  for horse in priority { @ideals[horse] = @parts[horse].ideal_path() }
+  @ideals.clear()
+  for part in @parts { @ideals.push(part.ideal_path()) }
   @table.clear(@parts[0].leg)
   for tries in 1..=priorities_per_script {
     while @table.count < priority.size and @reserve_closest_path(priority[@table.count]) {}

@@ -1,16 +1,14 @@
-// Gathers output on the stack, where the planner's pages are still warm. A short run spends longer
-// on fresh pages and on writes than on making the text.
+// Gathers output, so that it takes few writes.
 
-const capacity = 40 * 1024
-
-// How much may be added after each call of `make_room`. A frame with a color for every spot fits.
-const room = 8 * 1024
+// This fits in the memory that the planner has just freed, along with the captions. A short run
+// spends longer on fresh pages than on a few more writes.
+const capacity = 26 * 1024
 
 type Filled = Int where 0 <= it <= capacity
 
-pub type Sheet { bytes: [u8; capacity] = [u8(0); capacity], size: Filled = 0 }
+pub type Sheet { bytes: Box<[u8; capacity]>, size: Filled = 0 }
 
-pub inline fn Sheet.new() -> Sheet { Sheet {} }
+pub inline fn Sheet.new() -> Sheet { Sheet { bytes: Box.of([u8(0); capacity]) } }
 
 pub inline fn Sheet.add(edit self, text: [u8]) { @add_first(text, text.size) }
 
@@ -19,7 +17,7 @@ pub inline fn Sheet.add_first(edit self, block: [u8], count: Int) {
   require 0 <= count <= block.size
 
   at = @size
-  @bytes[at..at + block.size].copy_from(block)
+  @bytes.value[at..at + block.size].copy_from(block)
   @size = at + count
 }
 
@@ -45,12 +43,12 @@ pub inline fn Sheet.add_field(edit self, number: Number, end: u8) {
   @add([end])
 }
 
-// Writes what's been gathered, if the sheet is nearly full.
-pub inline fn Sheet.make_room<E>(edit self, write: fn([u8]) fails E) {
-  if @size > capacity - room { @flush(write) }
+// Writes what's been gathered, unless there's room for this many more bytes.
+pub inline fn Sheet.make_room<E>(edit self, bytes: Size, write: fn([u8]) fails E) {
+  if @size > capacity - bytes { @flush(write) }
 }
 
 pub fn Sheet.flush<E>(edit self, write: fn([u8]) fails E) {
-  if @size > 0 { write(@bytes[..@size]) }
+  if @size > 0 { write(@bytes.value[..@size]) }
   @size = 0
 }

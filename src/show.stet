@@ -1,6 +1,5 @@
 // Plays a race on the terminal. Each frame is drawn over the last, and no terminal mode is changed,
 // so Ctrl-C leaves nothing to restore.
-import hint
 import io
 import ./commentary
 import ./picture { Look }
@@ -25,14 +24,13 @@ const back_to_top = "\r\u{1b}[{picture.rows}A"
 
 // With no time between ticks, it writes many frames at once.
 pub fn play(race: Race, look: Look, tick_time: Duration) {
-  hint.no_inline()
   var page = Sheet.new(), words = ""
   for tick, caption in commentary.captions(race) {
     if caption.since == tick { words = caption.words() }
     if tick > 0 { page.add(back_to_top) }
     picture.draw(edit page, race, tick, words, look, is_live: true)
     if tick_time == 0s {
-      page.make_room(bytes => io.write_stdout(bytes))
+      page.make_room(picture.max_frame_size(look), bytes => io.write_stdout(bytes))
       continue
     }
 
