@@ -1,5 +1,6 @@
 // Draws one tick of a race as text. A column is one cell of the track and a row is one lane, so the
 // horse that looks ahead is the one that is.
+import hint
 import masks
 import ./drama { stumble_ticks }
 import ./field
@@ -92,17 +93,11 @@ const progress_bar = ">".repeat(progress_cells) + ".".repeat(progress_cells)
 pub simd fn draw(edit page: Sheet, race: Race, tick: Tick, words: Str, look: Look, is_live: Bool) {
   camera = track.window_start(tick)
   var lanes = [[u8(0); row_size]; lane_count]
-  for lane in 0..lane_count {
-    strip = if look.shows_underside { bare_floor[lane % 2] } else { turf[lane] }
-    lanes[lane].copy_from(strip[camera..camera + row_size])
-  }
-
-  for horse in 0..race.routes.size {
-    if look.shows_underside {
-      stamp_carriage(edit lanes, race, horse, tick)
-    } else {
-      stamp_horse(edit lanes, race, horse, tick)
-    }
+  if look.shows_underside {
+    draw_underside(edit lanes, race, tick)
+  } else {
+    for lane in 0..lane_count { lanes[lane].copy_from(turf[lane][camera..camera + row_size]) }
+    for horse in 0..race.routes.size { stamp_horse(edit lanes, race, horse, tick) }
   }
 
   (ending, ending_size) = if is_live { (erasing_newline, 4) } else { (bare_newline, 1) }
@@ -110,11 +105,11 @@ pub simd fn draw(edit page: Sheet, race: Race, tick: Tick, words: Str, look: Loo
   page.add_first(ending, ending_size)
   page.add_first(rail[camera..camera + row_size], columns)
   page.add_first(ending, ending_size)
-  for lane in 0..lane_count {
+  for lane, row in lanes[..] {
     if look.has_color {
-      paint(edit page, lanes[lane][..width(lanes[lane])], silks_in(race, tick, lane))
+      paint(edit page, row[..width(row)], silks_in(race, tick, lane))
     } else {
-      page.add_first(lanes[lane], width(lanes[lane]))
+      page.add_first(row, width(row))
     }
 
     page.add_first(ending, ending_size)
@@ -147,11 +142,19 @@ inline fn stamp_horse(edit lanes: [Row; lane_count], race: Race, horse: Horse, t
   lanes[lane + 1][offset - horse_number_at] = digit(horse)
 }
 
-fn stamp_carriage(edit lanes: [Row; lane_count], race: Race, horse: Horse, tick: Tick) {
-  Pose { lane, offset } = race.routes[horse].pose(tick)
-  for across, line in carriage { stamp(edit lanes[lane + across], line, offset) }
-  lanes[lane + 1][offset - carriage_number_at] = digit(horse)
-  lanes[lane + 2][offset - arrows_at..][..track.speed(race.routes[horse], tick)].fill('>')
+fn draw_underside(edit lanes: [Row; lane_count], race: Race, tick: Tick) {
+  hint.no_inline()
+  camera = track.window_start(tick)
+  for lane, edit row in lanes {
+    row.copy_from(bare_floor[lane % 2][camera..camera + row_size])
+  }
+
+  for horse, route in race.routes {
+    Pose { lane, offset } = route.pose(tick)
+    for across, line in carriage { stamp(edit lanes[lane + across], line, offset) }
+    lanes[lane + 1][offset - carriage_number_at] = digit(horse)
+    lanes[lane + 2][offset - arrows_at..][..track.speed(route, tick)].fill('>')
+  }
 }
 
 inline fn stamp(edit row: Row, line: [u8], nose: Int) {
@@ -182,6 +185,7 @@ inline fn add_heading(edit page: Sheet, race: Race, tick: Tick) {
 
 // The color of the horse whose carriage is under each column of a lane, if there is one.
 fn silks_in(race: Race, tick: Tick, lane: Int) -> [Color; row_size] {
+  hint.no_inline()
   var colors = [plain; row_size]
   for horse, route in race.routes {
     pose = route.pose(tick)
@@ -194,6 +198,7 @@ fn silks_in(race: Race, tick: Tick, lane: Int) -> [Color; row_size] {
 }
 
 fn paint(edit page: Sheet, symbols: [u8], colors: [Color; row_size]) {
+  hint.no_inline()
   var current = plain
   for column, symbol in symbols {
     color = match symbol {
