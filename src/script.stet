@@ -60,11 +60,13 @@ fn up_to(stage: Stage, cued: Cues, order: Order, edit parts: [Part], edit rng: R
   jostle(stage, edit running, edit rng)
 
   // A horse that has to be at the front or the back goes there, or gets ready for the next stage.
-  if Stage.all.get(Int(stage) + 1) is some(coming) {
+  if Stage.all.get(Int(stage) + 1) is some(coming) and cued.next_stars != 0 {
     rank(edit running, horse => band(coming, cued.next_stars, horse).low)
   }
 
-  rank(edit running, horse => band(stage, cued.stars, horse).high)
+  if cued.stars != 0 {
+    rank(edit running, horse => band(stage, cued.stars, horse).high)
+  }
 
   var next = rng.between(53, 59)
   for horse in running {
