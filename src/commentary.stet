@@ -140,7 +140,7 @@ spec fn is_honest(call: Call, routes: [Route], tick: Tick) -> Bool {
 }
 
 fn names_real_leaders(call: Call, routes: [Route], tick: Tick) -> Bool {
-  tested claim result == is_honest(call, routes, tick)
+  claim result == is_honest(call, routes, tick)
 
   (first, last) = call.front_runners() else return true
   slower = min(routes[first].offsets[tick], routes[last].offsets[tick])

@@ -39,7 +39,7 @@ pub spec fn never_meet(a: Path, b: Path) -> Bool {
 }
 
 pub inline fn Path.avoids(self, other: Path) -> Bool {
-  tested claim result == never_meet(self, other)
+  claim result == never_meet(self, other)
 
   track.are_rows_apart(@lanes, @offsets, other.lanes, other.offsets)
 }

@@ -34,7 +34,7 @@ pub fn Race.accept(order: Order, dramas: [Drama], routes: [Route]) -> Race? {
 }
 
 simd fn are_all_apart(routes: [Route]) -> Bool {
-  tested claim result == every horse in 0..routes.size {
+  claim result == every horse in 0..routes.size {
     every rival in 0..horse { never_meet(routes[horse], routes[rival]) }
   }
 
@@ -64,7 +64,7 @@ fn finishes_in_order(routes: [Route], order: Order) -> Bool {
 }
 
 fn beats(first: Route, second: Route) -> Bool {
-  tested claim result == every tick in 0..tick_count {
+  claim result == every tick in 0..tick_count {
     not is_home(second, tick) or (tick > 0 and is_home(first, tick - 1))
   }
 

@@ -52,7 +52,7 @@ pub fn Table.clear(edit self, leg: Leg) { (@count, @marked, @last_step) = (0, 0,
 // Reserves all of a path, or returns false and changes nothing if any of it is taken.
 pub simd fn Table.reserve(edit self, path: Path) -> Bool {
   require @count < max_horses
-  tested claim if result {
+  claim if result {
     @count == old @count + 1 and @paths[old @count] == path
   } else {
     identical(self, old self)
@@ -88,6 +88,15 @@ pub simd fn Table.free_space(edit self) -> edit Space {
 }
 
 inline fn without(floor: Floor, path: Path, step: Step) -> Floor {
+  // It takes away just the poses that would share space with the path's.
+  claim every lane: Lane {
+    every offset in min_offset..max_offset + 1 {
+      cells.has(result[slot(lane)], offset)
+        == (cells.has(floor[slot(lane)], offset)
+          and track.are_apart(track.Pose { lane, offset }, path.pose(step)))
+    }
+  }
+
   lanes = lanes_near[path.lanes[step]]
   offsets = offsets_near[path.offsets[step]]
   var left = floor

@@ -81,22 +81,32 @@ pub spec fn is_drivable(route: Route) -> Bool {
 
 // The same, with most of the ticks judged side by side.
 pub simd fn Route.can_be_driven(self) -> Bool {
-  tested claim result == is_drivable(self)
+  claim result == is_drivable(self)
 
   // Once the window holds its pace, the offsets alone say how the speed changes. Each block starts
   // on an even tick, and the last overlaps the one before it.
-  var faults: u32 = 0
   for block in 0..tick_count / 32 {
+    invariant every tick in pace + 1..min(pace + 1 + 32 * block, tick_count) {
+      can_reach(self, tick)
+    }
+
     first = min(pace + 1 + 32 * block, tick_count - 32)
-    faults |= masks.bitmask_x32(k => {
-      tick = first + k
-      (distance(@offsets[tick], @offsets[tick - 1]) > 1)
-        | (distance(@offsets[tick] + @offsets[tick - 2], 2 * @offsets[tick - 1]) > 1)
-        | (distance(@lanes[tick], @lanes[tick - 1]) > u8(k % 2))
-    })
+    faults = masks.bitmask_x32(k => @has_fault(first + k, u8(k % 2)))
+    if faults != 0 { return false }
+
+    prove every tick in first..first + 32 { not @has_fault(tick, u8((tick - first) % 2)) }
   }
 
-  faults == 0 and every tick in 1..pace + 1 { can_reach(self, tick) }
+  every tick in 1..pace + 1 { can_reach(self, tick) }
+}
+
+inline fn Route.has_fault(self, tick: Tick, max_turn: u8) -> Bool {
+  require tick > pace
+  claim if max_turn == steering(tick) { result == not can_reach(self, tick) }
+
+  (distance(@offsets[tick], @offsets[tick - 1]) > 1)
+    | (distance(@offsets[tick] + @offsets[tick - 2], 2 * @offsets[tick - 1]) > 1)
+    | (distance(@lanes[tick], @lanes[tick - 1]) > max_turn)
 }
 
 fn can_reach(route: Route, tick: Tick) -> Bool {
@@ -127,7 +137,7 @@ pub inline fn are_rows_apart(
     other_lanes.size == lanes.size,
     other_offsets.size == lanes.size
   require lanes.size % 32 == 0
-  tested claim result == every at in 0..lanes.size {
+  claim result == every at in 0..lanes.size {
     are_apart(
       Pose { lane: lanes[at], offset: offsets[at] },
       Pose { lane: other_lanes[at], offset: other_offsets[at] },
