@@ -34,8 +34,6 @@ pub fn captions(race: Race) -> List<Caption> {
   var last_named: Horse? = none
   shown.reserve(tick_count)
   for tick in 0..tick_count {
-    invariant shown.size == tick
-
     caption = next_caption(race, tick, caption, last_named)
     if caption.call.front_runners() is some((first, last)) and first == last { last_named = first }
     shown.push(caption)

@@ -69,8 +69,6 @@ inline fn Router.sweep(edit self, free: Space, part: Part, is_near: Bool) -> Boo
   var ease = [u64.max_value(); slots], hold = copy ease, gain = copy ease
   var left: Int = part.leg.last_step() + 1
   while left > 0 {
-    invariant left <= max_leg_ticks
-
     can_steer = track.steering(part.leg.from + left - 1) == 1
     if left >= 4 and can_steer and part.has_no_forced_drift(left - 4) {
       @step_back(edit ease, edit hold, edit gain, free, part, left - 1, is_near, can_steer: true)

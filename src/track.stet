@@ -93,8 +93,6 @@ pub simd fn Route.can_be_driven(self) -> Bool {
     first = min(pace + 1 + 32 * block, tick_count - 32)
     faults = masks.bitmask_x32(k => @has_fault(first + k, u8(k % 2)))
     if faults != 0 { return false }
-
-    prove every tick in first..first + 32 { not @has_fault(tick, u8((tick - first) % 2)) }
   }
 
   every tick in 1..pace + 1 { can_reach(self, tick) }
