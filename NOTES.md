@@ -27,3 +27,4 @@
 - When horses are level, none of them is called the leader alone.
 - The seed is 0 unless one is given.
 - A terminal under 77 columns or 21 rows gets the commentary alone, unless `--view` says otherwise.
+- With `--tick 0s`, a live race is written many frames at a time.

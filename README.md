@@ -39,22 +39,31 @@ It exits with 1 if no plan is found, 2 for a bad command line, and 3 if a live r
 The field runs inside a moving window of 64 cells, so the reservation table holds one `u64` for each
 lane at each tick (src/reservations.stet). For each leg of the race, the seed makes up a story
 (src/script.stet). Each carriage is routed through the space that's left, by shifts and masks that
-try 64 positions at once (src/router.stet). If one is boxed in, that leg gets another story
-(src/planner.stet). A typical race takes about 10 ms to plan, and eight horses with every possible
-moment about 100 ms.
+try every lane and position at once (src/router.stet). If one is boxed in, that leg gets another
+story (src/search.stet). Moments are added one at a time (src/planner.stet), and each search resumes
+from the first leg that the new moment changes (src/cues.stet).
+
+A typical run takes about 1 ms from start to exit and 0.6 MB, and eight horses with every possible
+moment about 3.5 ms. That's with AVX-512, and a run takes about a third longer with only AVX2. To
+time a season's card of 1,000 races, run `PROGRAM=tmp/main test/season.py`.
 
 ## What's proved
-- No two carriages in a race reserve the same space at the same tick. Nor do they overlap at any
-  hundredth of the way from one tick to the next.
 - At every tick, a horse that the current call puts in the lead is strictly ahead of every horse
   that it doesn't. Turning calls into words is only tested.
 - Every moment that's asked for is either in the race or in the list of those dropped. Printing that
   list, and its reasons, is only tested.
+- Two carriages that keep to the motors' limits, and are apart at one tick and the next, don't
+  overlap at any hundredth of the way between them.
 
-**Checked on every run,** with a proof that no race skips the check: the horses finish in the order
-asked for, each on a tick of its own; each moment that's kept really happens; and no carriage jumps,
-reverses or lurches. A plan that failed would stop the program before anything was shown.
+**Checked on every run,** with a proof that no race skips the check: no two carriages reserve the
+same space at the same tick; the horses finish in the order asked for, each on a tick of its own;
+each moment that's kept really happens; and no carriage jumps, reverses or lurches. A plan that
+failed would stop the program before anything was shown.
 
 **Only tested:** that a plan is found, and quickly; that moments which don't contradict each other or
-the order are all kept; that the finish is close; that a seed repeats its race; and the picture and
-the CSV. The table and the router are compared with plain versions that use no bits.
+the order are all kept; that the finish is close; that a seed repeats its race; that the table's
+bits show exactly the space that's free; and the picture and the CSV. The table and the router are
+compared with plain versions that use no bits. The planner and the picture are compared with their
+untuned versions (src/plain_*.tests), and the quick reading of a command line with std/cli's.
+test/season.py checks that its 1,000 races print just what the untuned program did, so a change
+that's meant to alter the races needs a new digest there.
