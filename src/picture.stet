@@ -1,6 +1,5 @@
 // Draws one tick of a race as text. A column is one cell of the track and a row is one lane, so the
 // horse that looks ahead is the one that is.
-import hint
 import masks
 import ./drama { stumble_ticks }
 import ./field
@@ -143,7 +142,6 @@ inline fn stamp_horse(edit lanes: [Row; lane_count], race: Race, horse: Horse, t
 }
 
 fn draw_underside(edit lanes: [Row; lane_count], race: Race, tick: Tick) {
-  hint.no_inline()
   camera = track.window_start(tick)
   for lane, edit row in lanes {
     row.copy_from(bare_floor[lane % 2][camera..camera + row_size])
@@ -185,7 +183,6 @@ inline fn add_heading(edit page: Sheet, race: Race, tick: Tick) {
 
 // The color of the horse whose carriage is under each column of a lane, if there is one.
 fn silks_in(race: Race, tick: Tick, lane: Int) -> [Color; row_size] {
-  hint.no_inline()
   var colors = [plain; row_size]
   for horse, route in race.routes {
     pose = route.pose(tick)
@@ -198,7 +195,6 @@ fn silks_in(race: Race, tick: Tick, lane: Int) -> [Color; row_size] {
 }
 
 fn paint(edit page: Sheet, symbols: [u8], colors: [Color; row_size]) {
-  hint.no_inline()
   var current = plain
   for column, symbol in symbols {
     color = match symbol {

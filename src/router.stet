@@ -3,7 +3,6 @@
 // A sweep from a leg's last tick back to its first works out every state from which the leg can be
 // completed, for all lanes and offsets at once. A walk forward then stays inside those states, so
 // it can follow its wishes greedily and never reach a dead end.
-import arrays
 import masks
 import cpu/simd512
 import ./cells { Cells }
@@ -21,7 +20,7 @@ const loose = cells.neighborhoods(6)
 // Those two leave most of each word empty, so one sweep does both. The tight one's bits are rotated
 // by half a word, and no wish changes fast enough for them to meet the others.
 const half_word = window_cells / 2
-const rotated_tight = arrays.map(tight, offsets => offsets.rotate_left(half_word))
+const rotated_tight: List<Cells> = tight.map(offsets => offsets.rotate_left(half_word))
 
 // The poses at one tick from which the leg can be completed, by a carriage that eased to get there
 // and by one that gained. A motor can't go straight from one of those to the other, but it can go
