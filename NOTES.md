@@ -21,6 +21,8 @@
 - The search is bounded, so a moment that it can't route is dropped too, though a route might exist.
 - A moment that names a horse outside the field is a bad command line, and isn't just dropped.
 - Each kind of moment has a fixed time in the race, which lasts 320 ticks.
+- No rival gives ground while a horse stumbles, unless their own stumbles overlap, and then it makes
+  that up.
 - The runner-up is always beaten by less than a length, and a race may end in a photo finish unasked.
 - Horses 5 to 8 start in a second row.
 - A motor changes speed by at most one cell a tick, and moves over by at most a lane in two ticks.

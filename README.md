@@ -19,7 +19,7 @@ to produce the finish that you ask for.
 | Moment | What happens |
 |-|-|
 | `fast-start:N` | Horse N takes an early lead, of at least half a length |
-| `stumble:N` | It trips, and loses a length |
+| `stumble:N` | It trips, and loses a length on every rival |
 | `breakaway:N` | It's two lengths clear at halfway |
 | `duel:N,M` | The two run neck and neck, ahead of the rest |
 | `late-charge:N` | It's last as the final furlong begins, and charges to its place |
@@ -65,5 +65,5 @@ the order are all kept; that the finish is close; that a seed repeats its race; 
 bits show exactly the space that's free; and the picture and the CSV. The table and the router are
 compared with plain versions that use no bits. The planner and the picture are compared with their
 untuned versions (src/plain_*.tests), and the quick reading of a command line with std/cli's.
-test/season.py checks that its 1,000 races print just what the untuned program did, so a change
+test/season.py checks that its 1,000 races print just what they did before, so a change
 that's meant to alter the races needs a new digest there.

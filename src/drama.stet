@@ -42,9 +42,7 @@ pub fn Drama.fits_field(self, order: Order) -> Bool {
 pub fn Drama.happens_in(self, routes: [Route], order: Order) -> Bool {
   match self {
     :fast_start(horse) => throughout(:opening, tick => lead(routes, [horse], tick, half_length))
-    :stumble(horse) => every step in 1..stumble_ticks + 1 {
-      track.speed(routes[horse], stumble_start(horse) + step) < track.pace
-    }
+    :stumble(horse) => stumbles(routes, horse)
     :breakaway(horse) => throughout(:halfway, tick => lead(routes, [horse], tick, breakaway_margin))
     :duel(horse, rival) => throughout(:back_straight, tick => {
       gap(routes, horse, rival, tick).abs() <= 1 and lead(routes, [horse, rival], tick, half_length)
@@ -56,6 +54,16 @@ pub fn Drama.happens_in(self, routes: [Route], order: Order) -> Bool {
     }
     :photo_finish => gap(routes, order.winner(), order.runner_up(), winning_tick) == 1
   }
+}
+
+// It slows for the whole of its stumble, and loses a length on every rival.
+fn stumbles(routes: [Route], horse: Horse) -> Bool {
+  (start, end) = (stumble_start(horse), stumble_start(horse) + stumble_ticks)
+  (every tick in start + 1..end + 1 { track.speed(routes[horse], tick) < track.pace })
+    and every rival in 0..routes.size {
+      rival == horse
+        or gap(routes, horse, rival, start) - gap(routes, horse, rival, end) >= horse_length
+    }
 }
 
 fn throughout(stage: Stage, holds: fn(Tick) -> Bool) -> Bool {

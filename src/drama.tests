@@ -42,3 +42,10 @@ test "a stumble loses ground for eight ticks running" {
   routes[0].offsets[62] = 32
   expect Drama.stumble(0).happens_in(routes, order)
 }
+
+test "a stumble loses a length on every rival, and not just on the window" {
+  var routes = steady([40, 40, 40])
+  for step in 1..=8 { routes[0].offsets[54 + step] = u8(40 - step) }
+  routes[each(1, 2)].offsets[62] = 39
+  expect not Drama.stumble(0).happens_in(routes, order)
+}

@@ -10,7 +10,7 @@ pub type TickTime = Duration where it >= 0s, "can't be negative"
 //
 // A MOMENT is one of these. If two can't both happen, the first is kept.
 //   fast-start:N    horse N takes an early lead
-//   stumble:N       it trips, and loses a length
+//   stumble:N       it trips, and loses a length on every rival
 //   breakaway:N     it's two lengths clear at halfway
 //   duel:N,M        the two fight for the lead, neck and neck
 //   late-charge:N   it comes from last place in the final furlong

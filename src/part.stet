@@ -64,9 +64,22 @@ pub inline fn Part.confine(edit self, offsets: Cells, from: Tick, to: Tick) {
   for edit allowed in @corridor[@leg.step_at(from)..@leg.step_at(to) + 1] { allowed &= offsets }
 }
 
-// Has the carriage lose ground on its way to each tick from one to another, including both.
-pub fn Part.must_ease(edit self, from: Tick, to: Tick) {
-  for tick in from..=to { @drifts[@leg.step_at(tick)] &= easing }
+// Allows only these drifts on the way to each tick from one to another, including both.
+pub inline fn Part.limit_drifts(edit self, drifts: Drifts, from: Tick, to: Tick) {
+  for edit allowed in @drifts[@leg.step_at(from)..@leg.step_at(to) + 1] { allowed &= drifts }
+}
+
+// Changes each of the wish's moves to the nearest drift that's allowed.
+pub fn Part.bend_wish(edit self) {
+  var before = Int(@wish[0]), bent = before
+  for step in 1..@leg.last_step() + 1 {
+    wished = Int(@wish[step])
+    bent += moves.nearest(0, @drifts[step], 0, 0, moves.direction(wished - before)).drift
+    bent = bent.clamp(track.min_offset, track.max_offset)
+    (before, @wish[step]) = (wished, OffsetByte(bent))
+  }
+
+  @wish[@leg.last_step()..].fill(OffsetByte(bent))
 }
 
 // The path that has every wished offset and makes straight for each wished lane, if the motors and

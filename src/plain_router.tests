@@ -32,12 +32,13 @@ pub data Part {
   wish: Route,
   // The offsets that it may have.
   corridor: [Cells; tick_count] = [u64.max_value(); tick_count],
-  // The ticks at which it has to lose ground.
-  must_ease: [Bool; tick_count] = [false; tick_count],
+  // The least and the most ground that it may gain on its way to each tick.
+  least: [Drift; tick_count] = [Drift(-1); tick_count],
+  most: [Drift; tick_count] = [Drift(1); tick_count],
 }
 
 // A carriage's speed, less the window's.
-type Drift = Int where -1 <= it <= 1
+pub type Drift = Int where -1 <= it <= 1
 
 // The offsets in one lane from which the leg can be completed, for each way of arriving there.
 data Viable { easing: Cells = 0, steady: Cells = 0, gaining: Cells = 0 }
@@ -64,7 +65,9 @@ pub fn find_route(table: Table, leg: Leg, part: Part, tolerance: Size) -> Route?
 
       // While the window speeds up, the motors have nothing to spare.
       if tick <= pace { viable = Viable { steady: viable.steady } }
-      if part.must_ease[tick] { viable = Viable { easing: viable.easing } }
+      if part.least[tick] > -1 { viable.easing = 0 }
+      if part.least[tick] > 0 or part.most[tick] < 0 { viable.steady = 0 }
+      if part.most[tick] < 1 { viable.gaining = 0 }
       layers[step][lane] = viable
       anywhere |= viable.easing | viable.steady | viable.gaining
     }

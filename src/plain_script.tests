@@ -1,4 +1,4 @@
-// The scripts as they were written before tuning, for the plain planner.
+// The scripts, written with no thought for speed, for the plain planner.
 import random { Rng }
 import ./cells
 import ./drama { Drama, Stage, breakaway_margin, half_length, stumble_ticks }
@@ -56,9 +56,7 @@ pub fn up_to(
     edit part = parts[horse]
     head_for(edit part, offset, leg.from, stage.from)
     part.corridor[stage.from..stage.to + 1].fill(cells.span(band.low, band.high))
-    if stage is :settling and dramas.has(:stumble(horse)) {
-      stumble(edit part, drama.stumble_start(horse))
-    }
+    if stage is :settling { play_stumbles(edit part, horse, dramas, leg) }
   }
 
   Script { leg, parts }
@@ -156,8 +154,28 @@ fn head_for(edit part: Part, offset: Offset, from: Tick, to: Tick) {
   }
 }
 
-fn stumble(edit part: Part, start: Tick) {
-  end = start + stumble_ticks
-  part.must_ease[start + 1..end + 1].fill(true)
-  head_for(edit part, max(part.wish[start].offset - stumble_ticks, min_offset), start, end)
+fn is_stumbling(horse: Horse, tick: Tick, dramas: [Drama]) -> Bool {
+  dramas.has(:stumble(horse)) and 0 < tick - drama.stumble_start(horse) <= stumble_ticks
+}
+
+fn play_stumbles(edit part: Part, horse: Horse, dramas: [Drama], leg: Leg) {
+  for tick in leg.from + 1..=leg.to {
+    for rival in 0..track.max_horses {
+      if rival == horse or not is_stumbling(rival, tick, dramas) { continue }
+
+      if is_stumbling(horse, tick, dramas) {
+        part.least[drama.stumble_start(rival) + 4] = 1
+      } else {
+        part.least[tick] = max(part.least[tick], 0)
+      }
+    }
+
+    if is_stumbling(horse, tick, dramas) { part.most[tick] = -1 }
+  }
+
+  unbent = copy part.wish
+  for tick in leg.from + 1..tick_count {
+    drift = (unbent[tick].offset - unbent[tick - 1].offset).clamp(part.least[tick], part.most[tick])
+    part.wish[tick].offset = (part.wish[tick - 1].offset + drift).clamp(min_offset, max_offset)
+  }
 }

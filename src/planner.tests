@@ -105,6 +105,20 @@ test "in a photo finish, the winner comes from behind and doesn't brake for the 
     and track.speed(winner, 300) >= track.pace
 }
 
+test "a stumble loses a length on every rival, even one that stumbles just before or after it" {
+  var rng = random.new(each(0..3))
+  order = shuffled_order(each(2, 3, 8), edit rng)
+  stumblers = order.horses.first_items(each(1, 2, 8))
+  made = plan(1, order, stumblers.map(horse => Drama.stumble(horse))) else panic("no plan")
+  for horse in stumblers {
+    start = 54 + 7 * horse
+    run = made.race.routes.map(
+      route => track.position(route, start + 8) - track.position(route, start)
+    )
+    expect run.count(cells => cells >= run[horse] + 8) == run.size - 1
+  }
+}
+
 fn poses(route: track.Route) -> [track.Pose; tick_count] {
   var all = [route.pose(0); tick_count]
   for tick in 0..tick_count { all[tick] = route.pose(tick) }

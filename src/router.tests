@@ -56,7 +56,7 @@ test "a carriage passes through a gap, but not through a wall" {
 
 test "a path begins at its start, eases where it has to, and holds its last pose" {
   var part = staying(4, 20, Leg { from: 54, to: 60 })
-  part.must_ease(55, 59)
+  part.limit_drifts(easing, 55, 59)
   part.confine(cells.span(15, 63), 54, 60)
   found = find(Table.new(), part) else panic("no path")
   expect found.pose(0) == part.start and found.offsets[5..].all(offset => offset == 15)
@@ -140,8 +140,19 @@ fn any_part(leg: Leg, edit rng: random.Rng) -> (Part, plain_router.Part) {
   }
 
   if rng.below(2) == 0 {
-    plain.must_ease[eased] = true
-    part.must_ease(eased, eased)
+    plain.most[eased] = -1
+    part.limit_drifts(easing, eased, eased)
+  }
+
+  if rng.below(2) == 0 {
+    from = rng.between(leg.from, leg.to)
+    to = min(from + rng.below(20), leg.to)
+    plain.least[from..to + 1].fill(0)
+    part.limit_drifts(steady | gaining, from, to)
+    if rng.below(2) == 0 {
+      plain.least[from] = 1
+      part.limit_drifts(gaining, from, from)
+    }
   }
 
   (part, plain)

@@ -2,14 +2,15 @@
 // has to be. A script ignores the other carriages, and leaves it to the router to get around them.
 import random { Rng }
 import ./cells
-import ./cues { Band, Cues, LegNumber, band }
+import ./cues { Band, Cues, Horses, LegNumber, band }
 import ./drama { Stage, stumble_ticks }
 import ./field { Order }
+import ./moves { easing, gaining, steady }
 import ./part { Part }
 import ./path { Leg }
 import ./track {
-  Horse, Lane, Offset, Pose, Tick, carriage_lanes, lane_count, max_horses, max_offset, min_offset,
-  pace, tick_count, winning_offset, winning_tick,
+  Horse, Lane, Offset, Pose, Tick, carriage_lanes, lane_count, max_horses, max_offset, pace,
+  tick_count, winning_offset, winning_tick,
 }
 
 const abreast = lane_count / carriage_lanes
@@ -77,7 +78,7 @@ fn up_to(stage: Stage, cued: Cues, order: Order, edit parts: [Part], edit rng: R
     edit part = parts[horse]
     part.head_for(offset, part.leg.from, stage.from)
     part.confine(cells.span(low, high), stage.from, stage.to)
-    if cues.includes(cued.stumblers, horse) { stumble(edit part, drama.stumble_start(horse)) }
+    if cued.stumblers != 0 { play_stumbles(edit part, horse, cued.stumblers) }
   }
 }
 
@@ -152,12 +153,24 @@ pub inline fn promote(edit horses: [Horse], from: Int, to: Int) {
   for place in reverse to..from { horses.swap(place, place + 1) }
 }
 
-fn stumble(edit part: Part, start: Tick) {
-  end = start + stumble_ticks
-  part.must_ease(start + 1, end)
-  part.head_for(
-    max(Int(part.wish[part.leg.step_at(start)]) - stumble_ticks, min_offset),
-    start,
-    end,
-  )
+// A horse eases all through its own stumble, and gives no ground in anyone else's.
+fn play_stumbles(edit part: Part, horse: Horse, stumblers: Horses) {
+  for stumbler in 0..max_horses {
+    if not cues.includes(stumblers, stumbler) { continue }
+
+    start = drama.stumble_start(stumbler)
+    (first, last) = (start + 1, start + stumble_ticks)
+    if stumbler == horse {
+      part.limit_drifts(easing, first, last)
+    } else if (stumbler - horse).abs() > 1 or not cues.includes(stumblers, horse) {
+      part.limit_drifts(steady | gaining, first, last)
+    } else {
+      // Neighbors' stumbles share a tick, so this horse has that cell to make up.
+      (from, to) = if stumbler > horse { (first + 1, last) } else { (first, last - 1) }
+      part.limit_drifts(steady | gaining, from, to)
+      part.limit_drifts(gaining, start + stumble_ticks / 2, start + stumble_ticks / 2)
+    }
+  }
+
+  part.bend_wish()
 }
