@@ -19,6 +19,7 @@
 - A moment is dropped if it's a late charge by the horse that has to finish last, or if the same kind
   is already kept for other horses. Any number of horses may stumble. A repeated moment counts once.
 - The search is bounded, so a moment that it can't route is dropped too, though a route might exist.
+  So is one whose routes fail the checks, which would take a bug in the search.
 - A moment that names a horse outside the field is a bad command line, and isn't just dropped.
 - Each kind of moment has a fixed time in the race, which lasts 320 ticks.
 - No rival gives ground while a horse stumbles, unless their own stumbles overlap, and then it makes

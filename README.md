@@ -57,8 +57,8 @@ time a season's card of 1,000 races, run `PROGRAM=tmp/main test/season.py`.
 
 **Checked on every run,** with a proof that no race skips the check: no two carriages reserve the
 same space at the same tick; the horses finish in the order asked for, each on a tick of its own;
-each moment that's kept really happens; and no carriage jumps, reverses or lurches. A plan that
-failed would stop the program before anything was shown.
+each moment that's kept really happens; and no carriage jumps, reverses or lurches. The check is made
+as each moment is added, and one that fails it is dropped.
 
 **Only tested:** that a plan is found, and quickly; that moments which don't contradict each other or
 the order are all kept; that the finish is close; that a seed repeats its race; that the table's

@@ -3,11 +3,12 @@ import ./drama { Drama }
 import ./field { Order }
 import ./race { Race }
 import ./search { Search }
+import ./track { Route }
 
 // How many times a search starts the race again before it gives up.
 const max_starts = 24
 
-pub type Reason = contradicts_order | clashes_with(Drama) | no_route_found
+pub type Reason = contradicts_order | clashes_with(Drama) | no_route_found | failed_check
 pub data Dropped { drama: Drama, reason: Reason }
 pub data Plan { race: Race, dropped: List<Dropped> }
 
@@ -20,24 +21,34 @@ pub fn plan(seed: Int, order: Order, wanted: [Drama], starts: Int = max_starts) 
       and every drama in wanted { is_accounted_for(drama, made.race.dramas, made.dropped) }
   }
 
-  var finder = Search.new(seed, order, starts), kept = List<Drama>(), dropped = List<Dropped>()
-  if finder.routes(kept) is none { return none }
+  var finder = Search.new(seed, order, starts)
+  choose(order, wanted, dramas => copy try finder.routes(dramas))
+}
 
+// The search isn't trusted. A moment is only kept once a race that has it has been accepted, so
+// there's always one to run, whatever the search does later.
+fn choose(order: Order, wanted: [Drama], search: fn([Drama]) -> List<Route>?) -> Plan? {
+  var race = try Race.accept(order, [], try search([])), dropped = List<Dropped>()
   for drama in wanted {
-    if is_accounted_for(drama, kept, dropped) { continue }
+    if is_accounted_for(drama, race.dramas, dropped) { continue }
 
-    if objection(drama, order, kept) is some(reason) {
+    if objection(drama, order, race.dramas) is some(reason) {
       dropped.push(Dropped { drama, reason })
-    } else if finder.routes((copy kept) + [drama]) is none {
+      continue
+    }
+
+    dramas = (copy race.dramas) + [drama]
+    routes = search(dramas) else {
       dropped.push(Dropped { drama, reason: :no_route_found })
-    } else {
-      kept.push(drama)
+      continue
+    }
+
+    match Race.accept(order, dramas, routes) {
+      some(better) => race = better
+      none => dropped.push(Dropped { drama, reason: :failed_check })
     }
   }
 
-  // This costs nothing, unless the last search was for a moment that was dropped.
-  routes = finder.routes(kept) else panic("a search finds what it found before")
-  race = Race.accept(order, kept, routes) else panic("the corridors enforce the script")
   Plan { race, dropped }
 }
 

@@ -98,6 +98,53 @@ test "a moment that the search can't fit in is dropped, and the order is kept" {
 
 expect plan(0, Order { horses: [0, 1] }, [], starts: 0) is none
 
+// What a search might return in place of the right routes.
+type Fault = works | finds_nothing | forgets_moment | collides | swaps_winner | jumps
+
+fn faulty_routes(edit finder: Search, dramas: [Drama], fault: Fault) -> List<Route>? {
+  searched = if fault is :forgets_moment { dramas.first_items(dramas.size - 1) } else { dramas }
+  var routes = copy try finder.routes(searched)
+  match fault {
+    :works | :forgets_moment => {}
+    :finds_nothing => return none
+    :collides => (routes[0].lanes[0], routes[1].lanes[0]) = (3, 3)
+    :swaps_winner => routes.swap(0, 1)
+    :jumps => routes[2].offsets[0] -= 5
+  }
+
+  routes
+}
+
+test "whatever goes wrong in the search for a moment, it's dropped and the race still runs" {
+  order = Order { horses: [1, 0, 2] }
+  wanted: List<Drama> = [:stumble(2), :breakaway(2)]
+  faults = [each(Fault.all), each(Fault.all)]
+  var finder = Search.new(1, order, max_starts), searches = 0
+  made = choose(order, wanted, dramas => {
+    searches += 1
+    faulty_routes(edit finder, dramas, if searches == 1 { :works } else { faults[searches - 2] })
+  }) else panic("no plan")
+
+  var kept = List<Drama>(), dropped = List<Dropped>()
+  for at, drama in wanted {
+    match faults[at] {
+      :works => kept.push(drama)
+      :finds_nothing => dropped.push(Dropped { drama, reason: :no_route_found })
+      else => dropped.push(Dropped { drama, reason: :failed_check })
+    }
+  }
+
+  expect made.dropped == dropped
+  expect made.race.routes == plan(1, order, kept)?.race.routes and made.race.dramas == kept
+}
+
+test "there's no plan if the routes for the order alone fail their check" {
+  order = Order { horses: [1, 0, 2] }
+  fault: Fault = each(:collides, :swaps_winner, :jumps)
+  var finder = Search.new(1, order, max_starts)
+  expect choose(order, [], dramas => faulty_routes(edit finder, dramas, fault)) is none
+}
+
 test "in a photo finish, the winner comes from behind and doesn't brake for the post" {
   made = plan(each(0..8), Order { horses: [1, 0] }, [:photo_finish]) else panic("no plan")
   [second, winner] = made.race.routes else panic("two horses ran")

@@ -20,7 +20,7 @@ pub type Race {
 
 // Returns none unless every horse has a drivable route that keeps clear of the others, and they
 // finish in order and show all of the moments.
-pub fn Race.accept(order: Order, dramas: [Drama], routes: [Route]) -> Race? {
+pub fn Race.accept(order: Order, dramas: [Drama], take routes: List<Route>) -> Race? {
   claim if result is some(race) { race.order == order and race.dramas == dramas }
 
   if routes.size != order.horses.size or not are_all_apart(routes) { return none }

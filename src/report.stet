@@ -40,6 +40,7 @@ pub fn dropped(moment: Dropped) -> Text {
     :contradicts_order => "that horse has to finish last"
     :clashes_with(kept) => "it clashes with {kept}"
     :no_route_found => "no way was found to steer the carriages through it"
+    :failed_check => "the routes that were found for it failed the cabinet's checks"
   }
 
   "dropped {moment.drama}, because {why}"

@@ -15,3 +15,14 @@ test "the schedule is whole, though it fills more than a sheet" {
   motor_schedule(race, bytes => printed.extend(bytes))
   expect printed.utf8() == plain
 }
+
+test "each reason for dropping a moment has its own words" {
+  (reason, why): (planner.Reason, Str) = each(
+    (:contradicts_order, "that horse has to finish last"),
+    (:clashes_with(:late_charge(2)), "it clashes with late-charge:3"),
+    (:no_route_found, "no way was found to steer the carriages through it"),
+    (:failed_check, "the routes that were found for it failed the cabinet's checks"),
+  )
+  expect dropped(Dropped { drama: :late_charge(0), reason })
+    == "dropped late-charge:1, because {why}"
+}
