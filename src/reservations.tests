@@ -22,10 +22,11 @@ test "the table has room exactly where the plain version does" (
     expect table.reserve(parked(pose)) == fits
     if fits { accepted.push(pose) }
 
-    // The bits catch up when they're looked at, after one path or after several.
-    if pose.offset % 2 == 0 { _ = table.free_space() }
+    // The bits catch up when they're marked, after one path or after several.
+    if pose.offset % 2 == 0 { table.mark() }
   }
 
+  table.mark()
   for offset in 10..64 {
     expect cells.has(table.free_space()[step][slot(lane)], offset)
       == plain_has_room(accepted, Pose { lane, offset })

@@ -8,6 +8,7 @@ const longest = Leg { from: 0, to: max_leg_ticks - 1 }
 
 fn find(table: Table, part: Part) -> Path? {
   var router = Router.new(), looked_at = copy table
+  looked_at.mark()
   router.find_path(looked_at.free_space(), part)
 }
 

@@ -157,6 +157,7 @@ fn Desk.give_first_choice(edit self, edit priority: [Horse]) -> Bool {
 fn Desk.reserve_closest_path(edit self, horse: Horse) -> Bool {
   if @ideals[horse] is some(ideal) and @table.reserve(ideal) { return true }
 
+  @table.mark()
   found = @router.find_path(@table.free_space(), @parts[horse]) else return false
   if not @table.reserve(found) { panic("the router only uses free space") }
   true
