@@ -25,6 +25,8 @@
 - No rival gives ground while a horse stumbles, unless their own stumbles overlap, and then it makes
   that up.
 - The runner-up is always beaten by less than a length, and a race may end in a photo finish unasked.
+- A length is 8 cells. A win by 1 is called a nose, by 2 or 3 a neck, by 4 or 5 half a length, and
+  by 6 or 7 three-quarters of a length.
 - Horses 5 to 8 start in a second row.
 - A motor changes speed by at most one cell a tick, and moves over by at most a lane in two ticks.
 - When horses are level, none of them is called the leader alone.

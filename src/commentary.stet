@@ -2,7 +2,7 @@
 import ./drama { Stage, half_length }
 import ./field { name }
 import ./race { Race }
-import ./track { Horse, Route, Tick, position, tick_count }
+import ./track { Horse, Route, Tick, horse_length, position, tick_count }
 
 pub type Call =
   | at_the_gate
@@ -92,7 +92,7 @@ fn news(race: Race, tick: Tick) -> Call? {
   if tick == 1 { return :off }
 
   winner = race.routes[race.order.winner()]
-  if track.is_home(winner, tick) and not track.is_home(winner, tick - 1) {
+  if track.reaches_post(winner, tick) {
     margin = position(winner, tick) - position(race.routes[race.order.runner_up()], tick)
     return :wins(race.order.winner(), margin)
   }
@@ -193,7 +193,8 @@ pub fn Caption.words(self) -> Text {
     :charges(horse) => "From dead last, here comes {name(horse)} with a late charge!"
     :wins(horse, 1) => "A photo finish! {name(horse)} wins by a nose!"
     :wins(horse, margin) if margin < half_length => "{name(horse)} wins by a neck!"
-    :wins(horse, _) => "{name(horse)} wins by half a length!"
+    :wins(horse, margin) if 4 * margin < 3 * horse_length => "{name(horse)} wins by half a length!"
+    :wins(horse, _) => "{name(horse)} wins by three-quarters of a length!"
   }
 }
 

@@ -73,3 +73,21 @@ test "a tie has no leader, and a caption goes as soon as its leader is caught" {
   calls = captions(tied_race()).map(caption => caption.call)
   expect calls[40..45] == [:bunched, :takes_lead(0), :takes_lead(0), :takes_lead(0), :bunched]
 }
+
+// A horse is eight cells long, and no race is won by that much.
+test "the winning margin is called as it is, to the quarter of a length below" {
+  (margin, words) = each(
+    (1, "a nose"),
+    (2, "a neck"),
+    (3, "a neck"),
+    (4, "half a length"),
+    (5, "half a length"),
+    (6, "three-quarters of a length"),
+    (7, "three-quarters of a length"),
+  )
+  routes = [Pose { lane: 0, offset: 52 - margin }, Pose { lane: 4, offset: 52 }].map(
+    pose => Route.parked(pose)
+  )
+  race = Race.accept(Order { horses: [1, 0] }, [], routes) else panic("not accepted")
+  expect captions(race)[300].words().ends_with("Lodestone (#2) wins by {words}!")
+}

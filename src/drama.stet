@@ -52,7 +52,8 @@ pub fn Drama.happens_in(self, routes: [Route], order: Order) -> Bool {
       order.horses.last() != horse
         and throughout(:last_furlong, tick => lead(routes, rivals, tick, half_length))
     }
-    :photo_finish => gap(routes, order.winner(), order.runner_up(), winning_tick) == 1
+    :photo_finish => track.reaches_post(routes[order.winner()], winning_tick)
+      and gap(routes, order.winner(), order.runner_up(), winning_tick) == 1
   }
 }
 

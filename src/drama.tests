@@ -29,6 +29,10 @@ test "each moment needs its whole margin" {
   expect shows(:photo_finish, [52, 51, 30]) and not shows(:photo_finish, [52, 50, 30])
 }
 
+test "a photo finish is judged as the winner reaches the post, and not before or after" {
+  expect not shows(:photo_finish, [51, 50, 30]) and not shows(:photo_finish, [55, 54, 30])
+}
+
 test "a late charge starts from last, and doesn't end there" {
   expect shows(:late_charge(0), [20, 24, 30])
   expect not shows(:late_charge(0), [21, 24, 30])

@@ -2,7 +2,9 @@
 // shown keeps the rules below.
 import ./drama { Drama }
 import ./field { Order }
-import ./track { Route, Tick, are_apart, is_drivable, is_home, tick_count }
+import ./track {
+  Route, Tick, are_apart, horse_length, is_drivable, is_home, position, reaches_post, tick_count,
+}
 
 // `routes[horse]` is that horse's route.
 pub type Race {
@@ -16,15 +18,23 @@ pub type Race {
   }
   claim every route in @routes { is_drivable(route) }
   claim finishes_in_order(@routes, @order)
+  claim every tick in 0..tick_count {
+    is_close(@routes[@order.winner()], @routes[@order.runner_up()], tick)
+  }
   claim every shown in @dramas { shown.happens_in(@routes, @order) }
 
 // Returns none unless every horse has a drivable route that keeps clear of the others, and they
-// finish in order and show all of the moments.
+// finish in order, with less than a length between the first two, and show all of the moments.
 pub fn Race.accept(order: Order, dramas: [Drama], take routes: List<Route>) -> Race? {
   claim if result is some(race) { race.order == order and race.dramas == dramas }
 
   if routes.size != order.horses.size or not are_all_apart(routes) { return none }
   if not routes.all(route => route.can_be_driven()) or not finishes_in_order(routes, order) {
+    return none
+  }
+
+  (winner, runner_up) = (routes[order.winner()], routes[order.runner_up()])
+  if not every tick in post_in_reach..tick_count { is_close(winner, runner_up, tick) } {
     return none
   }
 
@@ -69,6 +79,12 @@ fn beats(first: Route, second: Route) -> Bool {
   }
 
   every tick in post_in_reach..tick_count { not is_home(second, tick) or is_home(first, tick - 1) }
+}
+
+// Whether the runner-up is within a length, if this is when the winner reaches the post.
+fn is_close(winner: Route, runner_up: Route, tick: Tick) -> Bool {
+  not reaches_post(winner, tick)
+    or position(winner, tick) - position(runner_up, tick) < horse_length
 }
 
 // The first tick at which the post is inside the window.

@@ -9,7 +9,7 @@ fn holding(offsets: [Offset]) -> List<Route> {
 }
 
 test "a plan is accepted only for the order that it finishes in" {
-  routes = holding([40, 50, 30])
+  routes = holding([46, 50, 44])
   expect Race.accept(Order { horses: [1, 0, 2] }, [], routes) is not none
   expect Race.accept(Order { horses: [0, 1, 2] }, [], routes) is none
   expect Race.accept(Order { horses: [1, 2, 0] }, [], routes) is none
@@ -20,11 +20,18 @@ test "reaching the post on the same tick is a dead heat" {
   expect Race.accept(Order { horses: [0, 1] }, [], holding([52, 51])) is not none
 }
 
+test "the runner-up has to be beaten by less than a length, whenever the winner gets home" {
+  front = each(40, 52, 63)
+  expect Race.accept(Order { horses: [0, 1] }, [], holding([front, front - 7])) is not none
+  expect Race.accept(Order { horses: [0, 1] }, [], holding([front, front - 8])) is none
+}
+
 test "a missing horse or an undrivable route is refused" {
-  var routes = holding([50]), jumping = Route.parked(Pose { lane: 8, offset: 30 })
+  var routes = holding([50])
   expect Race.accept(Order { horses: [0, 1] }, [], routes) is none
-  jumping.offsets[100] = 35
-  routes.push(jumping)
+  routes.push(Route.parked(Pose { lane: 8, offset: 45 }))
+  expect Race.accept(Order { horses: [0, 1] }, [], routes) is not none
+  routes[1].offsets[100] = 50
   expect Race.accept(Order { horses: [0, 1] }, [], routes) is none
 }
 
@@ -35,12 +42,13 @@ test "a plan is refused if it lacks one of its moments" {
 }
 
 test "a plan is refused if two carriages share a corner at one tick" {
-  var routes = holding([50, 39])
+  order = Order { horses: [0, 2, 1] }
+  var routes = holding([50, 39, 45])
   routes[1] = Route.parked(Pose { lane: 3, offset: 39 })
-  expect Race.accept(Order { horses: [0, 1] }, [], routes) is not none
+  expect Race.accept(order, [], routes) is not none
 
   // It gains a cell, holds it for a tick and gives it back, so the route is still drivable.
   from = each(10, 150, tick_count - 2)
   for tick in from..from + 2 { routes[1].offsets[tick] = 40 }
-  expect routes[1].can_be_driven() and Race.accept(Order { horses: [0, 1] }, [], routes) is none
+  expect routes[1].can_be_driven() and Race.accept(order, [], routes) is none
 }

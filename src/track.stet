@@ -66,6 +66,10 @@ pub fn position(route: Route, tick: Tick) -> Int { window_start(tick) + route.of
 
 pub fn is_home(route: Route, tick: Tick) -> Bool { position(route, tick) >= post }
 
+pub fn reaches_post(route: Route, tick: Tick) -> Bool {
+  tick > 0 and is_home(route, tick) and not is_home(route, tick - 1)
+}
+
 // The cells covered since the tick before.
 pub fn speed(route: Route, tick: Tick) -> Int {
   if tick == 0 { 0 } else { position(route, tick) - position(route, tick - 1) }

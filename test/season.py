@@ -12,7 +12,7 @@ VIEWS = ["live", "highlights", "commentary", "motors"]
 KINDS = ["fast-start", "stumble", "breakaway", "late-charge", "duel", "photo-finish"]
 
 # Of all that the program prints for this card.
-DIGEST = "1bc670995200f8f3717755c34a2d2a0511398dbec136db1cb2b0fbbdbe24587a"
+DIGEST = "6e777ae90f6463def4c3fb2e745f907dfe67c10f9675e75fc19e0526b94cfc49"
 
 rng = random.Random(1)
 
