@@ -29,6 +29,8 @@
   by 6 or 7 three-quarters of a length.
 - Horses 5 to 8 start in a second row.
 - A motor changes speed by at most one cell a tick, and moves over by at most a lane in two ticks.
+- "Neck and neck", "nothing between them" and a duel are only said of a gap of less than half a
+  length, and "broken away" of a length or more. The words go as soon as that stops being so.
 - When horses are level, none of them is called the leader alone.
 - The seed is 0 unless one is given.
 - A terminal under 77 columns or 21 rows gets the commentary alone, unless `--view` says otherwise.

@@ -2,7 +2,7 @@
 import ./drama { Stage, half_length }
 import ./field { name }
 import ./race { Race }
-import ./track { Horse, Route, Tick, horse_length, position, tick_count }
+import ./track { Horse, Route, Tick, horse_length, max_horses, position, tick_count }
 
 pub type Call =
   | at_the_gate
@@ -29,6 +29,7 @@ const max_ticks = 36
 pub fn captions(race: Race) -> List<Caption> {
   claim result.size == tick_count
   claim every tick in 0..tick_count { is_honest(result[tick].call, race.routes, tick) }
+  claim every tick in 0..tick_count { fits_gap(result[tick].call, race.routes, tick) }
 
   var shown = List<Caption>(), caption = Caption { call: :at_the_gate, since: 0 }
   var last_named: Horse? = none
@@ -43,14 +44,14 @@ pub fn captions(race: Race) -> List<Caption> {
 }
 
 fn next_caption(race: Race, tick: Tick, caption: Caption, last_named: Horse?) -> Caption {
-  claim is_honest(result.call, race.routes, tick)
+  claim is_honest(result.call, race.routes, tick) and fits_gap(result.call, race.routes, tick)
 
-  if news(race, tick) is some(call) and names_real_leaders(call, race.routes, tick) {
+  if news(race, tick) is some(call) and can_say(call, race.routes, tick) {
     return Caption { call, since: tick }
   }
 
   keeps = is_fresh(caption, race.routes, tick, last_named)
-  if keeps and names_real_leaders(caption.call, race.routes, tick) { return caption }
+  if keeps and can_say(caption.call, race.routes, tick) { return caption }
 
   Caption { call: state_of_race(race.routes, tick, last_named), since: tick }
 }
@@ -58,9 +59,6 @@ fn next_caption(race: Race, tick: Tick, caption: Caption, last_named: Horse?) ->
 // Whether a caption is still worth showing, when the state of the race could replace it.
 fn is_fresh(caption: Caption, routes: [Route], tick: Tick, last_named: Horse?) -> Bool {
   if caption.call is :wins(_, _) { return true }
-  if caption.call is :neck_and_neck(_, _) | :bunched and front(routes, tick).lead >= half_length {
-    return false
-  }
 
   age = tick - caption.since
   if age < min_ticks { return true }
@@ -73,6 +71,13 @@ fn is_fresh(caption: Caption, routes: [Route], tick: Tick, last_named: Horse?) -
 data Front { first: Horse, second: Horse, lead: Int }
 
 fn front(routes: [Route], tick: Tick) -> Front {
+  require 2 <= routes.size <= max_horses
+  claim result.first < routes.size and result.second < routes.size and result.first != result.second
+  claim result.lead == ahead_by(routes, result.first, result.second, tick) and result.lead >= 0
+  claim every rival in 0..routes.size {
+    rival == result.first or ahead_by(routes, result.second, rival, tick) >= 0
+  }
+
   var first: Horse = 0, second: Horse = 0, best = 0, next_best = 0
   for horse, route in routes {
     offset = Int(route.offsets[tick])
@@ -112,7 +117,7 @@ fn news(race: Race, tick: Tick) -> Call? {
 }
 
 fn state_of_race(routes: [Route], tick: Tick, last_named: Horse?) -> Call {
-  claim is_honest(result, routes, tick)
+  claim is_honest(result, routes, tick) and fits_gap(result, routes, tick)
 
   Front { first, second, lead } = front(routes, tick)
   if names_real_leaders(:holds_lead(first), routes, tick) {
@@ -134,6 +139,41 @@ spec fn is_honest(call: Call, routes: [Route], tick: Tick) -> Bool {
         or (leader < routes.size
           and routes[leader].pose(tick).offset > routes[rival].pose(tick).offset)
     }
+  }
+}
+
+// Horses that are called level are less than half a length apart, and one that has broken away is
+// at least a length clear.
+spec fn fits_gap(call: Call, routes: [Route], tick: Tick) -> Bool {
+  match call {
+    :neck_and_neck(a, b) | :duel(a, b) => a != b
+      and a < routes.size
+      and b < routes.size
+      and ahead_by(routes, a, b, tick).abs() < half_length
+    :bunched => not any horse in 0..routes.size { is_clear(routes, horse, half_length, tick) }
+    :goes_clear(horse) => horse < routes.size and is_clear(routes, horse, horse_length, tick)
+    else => true
+  }
+}
+
+spec fn is_clear(routes: [Route], horse: Int, margin: Int, tick: Tick) -> Bool {
+  every rival in 0..routes.size {
+    rival == horse or ahead_by(routes, horse, rival, tick) >= margin
+  }
+}
+
+spec fn ahead_by(routes: [Route], horse: Int, rival: Int, tick: Tick) -> Int {
+  position(routes[horse], tick) - position(routes[rival], tick)
+}
+
+fn can_say(call: Call, routes: [Route], tick: Tick) -> Bool {
+  claim result == (is_honest(call, routes, tick) and fits_gap(call, routes, tick))
+
+  names_real_leaders(call, routes, tick) and match call {
+    :neck_and_neck(a, b) | :duel(a, b) => a != b and front(routes, tick).lead < half_length
+    :bunched => front(routes, tick).lead < half_length
+    :goes_clear(_) => front(routes, tick).lead >= horse_length
+    else => true
   }
 }
 

@@ -91,3 +91,28 @@ test "the winning margin is called as it is, to the quarter of a length below" {
   race = Race.accept(Order { horses: [1, 0] }, [], routes) else panic("not accepted")
   expect captions(race)[300].words().ends_with("Lodestone (#2) wins by {words}!")
 }
+
+// After each of these ticks, horse 0's lead over horse 1 changes by a cell a tick to the next one.
+fn calls_with_leads(moment: Drama, first_lead: Int, leads: [(Tick, Int)]) -> List<Call> {
+  var routes = [0, 4].map(lane => Route.parked(Pose { lane, offset: 40 })), lead = first_lead
+  for tick in 0..tick_count {
+    if leads.last_where(change => change.0 < tick) is some((_, next)) {
+      lead += (next - lead).sign()
+    }
+
+    routes[0].offsets[tick] = u8(40 + lead)
+  }
+
+  race = Race.accept(Order { horses: [0, 1] }, [moment], routes) else panic("not accepted")
+  captions(race).map(caption => caption.call)
+}
+
+test "a duel is only called until one of the two is half a length up" {
+  calls = calls_with_leads(:duel(0, 1), 3, [(180, 1), (210, 7)])
+  expect calls[195..213].all(call => call == :duel(0, 1)) and calls[213] == :holds_lead(0)
+}
+
+test "a breakaway is only called while the horse is still a length clear" {
+  calls = calls_with_leads(:breakaway(0), 16, [(163, 3)])
+  expect calls[153..172].all(call => call == :goes_clear(0)) and calls[172] == :holds_lead(0)
+}

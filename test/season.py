@@ -12,7 +12,7 @@ VIEWS = ["live", "highlights", "commentary", "motors"]
 KINDS = ["fast-start", "stumble", "breakaway", "late-charge", "duel", "photo-finish"]
 
 # Of all that the program prints for this card.
-DIGEST = "6e777ae90f6463def4c3fb2e745f907dfe67c10f9675e75fc19e0526b94cfc49"
+DIGEST = "c349d9a5634ec2c318d4712a9edf6523daa6754f30f81204dac6f2efcc7eb981"
 
 rng = random.Random(1)
 
