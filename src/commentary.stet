@@ -1,7 +1,7 @@
 // The commentator, who watches the accepted plan and has something to say at every tick.
 import ./drama { Stage, half_length }
 import ./field { name }
-import ./race { Race }
+import ./race { Race, winner_is_home_first }
 import ./track { Horse, Route, Tick, horse_length, max_horses, position, tick_count }
 
 pub type Call =
@@ -30,6 +30,20 @@ pub fn captions(race: Race) -> List<Caption> {
   claim result.size == tick_count
   claim every tick in 0..tick_count { is_honest(result[tick].call, race.routes, tick) }
   claim every tick in 0..tick_count { fits_gap(result[tick].call, race.routes, tick) }
+  claim every tick in 0..tick_count { is_real_news(result[tick], race) }
+
+  // The win is called as it happens.
+  claim every tick in 0..tick_count {
+    if track.reaches_post(race.routes[race.order.winner()], tick) {
+      result[tick].call is :wins(_, _)
+    }
+  }
+
+  // A caption only changes at its own tick, which is when the views look for new words.
+  claim result[0].since == 0
+  claim every tick in 1..tick_count {
+    result[tick].since == tick or result[tick] == result[tick - 1]
+  }
 
   var shown = List<Caption>(), caption = Caption { call: :at_the_gate, since: 0 }
   var last_named: Horse? = none
@@ -45,6 +59,8 @@ pub fn captions(race: Race) -> List<Caption> {
 
 fn next_caption(race: Race, tick: Tick, caption: Caption, last_named: Horse?) -> Caption {
   claim is_honest(result.call, race.routes, tick) and fits_gap(result.call, race.routes, tick)
+  claim result == caption or (result.since == tick and is_real_news(result, race))
+  claim if track.reaches_post(race.routes[race.order.winner()], tick) { result.call is :wins(_, _) }
 
   if news(race, tick) is some(call) and can_say(call, race.routes, tick) {
     return Caption { call, since: tick }
@@ -93,9 +109,15 @@ fn front(routes: [Route], tick: Tick) -> Front {
 
 // The start, the finish or a dramatic moment, if one happens at this tick.
 fn news(race: Race, tick: Tick) -> Call? {
+  claim if result is some(call) { is_real_news(Caption { call, since: tick }, race) }
+  claim if track.reaches_post(race.routes[race.order.winner()], tick) {
+    result is some(call) and call is :wins(_, _) and is_honest(call, race.routes, tick)
+  }
+
   if tick == 0 { return :at_the_gate }
   if tick == 1 { return :off }
 
+  proof winner_is_home_first(race, tick)
   winner = race.routes[race.order.winner()]
   if track.reaches_post(winner, tick) {
     margin = position(winner, tick) - position(race.routes[race.order.runner_up()], tick)
@@ -153,6 +175,23 @@ spec fn fits_gap(call: Call, routes: [Route], tick: Tick) -> Bool {
     :bunched => not any horse in 0..routes.size { is_clear(routes, horse, half_length, tick) }
     :goes_clear(horse) => horse < routes.size and is_clear(routes, horse, horse_length, tick)
     else => true
+  }
+}
+
+// A win is only called of the winner as it reaches the post, by its real margin, and a moment only
+// if the race has it.
+spec fn is_real_news(caption: Caption, race: Race) -> Bool {
+  match caption.call {
+    :wins(horse, margin) => horse == race.order.winner()
+      and track.reaches_post(race.routes[horse], caption.since)
+      and 0 < margin < horse_length
+      and margin == ahead_by(race.routes, horse, race.order.runner_up(), caption.since)
+    :flies_out(horse) => race.dramas.has(:fast_start(horse))
+    :stumbles(horse) => race.dramas.has(:stumble(horse))
+    :goes_clear(horse) => race.dramas.has(:breakaway(horse))
+    :duel(a, b) => race.dramas.has(:duel(a, b))
+    :charges(horse) => race.dramas.has(:late_charge(horse))
+    :at_the_gate | :off | :takes_lead(_) | :holds_lead(_) | :neck_and_neck(_, _) | :bunched => true
   }
 }
 

@@ -18,6 +18,12 @@ fn is_whole_field(horses: [Horse]) -> Bool {
   }
 }
 
+pub proof fn has_every_horse(order: Order) {
+  claim every horse in 0..order.horses.size { order.horses.any(listed => listed == horse) }
+
+  pigeonhole_in_range(order.horses, horse => horse, 0, order.horses.size)
+}
+
 pub fn Order.winner(self) -> Horse { @horses[0] }
 pub fn Order.runner_up(self) -> Horse { @horses[1] }
 

@@ -89,3 +89,13 @@ fn is_close(winner: Route, runner_up: Route, tick: Tick) -> Bool {
 
 // The first tick at which the post is inside the window.
 const post_in_reach = track.winning_tick - (track.max_offset - track.winning_offset) / track.pace
+
+pub proof fn winner_is_home_first(race: Race, tick: Tick) {
+  claim if reaches_post(race.routes[race.order.winner()], tick) {
+    every rival in 0..race.routes.size {
+      rival == race.order.winner() or not is_home(race.routes[rival], tick)
+    }
+  }
+
+  field.has_every_horse(race.order)
+}
