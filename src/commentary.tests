@@ -1,6 +1,8 @@
+import random
 import ./drama { Drama }
 import ./field { Order }
 import ./planner
+import ./requests { FieldSize, compatible_dramas, shuffled_order }
 import ./track { Offset, Pose }
 
 const everything: List<Drama> = [
@@ -20,20 +22,80 @@ fn says(race: Race, words: Str) -> Bool {
   captions(race).any(caption => caption.words().contains(words))
 }
 
-// This reads the words themselves, which the claims don't cover.
-test "each horse that's mentioned is ahead of the rest, unless it stumbles or charges" {
-  race = planned(each(0..5), everything[..each(0, 6)])
+const names = [
+  "Tin Lizzie", "Lodestone", "Clockwork", "Penny Drop", "Brass Tacks", "Dynamo", "Velvet Turf",
+  "Last Token",
+]
+
+// The horses that a listener hears of, each by its name and its number.
+fn mentioned(words: Str) -> List<Horse> {
+  horses = List
+    .filled_by(max_horses, horse => Horse(horse))
+    .filter(horse => words.contains("{names[horse]} (#{horse + 1})"))
+  expect words.count("#") == horses.size
+  horses
+}
+
+// The claims are about calls, so this and the next test read the words themselves.
+test "every wording of every call names just the horses that the call does" {
+  horse: Horse = each(0..max_horses)
+  var calls: List<(Call, List<Horse>)> = [
+    (:at_the_gate, []),
+    (:off, []),
+    (:bunched, []),
+    (:takes_lead(horse), [horse]),
+    (:holds_lead(horse), [horse]),
+    (:flies_out(horse), [horse]),
+    (:goes_clear(horse), [horse]),
+    (:stumbles(horse), [horse]),
+    (:charges(horse), [horse]),
+  ]
+  for margin in 1..horse_length { calls.push((:wins(horse, margin), [horse])) }
+  for rival in horse + 1..max_horses {
+    calls.extend([
+      (:neck_and_neck(horse, rival), [horse, rival]),
+      (:duel(horse, rival), [horse, rival]),
+    ])
+  }
+
+  for (call, horses) in calls {
+    wordings = Set.of(List.filled_by(tick_count, since => Caption { call, since }.words()))
+    for words in wordings { expect mentioned(words) == horses }
+  }
+}
+
+// Judges what's said at each tick from the horses' positions alone.
+fn expect_true_words(race: Race) {
   for tick, caption in captions(race) {
     words = caption.words()
     if words.contains("stumbles") or words.contains("late charge") { continue }
 
-    named = race.order.horses.filter(horse => words.contains("#{horse + 1}"))
-    for rival in race.order.horses.filter(horse => not named.has(horse)) {
-      expect named.all(
-        horse => race.routes[horse].pose(tick).offset > race.routes[rival].pose(tick).offset
-      )
+    noses = race.routes.map(route => position(route, tick))
+    named = mentioned(words)
+    for rival, nose in noses {
+      expect named.has(Horse(rival)) or named.all(horse => noses[horse] > nose)
     }
+
+    ranked = noses.sorted().reversed()
+    lead = ranked[0] - ranked[1]
+    if ["neck and neck", "nothing between", "duel"].any(phrase => words.contains(phrase)) {
+      expect lead < 4
+    }
+
+    if words.contains("broken away") { expect lead >= 8 }
   }
+}
+
+test "each horse that's mentioned is ahead of the rest, unless it stumbles or charges" {
+  expect_true_words(planned(each(0..5), everything[..each(0, 6)]))
+}
+
+test "the words are true of any field, in any order" (seed: Int, size: FieldSize, count: u8) {
+  var rng = random.new(seed)
+  order = shuffled_order(size, edit rng)
+  wanted = compatible_dramas(order, edit rng)
+  made = planner.plan(seed, order, wanted.first_items(count % 14)) else panic("no plan")
+  expect_true_words(made.race)
 }
 
 test "every kept moment is called, and no other" {

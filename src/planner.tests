@@ -1,12 +1,7 @@
 import random
 import ./plain_planner
+import ./requests { FieldSize, compatible_dramas, shuffled_order }
 import ./track { Horse, tick_count }
-
-fn shuffled_order(size: Int, edit rng: random.Rng) -> Order {
-  var horses = List.filled_by(size, horse => Horse(horse))
-  rng.shuffle(edit horses)
-  Order { horses }
-}
 
 // Judges a race from its positions alone, as a steward would.
 fn expect_fair_and_close(race: Race, order: Order) {
@@ -33,22 +28,6 @@ test "a seed repeats its race, and another seed doesn't" {
   order = Order { horses: [2, 0, 1, 4, 3] }
   expect plan(7, order, [])?.race.routes == plan(7, order, [])?.race.routes
   expect plan(7, order, [])?.race.routes != plan(8, order, [])?.race.routes
-}
-
-// One of each kind of moment, for horses chosen at random, and a stumble for up to all of them.
-fn compatible_dramas(order: Order, edit rng: random.Rng) -> List<Drama> {
-  size = order.horses.size
-  pair = rng.sample(order.horses, 2).sorted()
-  var dramas: List<Drama> = [
-    :fast_start(rng.below(size)),
-    :breakaway(rng.below(size)),
-    :duel(pair[0], pair[1]),
-    :late_charge(order.horses[rng.below(size - 1)]),
-    :photo_finish,
-  ]
-  for horse in rng.sample(order.horses, rng.between(0, size)) { dramas.push(:stumble(horse)) }
-  rng.shuffle(edit dramas)
-  dramas
 }
 
 test "moments that don't contradict each other are all kept" {
@@ -187,8 +166,6 @@ test "crowded requests get the plain planner's races" {
   order = shuffled_order(8, edit rng)
   expect_same_as_plain(seed, order, compatible_dramas(order, edit rng), each(1, 2))
 }
-
-type FieldSize = Int where 2 <= it <= 8
 
 test "any request gets the plain planner's race" (seed: Int, size: FieldSize, count: u8) {
   set_time_limit(120s)

@@ -1,0 +1,29 @@
+// Makes up requests for the tests.
+import random
+import ./drama { Drama }
+import ./field { Order }
+import ./track { Horse }
+
+pub type FieldSize = Int where 2 <= it <= 8
+
+pub fn shuffled_order(size: Int, edit rng: random.Rng) -> Order {
+  var horses = List.filled_by(size, horse => Horse(horse))
+  rng.shuffle(edit horses)
+  Order { horses }
+}
+
+// One of each kind of moment, for horses chosen at random, and a stumble for up to all of them.
+pub fn compatible_dramas(order: Order, edit rng: random.Rng) -> List<Drama> {
+  size = order.horses.size
+  pair = rng.sample(order.horses, 2).sorted()
+  var dramas: List<Drama> = [
+    :fast_start(rng.below(size)),
+    :breakaway(rng.below(size)),
+    :duel(pair[0], pair[1]),
+    :late_charge(order.horses[rng.below(size - 1)]),
+    :photo_finish,
+  ]
+  for horse in rng.sample(order.horses, rng.between(0, size)) { dramas.push(:stumble(horse)) }
+  rng.shuffle(edit dramas)
+  dramas
+}
