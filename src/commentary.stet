@@ -2,7 +2,9 @@
 import ./drama { Stage, half_length }
 import ./field { name }
 import ./race { Race, winner_is_home_first }
-import ./track { Horse, Route, Tick, horse_length, max_horses, position, tick_count }
+import ./track {
+  Horse, Route, Tick, ahead_by, horse_length, is_clear, max_horses, position, tick_count,
+}
 
 pub type Call =
   | at_the_gate
@@ -193,16 +195,6 @@ spec fn is_real_news(caption: Caption, race: Race) -> Bool {
     :charges(horse) => race.dramas.has(:late_charge(horse))
     :at_the_gate | :off | :takes_lead(_) | :holds_lead(_) | :neck_and_neck(_, _) | :bunched => true
   }
-}
-
-spec fn is_clear(routes: [Route], horse: Int, margin: Int, tick: Tick) -> Bool {
-  every rival in 0..routes.size {
-    rival == horse or ahead_by(routes, horse, rival, tick) >= margin
-  }
-}
-
-spec fn ahead_by(routes: [Route], horse: Int, rival: Int, tick: Tick) -> Int {
-  position(routes[horse], tick) - position(routes[rival], tick)
 }
 
 fn can_say(call: Call, routes: [Route], tick: Tick) -> Bool {

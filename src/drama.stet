@@ -1,6 +1,6 @@
 // The dramatic moments that an operator can ask for, and what it takes for each to have happened.
 import ./field { Order, number }
-import ./track { Horse, Route, Tick, horse_length, position, winning_tick }
+import ./track { Horse, Route, Tick, ahead_by, horse_length, is_clear, position, winning_tick }
 
 pub type Drama =
   | fast_start(Horse)
@@ -38,19 +38,68 @@ pub fn Drama.fits_field(self, order: Order) -> Bool {
   @horses().all(horse => horse < order.horses.size)
 }
 
-// Whether a race with these routes shows the moment, given that it finishes in this order.
+// What a spectator sees of each moment, in a race that finishes in this order.
+pub spec fn is_seen(drama: Drama, routes: [Route], order: Order) -> Bool {
+  drama.horses().all(horse => horse < routes.size)
+    and routes.size == order.horses.size
+    and match drama {
+      :fast_start(horse) => every tick in Stage.opening.from..Stage.opening.to + 1 {
+        is_clear(routes, horse, half_length, tick)
+      }
+      :stumble(horse) => {
+        start = stumble_start(horse)
+        (every tick in start + 1..start + stumble_ticks + 1 {
+          track.speed(routes[horse], tick) < track.pace
+        })
+          and every rival in 0..routes.size {
+            rival == horse
+              or ahead_by(routes, rival, horse, start + stumble_ticks)
+                >= ahead_by(routes, rival, horse, start) + horse_length
+          }
+      }
+      :breakaway(horse) => every tick in Stage.halfway.from..Stage.halfway.to + 1 {
+        is_clear(routes, horse, 2 * horse_length, tick)
+      }
+      :duel(a, b) => every tick in Stage.back_straight.from..Stage.back_straight.to + 1 {
+        ahead_by(routes, a, b, tick).abs() <= 1 and every rival in 0..routes.size {
+          rival == a
+            or rival == b
+            or min(ahead_by(routes, a, rival, tick), ahead_by(routes, b, rival, tick))
+              >= half_length
+        }
+      }
+      :late_charge(horse) => horse != order.horses[order.horses.size - 1]
+        and every tick in Stage.last_furlong.from..Stage.last_furlong.to + 1 {
+          every rival in 0..routes.size {
+            rival == horse or ahead_by(routes, rival, horse, tick) >= half_length
+          }
+        }
+      :photo_finish => track.reaches_post(routes[order.horses[0]], winning_tick)
+        and ahead_by(routes, order.horses[0], order.horses[1], winning_tick) == 1
+    }
+}
+
+// The planner's check of the same.
 pub fn Drama.happens_in(self, routes: [Route], order: Order) -> Bool {
+  claim if routes.size == order.horses.size and @fits_field(order) {
+    result == is_seen(self, routes, order)
+  }
+
   match self {
-    :fast_start(horse) => throughout(:opening, tick => lead(routes, [horse], tick, half_length))
+    :fast_start(horse) => every rival in 0..routes.size {
+      rival == horse or stays_ahead(routes, horse, rival, half_length, :opening)
+    }
     :stumble(horse) => stumbles(routes, horse)
-    :breakaway(horse) => throughout(:halfway, tick => lead(routes, [horse], tick, breakaway_margin))
-    :duel(horse, rival) => throughout(:back_straight, tick => {
-      gap(routes, horse, rival, tick).abs() <= 1 and lead(routes, [horse, rival], tick, half_length)
-    })
-    :late_charge(horse) => {
-      rivals = order.horses.filter(rival => rival != horse)
-      order.horses.last() != horse
-        and throughout(:last_furlong, tick => lead(routes, rivals, tick, half_length))
+    :breakaway(horse) => every rival in 0..routes.size {
+      rival == horse or stays_ahead(routes, horse, rival, breakaway_margin, :halfway)
+    }
+    :duel(a, b) => every rival in 0..routes.size {
+      margin = if rival == a or rival == b { -1 } else { half_length }
+      stays_ahead(routes, a, rival, margin, :back_straight)
+        and stays_ahead(routes, b, rival, margin, :back_straight)
+    }
+    :late_charge(horse) => order.horses.last() != horse and every rival in 0..routes.size {
+      rival == horse or stays_ahead(routes, rival, horse, half_length, :last_furlong)
     }
     :photo_finish => track.reaches_post(routes[order.winner()], winning_tick)
       and gap(routes, order.winner(), order.runner_up(), winning_tick) == 1
@@ -67,19 +116,13 @@ fn stumbles(routes: [Route], horse: Horse) -> Bool {
     }
 }
 
-fn throughout(stage: Stage, holds: fn(Tick) -> Bool) -> Bool {
-  for tick in stage.from..=stage.to {
-    if not holds(tick) { return false }
-  }
+// Whether one horse is ahead of another by at least the margin, all through a stage.
+fn stays_ahead(routes: [Route], horse: Horse, rival: Horse, margin: Int, stage: Stage) -> Bool {
+  require horse < routes.size, rival < routes.size
+  claim result
+    == every tick in stage.from..stage.to + 1 { ahead_by(routes, horse, rival, tick) >= margin }
 
-  true
-}
-
-// Whether all of these horses are ahead of all the others by at least the margin.
-fn lead(routes: [Route], horses: [Horse], tick: Tick, margin: Int) -> Bool {
-  every rival in 0..routes.size {
-    horses.has(Horse(rival)) or horses.all(horse => gap(routes, horse, rival, tick) >= margin)
-  }
+  every tick in stage.from..stage.to + 1 { gap(routes, horse, rival, tick) >= margin }
 }
 
 fn gap(routes: [Route], horse: Horse, rival: Horse, tick: Tick) -> Int {
@@ -97,6 +140,15 @@ pub fn Drama.clashes_with(self, other: Drama) -> Bool {
     :stumble(_) | :photo_finish => false
     :fast_start(_) | :breakaway(_) | :duel(_, _) | :late_charge(_) =>
       @kind() == other.kind() and self != other
+  }
+}
+
+// No moment is refused that could have happened. A duel's horses are read in order.
+pub proof fn objections_are_true(drama: Drama, other: Drama, routes: [Route], order: Order) {
+  require [drama, other].all(moment => if moment is :duel(a, b) { a < b } else { true })
+  claim if drama.contradicts(order) { not is_seen(drama, routes, order) }
+  claim if drama.clashes_with(other) {
+    not (is_seen(drama, routes, order) and is_seen(other, routes, order))
   }
 }
 

@@ -21,7 +21,7 @@ pub type Race {
   claim every tick in 0..tick_count {
     is_close(@routes[@order.winner()], @routes[@order.runner_up()], tick)
   }
-  claim every shown in @dramas { shown.happens_in(@routes, @order) }
+  claim every shown in @dramas { drama.is_seen(shown, @routes, @order) }
 
 // Returns none unless every horse has a drivable route that keeps clear of the others, and they
 // finish in order, with less than a length between the first two, and show all of the moments.
@@ -38,7 +38,9 @@ pub fn Race.accept(order: Order, dramas: [Drama], take routes: List<Route>) -> R
     return none
   }
 
-  if not dramas.all(shown => shown.happens_in(routes, order)) { return none }
+  if not dramas.all(shown => shown.fits_field(order) and shown.happens_in(routes, order)) {
+    return none
+  }
 
   Race { order, dramas, routes }
 }

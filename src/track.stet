@@ -64,6 +64,17 @@ pub fn window_start(tick: Tick) -> Int {
 // The cell of the track that holds the horse's nose.
 pub fn position(route: Route, tick: Tick) -> Int { window_start(tick) + route.offsets[tick] }
 
+// Whether a horse is ahead of every other by at least the margin.
+pub spec fn is_clear(routes: [Route], horse: Int, margin: Int, tick: Tick) -> Bool {
+  every rival in 0..routes.size {
+    rival == horse or ahead_by(routes, horse, rival, tick) >= margin
+  }
+}
+
+pub spec fn ahead_by(routes: [Route], horse: Int, rival: Int, tick: Tick) -> Int {
+  position(routes[horse], tick) - position(routes[rival], tick)
+}
+
 pub fn is_home(route: Route, tick: Tick) -> Bool { position(route, tick) >= post }
 
 pub fn reaches_post(route: Route, tick: Tick) -> Bool {
