@@ -3,7 +3,8 @@
 import ./drama { Drama }
 import ./field { Order }
 import ./track {
-  Route, Tick, are_apart, horse_length, is_drivable, is_home, position, reaches_post, tick_count,
+  Horse, Route, Tick, are_apart, horse_length, is_drivable, is_home, position, reaches_post,
+  tick_count,
 }
 
 // `routes[horse]` is that horse's route.
@@ -26,7 +27,16 @@ pub type Race {
 // Returns none unless every horse has a drivable route that keeps clear of the others, and they
 // finish in order, with less than a length between the first two, and show all of the moments.
 pub fn Race.accept(order: Order, dramas: [Drama], take routes: List<Route>) -> Race? {
-  claim if result is some(race) { race.order == order and race.dramas == dramas }
+  claim if result is some(race) {
+    race.order == order and race.dramas == dramas and race.routes == old routes
+  }
+
+  // It refuses nothing that keeps the rules.
+  claim every race: Race {
+    if race.order == order and race.dramas == dramas and race.routes == old routes {
+      result is not none
+    }
+  }
 
   if routes.size != order.horses.size or not are_all_apart(routes) { return none }
   if not routes.all(route => route.can_be_driven()) or not finishes_in_order(routes, order) {
@@ -100,4 +110,41 @@ pub proof fn winner_is_home_first(race: Race, tick: Tick) {
   }
 
   field.has_every_horse(race.order)
+}
+
+// The rest say what those claims mean on the cabinet, for any two horses in any race.
+pub proof fn no_space_is_shared(
+  race: Race,
+  horse: Horse,
+  rival: Horse,
+  tick: Tick,
+  lane: Int,
+  cell: Int,
+) {
+  require horse < rival < race.routes.size
+  claim not (race.routes[horse].pose(tick).reserves(lane, cell)
+    and race.routes[rival].pose(tick).reserves(lane, cell))
+}
+
+pub proof fn carriages_never_touch(
+  race: Race,
+  horse: Horse,
+  rival: Horse,
+  tick: Tick,
+  part: Int,
+  whole: Int,
+) {
+  require horse < rival < race.routes.size, tick > 0, 0 <= part <= whole
+  claim track.glide_apart(race.routes[horse], race.routes[rival], tick, part, whole)
+
+  track.no_touch_between_ticks(race.routes[horse], race.routes[rival], tick, part, whole)
+}
+
+pub proof fn no_place_is_shared_or_swapped(race: Race, better: Size, worse: Size, tick: Tick) {
+  require better < worse < race.order.horses.size
+
+  spec first = race.routes[race.order.horses[better]]
+  spec second = race.routes[race.order.horses[worse]]
+  claim is_home(first, tick_count - 1) and is_home(second, tick_count - 1)
+  claim if is_home(second, tick) { tick > 0 and is_home(first, tick - 1) }
 }
