@@ -17,6 +17,7 @@ pub data Plan { race: Race, dropped: List<Dropped> }
 pub fn plan(seed: Int, order: Order, wanted: [Drama], starts: Int = max_starts) -> Plan?
     uses nothing {
   require wanted.all(drama => drama.fits_field(order))
+  claim terminates
   claim if result is some(made) {
     made.race.order == order and is_settled(wanted, order, made.race.dramas, made.dropped)
   }
