@@ -1,25 +1,37 @@
 #!/usr/bin/env python3
-"""Gives the built program its largest requests, and judges each race from the printed schedule."""
+"""Gives the built program its largest requests and some everyday ones, and judges what it prints."""
 import csv
 import itertools
 import os
 import random
+import re
 import resource
 import subprocess
 
 POST = 949
-HORSES = range(1, 9)
-RACES = 25
+LENGTH = 8
+LARGEST_RACES = 25
+EVERYDAY_RACES = 140
 
-EVERY_MOMENT = (
-    [f"{kind}:{horse}" for kind in ("fast-start", "stumble", "breakaway", "late-charge") for horse in HORSES]
-    + [f"duel:{a},{b}" for a, b in itertools.combinations(HORSES, 2)]
-    + ["photo-finish"]
-)
+MARGINS = {
+    "a nose": [1],
+    "a neck": [2, 3],
+    "half a length": [4, 5],
+    "three-quarters of a length": [6, 7],
+}
 
 
-def judge(schedule, order):
-    reserved, home, last = set(), {}, {}
+def every_moment(horses):
+    return (
+        [f"{kind}:{horse}" for kind in ("fast-start", "stumble", "breakaway", "late-charge") for horse in horses]
+        + [f"duel:{a},{b}" for a, b in itertools.combinations(sorted(horses), 2)]
+        + ["photo-finish"]
+    )
+
+
+def judge_schedule(schedule, order):
+    """Returns each horse's position at each tick."""
+    reserved, home, last, noses = set(), {}, {}, [{} for _ in range(320)]
     for row in csv.reader(schedule.splitlines()[1:]):
         tick, horse, lane, position, speed = map(int, row)
         space = {(tick, lane + across, position - back) for across in range(4) for back in range(11)}
@@ -30,23 +42,116 @@ def judge(schedule, order):
             assert position - last_position == speed > 0
             assert abs(speed - last_speed) <= 1 and abs(lane - last_lane) <= 1
         last[horse] = lane, position, speed
+        noses[tick][horse] = position
         if position >= POST:
             home.setdefault(horse, tick)
 
     assert all(home[a] < home[b] for a, b in zip(order, order[1:])), f"{home} isn't {order}"
+    return noses
 
 
-for seed in range(RACES):
+def lead(noses, horses):
+    """How far the last of these horses is ahead of all the others."""
+    others = [nose for horse, nose in noses.items() if horse not in horses]
+    return min(noses[horse] for horse in horses) - max(others, default=-POST)
+
+
+def winning_margin(noses, order):
+    at_post = next(now for now in noses if now[order[0]] >= POST)
+    return at_post[order[0]] - at_post[order[1]]
+
+
+def happens(moment, noses, order):
+    kind, _, numbers = moment.partition(":")
+    horses = [int(number) for number in re.findall(r"\d", numbers)]
+    rivals = [horse for horse in order if horse not in horses]
+    if kind == "fast-start":
+        return all(lead(now, horses) >= LENGTH / 2 for now in noses[40:51])
+    if kind == "stumble":
+        start = 47 + 7 * horses[0]
+        run = {horse: noses[start + 8][horse] - noses[start][horse] for horse in order}
+        return lead(run, rivals) >= LENGTH
+    if kind == "breakaway":
+        return all(lead(now, horses) >= 2 * LENGTH for now in noses[153:164])
+    if kind == "duel":
+        a, b = horses
+        return all(abs(now[a] - now[b]) <= 1 and lead(now, horses) >= LENGTH / 2 for now in noses[195:211])
+    if kind == "late-charge":
+        return lead(noses[250], rivals) > 0 and horses != order[-1:]
+    return winning_margin(noses, order) == 1
+
+
+def judge_moments(moments, complaints, noses, order):
+    """Returns the moments that were kept."""
+    kept, expected = {}, []
+    for moment in dict.fromkeys(moments):
+        place = moment if moment.startswith("stumble") else moment.partition(":")[0]
+        if moment == f"late-charge:{order[-1]}":
+            expected.append(f"derby: dropped {moment}, because that horse has to finish last")
+        elif place in kept:
+            expected.append(f"derby: dropped {moment}, because it clashes with {kept[place]}")
+        else:
+            assert happens(moment, noses, order), f"{moment} doesn't happen"
+            kept[place] = moment
+
+    assert complaints.splitlines() == expected, complaints
+    return list(kept.values())
+
+
+def judge_commentary(screen, kept, noses, order):
+    captions = [frame.split("\x1b[K\n")[19] for frame in screen.split("MINIATURE DERBY")[1:]]
+    assert len(captions) == len(noses)
+    for tick, (words, now) in enumerate(zip(captions, noses)):
+        named = [int(number) for number in re.findall(r"#(\d)", words)]
+        first_gap = max(lead(now, [horse]) for horse in order)
+        wrong = f"'{words}' at tick {tick}, with the horses at {now}"
+        if "stumbles" in words:
+            assert f"stumble:{named[0]}" in kept, wrong
+        elif "late charge" in words:
+            assert f"late-charge:{named[0]}" in kept, wrong
+        elif named:
+            assert lead(now, named) > 0, wrong
+        if re.search("neck and neck|nothing between|duel", words):
+            assert first_gap < LENGTH / 2, wrong
+        if "broken away" in words:
+            assert first_gap >= LENGTH, wrong
+
+        assert ("wins" in words) == (now[order[0]] >= POST), wrong
+        if "wins" in words:
+            assert winning_margin(noses, order) in MARGINS[re.search("wins by (.*)!", words)[1]], wrong
+
+
+def judge(seed, order, moments):
+    command = [os.environ["PROGRAM"], "--seed", str(seed), "--order", ",".join(map(str, order)), *moments]
+    motors, live = (
+        subprocess.run([*command, "--view", view, "--tick", "0s"], capture_output=True, text=True, check=True)
+        for view in ("motors", "live")
+    )
+    try:
+        noses = judge_schedule(motors.stdout, order)
+        kept = judge_moments(moments, motors.stderr, noses, order)
+        judge_commentary(live.stdout, kept, noses, order)
+    except AssertionError:
+        print(*command[1:])
+        raise
+    return kept
+
+
+for seed in range(LARGEST_RACES):
     rng = random.Random(seed)
-    order = rng.sample(HORSES, 8)
-    moments = rng.sample(EVERY_MOMENT, len(EVERY_MOMENT))
-    options = ["--seed", str(seed), "--order", ",".join(map(str, order)), "--view", "motors"]
-    ran = subprocess.run([os.environ["PROGRAM"], *options, *moments], capture_output=True, text=True, check=True)
-    judge(ran.stdout, order)
+    order = rng.sample(range(1, 9), 8)
+    moments = every_moment(order)
+    rng.shuffle(moments)
 
     # Eight stumbles and one of each other kind are all that can happen together.
-    assert len(moments) - len(ran.stderr.splitlines()) == 13, ran.stderr
+    assert len(judge(seed, order, moments)) == 13
 
-seconds = resource.getrusage(resource.RUSAGE_CHILDREN).ru_utime / RACES
+seconds = resource.getrusage(resource.RUSAGE_CHILDREN).ru_utime / (2 * LARGEST_RACES)
 print(f"{seconds * 1000:.0f} ms a race")
 assert seconds < 1, "planning should take only a moment"
+
+for seed in range(EVERYDAY_RACES):
+    rng = random.Random(seed)
+    size = 2 + seed % 7
+    order = rng.sample(range(1, size + 1), size)
+    judge(seed, order, rng.choices(every_moment(order), k=rng.randrange(12)))
