@@ -187,6 +187,8 @@ pub proof fn no_touch_between_ticks(a: Route, b: Route, tick: Tick, part: Int, w
 
   spec (a_from, a_to, b_from, b_to) =
     (a.pose(tick - 1), a.pose(tick), b.pose(tick - 1), b.pose(tick))
+
+  // Either they're apart along the track at one of the ticks, or they're apart across it at both.
   gap_holds(a_from.lane - b_from.lane, a_to.lane - b_to.lane, part, whole, carriage_lanes)
   gap_holds(a_from.offset - b_from.offset, a_to.offset - b_to.offset, part, whole, horse_length + 1)
 }
@@ -211,7 +213,4 @@ proof fn gap_holds(from: Int, to: Int, part: Int, whole: Int, least: Int) {
   claim if min(from, to) >= least or max(from, to) <= -least {
     gap(from, to, part, whole) >= whole * least
   }
-
-  prove if from <= to { 0 <= part * (to - from) <= whole * (to - from) }
-  prove if from >= to { 0 <= part * (from - to) <= whole * (from - to) }
 }
