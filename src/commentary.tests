@@ -1,6 +1,7 @@
 import random
 import ./drama { Drama }
 import ./field { Order }
+import ./picture
 import ./planner
 import ./requests { FieldSize, compatible_dramas, shuffled_order }
 import ./track { Offset, Pose }
@@ -37,7 +38,7 @@ fn mentioned(words: Str) -> List<Horse> {
 }
 
 // The claims are about calls, so this and the next test read the words themselves.
-test "every wording of every call names just the horses that the call does" {
+test "every wording of every call names just the call's horses, and fits on its line" {
   horse: Horse = each(0..max_horses)
   var calls: List<(Call, List<Horse>)> = [
     (:at_the_gate, []),
@@ -60,7 +61,9 @@ test "every wording of every call names just the horses that the call does" {
 
   for (call, horses) in calls {
     wordings = Set.of(List.filled_by(tick_count, since => Caption { call, since }.words()))
-    for words in wordings { expect mentioned(words) == horses }
+    for words in wordings {
+      expect mentioned(words) == horses and words.size <= picture.columns
+    }
   }
 }
 

@@ -59,6 +59,18 @@ test "on a terminal, the race is animated in place and in real time" with scenar
   })
 }
 
+test "a terminal under 77 columns or 21 rows gets the commentary alone" with scenarios {
+  (columns, rows, fits) = each((77, 21, true), (76, 21, false), (77, 20, false))
+  with_tool(() => {
+    app = start_command("-o 2,1", has_terminal: true)
+    app.resize(columns, rows)
+    expect app.wait_for_exit(30s) == 0
+    expect app.terminal_output().contains("MINIATURE DERBY") == fits
+    expect app.terminal_output().contains("too small") == not fits
+    expect app.terminal_output().contains("Lodestone (#2) wins by")
+  })
+}
+
 test "in a pipe, it prints highlights with no escape codes" with scenarios {
   with_tool(() => {
     printed = run_command("-o 2,1").stdout

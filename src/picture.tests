@@ -26,8 +26,9 @@ test "every frame is drawn as the plain version draws it" {
   for tick, caption in commentary.captions(race) {
     lines = plain_picture.frame(race, tick, caption, look)
     expect frame(race, tick, caption, look) == lines
-    expect written((edit page) => draw(edit page, race, tick, caption.words(), look, is_live: true))
-      == lines.map(line => "{line}\u{1b}[K\n").join("")
+    live = written((edit page) => draw(edit page, race, tick, caption.words(), look, is_live: true))
+    expect live == lines.map(line => "{line}\u{1b}[K\n").join("")
+    expect live.size + row_size <= max_frame_size(look)
   }
 }
 
