@@ -5,6 +5,8 @@
   four carriages fit abreast, so that a race fits an 80 by 24 terminal. Is a larger field wanted?
 - SPEC.md doesn't say which dramatic moment gives way when two can't both happen. Here the one that
   was asked for first is kept.
+- SPEC.md doesn't say what a stumble costs. Here it's a length on every rival, so the rest of the
+  field can't ease while it lasts. Is that the effect that's wanted?
 
 ## Rules that must always hold
 1. No two carriages ever reserve the same space at the same tick, or touch between ticks.
@@ -22,8 +24,8 @@
   So is one whose routes fail the checks, which would take a bug in the search.
 - A moment that names a horse outside the field is a bad command line, and isn't just dropped.
 - Each kind of moment has a fixed time in the race, which lasts 320 ticks.
-- No rival gives ground while a horse stumbles, unless their own stumbles overlap, and then it makes
-  that up.
+- No rival eases while a horse stumbles. The stumbles of horses with neighboring numbers share a
+  tick, and each makes up that cell during the other's.
 - The runner-up is always beaten by less than a length, and a race may end in a photo finish unasked.
 - A length is 8 cells. A win by 1 is called a nose, by 2 or 3 a neck, by 4 or 5 half a length, and
   by 6 or 7 three-quarters of a length.

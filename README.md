@@ -44,26 +44,56 @@ story (src/search.stet). Moments are added one at a time (src/planner.stet), and
 from the first leg that the new moment changes (src/cues.stet).
 
 A typical run takes about 1 ms from start to exit and 0.6 MB, and eight horses with every possible
-moment about 3.5 ms. That's with AVX-512, and a run takes about a third longer with only AVX2. To
+moment about 4 ms. That's with AVX-512, and a run takes about a third longer with only AVX2. To
 time a season's card of 1,000 races, run `PROGRAM=tmp/main test/season.py`.
 
 ## What's proved
-- At every tick, a horse that the current call puts in the lead is strictly ahead of every horse
-  that it doesn't. Turning calls into words is only tested.
-- Every moment that's asked for is either in the race or in the list of those dropped. Printing that
-  list, and its reasons, is only tested.
-- Two carriages that keep to the motors' limits, and are apart at one tick and the next, don't
-  overlap at any hundredth of the way between them.
+**Moments** (src/planner.stet, src/drama.stet)
+- Each one that's asked for is kept or dropped, just once and never both, and no other is either.
+- One that's dropped for the order couldn't have happened in it, and one that's dropped for a clash
+  couldn't have happened beside the one that it names, which was asked for earlier and is in the
+  race. This counts on a duel's horses being read in order, which is only tested. Any other is
+  dropped only after its search found nothing, or found routes that broke a rule.
+- Planning always ends, and uses no clock or outside randomness. It only gives up on the race if
+  the order alone can't be planned.
 
-**Checked on every run,** with a proof that no race skips the check: no two carriages reserve the
-same space at the same tick; the horses finish in the order asked for, each on a tick of its own;
-each moment that's kept really happens; and no carriage jumps, reverses or lurches. The check is made
-as each moment is added, and one that fails it is dropped.
+**The reservation table** (src/reservations.stet)
+- It takes a path exactly when that keeps clear of those that it has, and whenever the router is
+  given its bits, they show exactly the space that's free. The router's use of them is only tested.
 
-**Only tested:** that a plan is found, and quickly; that moments which don't contradict each other or
-the order are all kept; that the finish is close; that a seed repeats its race; that the table's
-bits show exactly the space that's free; and the picture and the CSV. The table and the router are
-compared with plain versions that use no bits. The planner and the picture are compared with their
-untuned versions (src/plain_*.tests), and the quick reading of a command line with std/cli's.
-test/season.py checks that its 1,000 races print just what they did before, so a change
-that's meant to alter the races needs a new digest there.
+**The commentary** (src/commentary.stet), at every tick
+- A horse that the call puts in the lead is strictly ahead of every horse that it doesn't.
+- Horses that are neck and neck or in a duel are less than half a length apart, as are the first two
+  when there's nothing between them. One that has broken away is at least a length clear.
+- The win is called as the winner reaches the post, by its real margin over the runner-up. No moment
+  is called that the race doesn't have.
+
+Those proofs stop at the list of dropped moments and at the calls. Putting them into words, such as
+"by a neck" for a margin, and printing them are only tested.
+
+## What's checked on every run
+It's proved that no race skips this check, and that it passes just the races that keep these rules
+(src/race.stet):
+- No two carriages reserve the same space at the same tick, and none jumps, reverses or lurches.
+  It's proved to follow that they don't touch at any fraction of a tick, if they glide evenly.
+- The horses finish in the order asked for, each on a tick of its own, and the runner-up is beaten
+  by less than a length.
+- Each moment that's kept really happens, as the table above describes it.
+
+The check is made as each moment is added. If it fails, that moment is dropped and the last race
+that passed is run. If it fails for the order alone, no plan is found.
+
+## What's only tested
+- That a plan is found, and quickly, and that moments which don't contradict each other or the order
+  are all kept.
+- That nothing panics. A bug inside the search, such as a router that strayed into reserved space,
+  could still stop the program before anything was shown.
+- That a resumed search finds what a fresh one would, and that a seed's race stays the same.
+- The command line, the words, the picture and the CSV. Every wording of every call is read for the
+  horses that it names, and every winning margin is tried.
+
+The table, the router, the planner and the picture are compared with plain versions
+(src/plain_*.tests), and the quick reading of a command line with std/cli's. test/steward.py judges
+the built program's races, moments and live commentary from its output alone. test/season.py checks
+that its 1,000 races print just what they did before, so a change that's meant to alter the races
+needs a new digest there.
