@@ -145,6 +145,15 @@ test "a stumble loses a length on every rival, even one that stumbles just befor
   }
 }
 
+test "a horse that charges to a minor place still runs faster than the pace" {
+  (seed, horses, others, horse): (Int, List<Horse>, List<Drama>, Horse) =
+    each((39, [6, 2, 4, 1, 3, 0, 5, 7], [], 0), (436, [0, 1, 7, 4, 6, 5, 2, 3], [:duel(0, 6)], 2))
+  made = plan(seed, Order { horses }, others + [:late_charge(horse)]) else panic("no plan")
+  route = made.race.routes[horse]
+  expect made.dropped == []
+  expect track.position(route, 300) - track.position(route, 250) > 50 * track.pace
+}
+
 fn poses(route: track.Route) -> [track.Pose; tick_count] {
   var all = [route.pose(0); tick_count]
   for tick in 0..tick_count { all[tick] = route.pose(tick) }
