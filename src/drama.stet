@@ -69,11 +69,16 @@ pub spec fn is_seen(drama: Drama, routes: [Route], order: Order) -> Bool {
         }
       }
       :late_charge(horse) => horse != order.horses[order.horses.size - 1]
-        and every tick in Stage.last_furlong.from..Stage.last_furlong.to + 1 {
+        and (every tick in Stage.last_furlong.from..Stage.last_furlong.to + 1 {
           every rival in 0..routes.size {
             rival == horse or ahead_by(routes, rival, horse, tick) >= half_length
           }
-        }
+        })
+        and (every tick in Stage.last_furlong.to + 1..winning_tick + 1 {
+          track.speed(routes[horse], tick) >= track.pace
+        })
+        and position(routes[horse], winning_tick) - position(routes[horse], Stage.last_furlong.to)
+          >= track.pace * (winning_tick - Stage.last_furlong.to) + horse_length
       :photo_finish => track.reaches_post(routes[order.horses[0]], winning_tick)
         and ahead_by(routes, order.horses[0], order.horses[1], winning_tick) == 1
     }

@@ -10,6 +10,7 @@ import subprocess
 
 POST = 949
 LENGTH = 8
+PACE = 3
 LARGEST_RACES = 25
 EVERYDAY_RACES = 140
 
@@ -77,7 +78,9 @@ def happens(moment, noses, order):
         a, b = horses
         return all(abs(now[a] - now[b]) <= 1 and lead(now, horses) >= LENGTH / 2 for now in noses[195:211])
     if kind == "late-charge":
-        return lead(noses[250], rivals) > 0 and horses != order[-1:]
+        strides = [noses[tick][horses[0]] - noses[tick - 1][horses[0]] for tick in range(251, 301)]
+        charges = min(strides) >= PACE and sum(stride - PACE for stride in strides) >= LENGTH
+        return lead(noses[250], rivals) > 0 and charges and horses != order[-1:]
     return winning_margin(noses, order) == 1
 
 
