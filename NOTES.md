@@ -26,6 +26,8 @@
 - Each kind of moment has a fixed time in the race, which lasts 320 ticks.
 - No rival eases while a horse stumbles. The stumbles of horses with neighboring numbers share a
   tick, and each makes up that cell during the other's.
+- The pace is 3 cells a tick, and a late charge is measured against it, up to the moment that the
+  race is won. The horses that beat a charger finish closer together if it needs them to.
 - The runner-up is always beaten by less than a length, and a race may end in a photo finish unasked.
 - A length is 8 cells. A win by 1 is called a nose, by 2 or 3 a neck, by 4 or 5 half a length, and
   by 6 or 7 three-quarters of a length.

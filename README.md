@@ -22,7 +22,7 @@ to produce the finish that you ask for.
 | `stumble:N` | It trips, and loses a length on every rival |
 | `breakaway:N` | It's two lengths clear at halfway |
 | `duel:N,M` | The two run neck and neck, ahead of the rest |
-| `late-charge:N` | It's last as the final furlong begins, and charges to its place |
+| `late-charge:N` | It's last as the final furlong begins, and then gains at least a length on the pace, without easing |
 | `photo-finish` | The winner wins by a nose |
 
 A moment that doesn't fit is dropped, with the reason on standard error, and the race still runs.

@@ -25,6 +25,7 @@ pub data Cues {
   stars: Horses = 0,
   next_stars: Horses = 0,
   stumblers: Horses = 0,
+  charger: Horse? = none,
   is_photo_finish: Bool = false,
 }
 
@@ -42,7 +43,10 @@ pub fn sheet(dramas: [Drama]) -> CueSheet {
         cast(edit legs, :back_straight, horse)
         cast(edit legs, :back_straight, rival)
       }
-      :late_charge(horse) => cast(edit legs, :last_furlong, horse)
+      :late_charge(horse) => {
+        cast(edit legs, :last_furlong, horse)
+        legs[leg_count - 1].charger = horse
+      }
       :photo_finish => legs[leg_count - 1].is_photo_finish = true
     }
   }

@@ -103,9 +103,11 @@ pub fn Drama.happens_in(self, routes: [Route], order: Order) -> Bool {
       stays_ahead(routes, a, rival, margin, :back_straight)
         and stays_ahead(routes, b, rival, margin, :back_straight)
     }
-    :late_charge(horse) => order.horses.last() != horse and every rival in 0..routes.size {
-      rival == horse or stays_ahead(routes, rival, horse, half_length, :last_furlong)
-    }
+    :late_charge(horse) => order.horses.last() != horse
+      and charges(routes[horse])
+      and every rival in 0..routes.size {
+        rival == horse or stays_ahead(routes, rival, horse, half_length, :last_furlong)
+      }
     :photo_finish => track.reaches_post(routes[order.winner()], winning_tick)
       and gap(routes, order.winner(), order.runner_up(), winning_tick) == 1
   }
@@ -119,6 +121,13 @@ fn stumbles(routes: [Route], horse: Horse) -> Bool {
       rival == horse
         or gap(routes, horse, rival, start) - gap(routes, horse, rival, end) >= horse_length
     }
+}
+
+// It never eases in the run-in, and gains a length on the window before the race is won.
+fn charges(route: Route) -> Bool {
+  start = Stage.last_furlong.to
+  (every tick in start + 1..winning_tick + 1 { route.offsets[tick] >= route.offsets[tick - 1] })
+    and route.offsets[winning_tick] >= route.offsets[start] + horse_length
 }
 
 // Whether one horse is ahead of another by at least the margin, all through a stage.

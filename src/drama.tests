@@ -33,10 +33,26 @@ test "a photo finish is judged as the winner reaches the post, and not before or
   expect not shows(:photo_finish, [51, 50, 30]) and not shows(:photo_finish, [55, 54, 30])
 }
 
+// One horse gains this many cells, and has gained the last of them as the race is won.
+fn with_charge(horse: Horse, cells: Int, offsets: [Offset]) -> List<Route> {
+  var routes = steady(offsets)
+  for step in 1..=cells { routes[horse].offsets[300 - cells + step] += u8(step) }
+  routes
+}
+
 test "a late charge starts from last, and doesn't end there" {
-  expect shows(:late_charge(0), [20, 24, 30])
-  expect not shows(:late_charge(0), [21, 24, 30])
-  expect not shows(:late_charge(2), [40, 30, 20])
+  expect Drama.late_charge(0).happens_in(with_charge(0, 8, [20, 24, 30]), order)
+  expect not Drama.late_charge(0).happens_in(with_charge(0, 8, [21, 24, 30]), order)
+  expect not Drama.late_charge(2).happens_in(with_charge(2, 8, [40, 30, 20]), order)
+}
+
+test "a late charge gains a whole length, and never eases" {
+  expect not Drama.late_charge(0).happens_in(with_charge(0, each(0, 7), [20, 24, 30]), order)
+
+  var routes = with_charge(0, 12, [20, 24, 30])
+  tick = each(251, 300)
+  routes[0].offsets[tick] = routes[0].offsets[tick - 1] - 1
+  expect not Drama.late_charge(0).happens_in(routes, order)
 }
 
 test "a stumble loses ground for eight ticks running" {

@@ -27,6 +27,11 @@ pub proof fn has_every_horse(order: Order) {
 pub fn Order.winner(self) -> Horse { @horses[0] }
 pub fn Order.runner_up(self) -> Horse { @horses[1] }
 
+// The winner's place is 0.
+pub fn Order.place_of(self, horse: Horse) -> Int {
+  @horses.find(horse) else panic("an order lists every horse in the race")
+}
+
 pub Order is Shown {
   fn text(self) -> Text { @horses.map(horse => "{number(horse)}").join(",") }
 }

@@ -50,7 +50,8 @@ pub fn up_to(
   var next = rng.between(53, 59)
   for horse in running {
     band = band_at(stage, horse, dramas)
-    offset = next.clamp(band.low, band.high)
+    is_waiting = stage is :last_furlong and dramas.has(:late_charge(horse))
+    offset = next.clamp(band.low, band.high - if is_waiting { order.place_of(horse) } else { 0 })
     next = offset - rng.between(3, 5)
 
     edit part = parts[horse]
@@ -78,14 +79,25 @@ pub fn run_in(order: Order, so_far: [Route], dramas: [Drama], edit rng: Rng) -> 
     // The runner-up looks like winning until the last strides, and is beaten by just one tick.
     feint = match place {
       0 => -3
-      1 => 6
+      1 => if dramas.has(:late_charge(horse)) { 0 } else { 6 }
       else => 0
     }
 
     head_for(edit part, post_offset(arrival) + feint, leg.from, feint_tick)
     overshoot = if dramas.has(:photo_finish) and place < 2 { 2 * place } else { rng.below(pace) }
     head_for(edit part, post_offset(arrival) + overshoot, feint_tick, winning_tick)
-    arrival += if place == 0 or rng.below(4) == 0 { 1 } else { 2 }
+    if dramas.has(:late_charge(horse)) {
+      part.least[leg.from + 1..winning_tick + 1].fill(0)
+      part.corridor[winning_tick] &= cells.span(part.wish[leg.from].offset + 8, max_offset)
+    }
+
+    // A gap of two ticks mustn't leave a charger with less than a length to gain.
+    is_hurried = any ticks, later in order.horses[place + 1..] {
+      dramas.has(:late_charge(later))
+        and post_offset(arrival + 2 + ticks) - so_far[later][leg.from].offset < 8
+    }
+
+    arrival += if place == 0 or is_hurried or rng.below(4) == 0 { 1 } else { 2 }
   }
 
   if dramas.has(:photo_finish) {

@@ -154,6 +154,14 @@ test "a horse that charges to a minor place still runs faster than the pace" {
   expect track.position(route, 300) - track.position(route, 250) > 50 * track.pace
 }
 
+test "a horse can charge to any place but the last, even straight from a duel" {
+  var rng = random.new(each(0..3))
+  order = shuffled_order(8, edit rng)
+  (horse, rival) = (order.horses[each(0..7)], order.horses[7])
+  wanted: List<Drama> = [:duel(min(horse, rival), max(horse, rival)), :late_charge(horse)]
+  expect plan(1, order, wanted)?.race.dramas == wanted
+}
+
 fn poses(route: track.Route) -> [track.Pose; tick_count] {
   var all = [route.pose(0); tick_count]
   for tick in 0..tick_count { all[tick] = route.pose(tick) }

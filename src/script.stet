@@ -9,8 +9,8 @@ import ./moves { easing, gaining, steady }
 import ./part { Part }
 import ./path { Leg }
 import ./track {
-  Horse, Lane, Offset, Pose, Tick, carriage_lanes, lane_count, max_horses, max_offset, pace,
-  tick_count, winning_offset, winning_tick,
+  Horse, Lane, Offset, Pose, Tick, carriage_lanes, horse_length, lane_count, max_horses, max_offset,
+  pace, tick_count, winning_offset, winning_tick,
 }
 
 const abreast = lane_count / carriage_lanes
@@ -72,7 +72,13 @@ fn up_to(stage: Stage, cued: Cues, order: Order, edit parts: [Part], edit rng: R
   var next = rng.between(53, 59)
   for horse in running {
     Band { low, high } = band(stage, cued.stars, horse)
-    offset = next.clamp(low, high)
+    var offset = next.clamp(low, high)
+
+    // The lower a charger has to finish, the further back it waits, so that it has ground to gain.
+    if stage is :last_furlong and cues.includes(cued.stars, horse) {
+      offset = min(offset, high - order.place_of(horse))
+    }
+
     next = offset - rng.between(3, 5)
 
     edit part = parts[horse]
@@ -98,20 +104,46 @@ fn run_in(cued: Cues, order: Order, edit parts: [Part], edit rng: Rng) {
     // The runner-up looks like winning until the last strides, and is beaten by just one tick.
     feint = match place {
       0 => -3
-      1 => 6
+      1 if cued.charger != horse => 6
       else => 0
     }
 
     part.head_for(post_offset(arrival) + feint, leg.from, feint_tick)
     overshoot = if cued.is_photo_finish and place < 2 { 2 * place } else { rng.below(pace) }
     part.head_for(post_offset(arrival) + overshoot, feint_tick, winning_tick)
-    arrival += if place == 0 or rng.below(4) == 0 { 1 } else { 2 }
+    can_straggle = place > 0 and leaves_room_to_charge(cued, order, parts, place + 1, arrival + 2)
+    arrival += if not can_straggle or rng.below(4) == 0 { 1 } else { 2 }
+  }
+
+  if cued.charger is some(horse) {
+    edit part = parts[horse]
+    part.limit_drifts(steady | gaining, leg.from + 1, winning_tick)
+    part.confine(
+      cells.span(part.start.offset + horse_length, max_offset),
+      winning_tick,
+      winning_tick,
+    )
   }
 
   if cued.is_photo_finish {
     parts[order.winner()].confine(cells.only(winning_offset), winning_tick, winning_tick)
     parts[order.runner_up()].confine(cells.only(winning_offset - 1), winning_tick, winning_tick)
   }
+}
+
+// Whether a charger that's still to come can gain its length, if this place is filled at this tick
+// and the rest follow a tick apart.
+fn leaves_room_to_charge(
+  cued: Cues,
+  order: Order,
+  parts: [Part],
+  place: Int,
+  arrival: Int,
+) -> Bool {
+  charger = cued.charger else return true
+  places_back = order.place_of(charger) - place
+  places_back < 0
+    or post_offset(arrival + places_back) >= parts[charger].start.offset + horse_length
 }
 
 fn post_offset(tick: Tick) -> Int { winning_offset - pace * (tick - winning_tick) }

@@ -12,7 +12,7 @@ VIEWS = ["live", "highlights", "commentary", "motors"]
 KINDS = ["fast-start", "stumble", "breakaway", "late-charge", "duel", "photo-finish"]
 
 # Of all that the program prints for this card.
-DIGEST = "c349d9a5634ec2c318d4712a9edf6523daa6754f30f81204dac6f2efcc7eb981"
+DIGEST = "487b791cc05bb19690fafb7c99e8522a3394de2a2420b61ec22e0b3d8a2a256d"
 
 rng = random.Random(1)
 
