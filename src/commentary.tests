@@ -139,6 +139,14 @@ test "a tie has no leader, and a caption goes as soon as its leader is caught" {
   expect calls[40..45] == [:bunched, :takes_lead(0), :takes_lead(0), :takes_lead(0), :bunched]
 }
 
+test "a horse that was passed and has come back takes the lead, and doesn't still have it" {
+  order = Order { horses: [3, 4, 2, 6, 0, 1, 5] }
+  shown = captions((planner.plan(177, order, [:breakaway(2)]) else panic("no plan")).race)
+  expect shown[218].call == :neck_and_neck(2, 4)
+  expect shown[218..].first_where(caption => mentioned(caption.words()) == [3])?.call
+    == :takes_lead(3)
+}
+
 // A horse is eight cells long, and no race is won by that much.
 test "the winning margin is called as it is, to the quarter of a length below" {
   (margin, words) = each(
