@@ -34,6 +34,11 @@ pub fn captions(race: Race) -> List<Caption> {
   claim every tick in 0..tick_count { fits_gap(result[tick].call, race.routes, tick) }
   claim every tick in 0..tick_count { is_real_news(result[tick], race) }
 
+  // A horse only "still leads" if it hasn't been caught since it was called the leader.
+  claim every tick in 0..tick_count {
+    if result[tick].call is :holds_lead(horse) { has_kept_lead(horse, result, race.routes, tick) }
+  }
+
   // The win is called as it happens.
   claim every tick in 0..tick_count {
     if track.reaches_post(race.routes[race.order.winner()], tick) {
@@ -177,6 +182,14 @@ spec fn fits_gap(call: Call, routes: [Route], tick: Tick) -> Bool {
     :bunched => not any horse in 0..routes.size { is_clear(routes, horse, half_length, tick) }
     :goes_clear(horse) => horse < routes.size and is_clear(routes, horse, horse_length, tick)
     else => true
+  }
+}
+
+// A horse was called the leader before this tick, and has been ahead of all the rest from then on.
+spec fn has_kept_lead(horse: Horse, shown: [Caption], routes: [Route], tick: Tick) -> Bool {
+  any named in 0..tick {
+    shown[named].call.leaders() == [horse]
+      and every since in named..tick + 1 { is_clear(routes, horse, 1, since) }
   }
 }
 

@@ -69,12 +69,17 @@ test "every wording of every call names just the call's horses, and fits on its 
 
 // Judges what's said at each tick from the horses' positions alone.
 fn expect_true_words(race: Race) {
+  // Those who have been called the leader, and haven't been caught since.
+  var uncaught = List<Horse>()
   for tick, caption in captions(race) {
+    noses = race.routes.map(route => position(route, tick))
+    uncaught.retain(horse => noses.count(nose => nose >= noses[horse]) == 1)
     words = caption.words()
     if words.contains("stumbles") or words.contains("late charge") { continue }
 
-    noses = race.routes.map(route => position(route, tick))
     named = mentioned(words)
+    if words.contains("still leads") { expect named == uncaught }
+    if named.size == 1 { uncaught = copy named }
     for rival, nose in noses {
       expect named.has(Horse(rival)) or named.all(horse => noses[horse] > nose)
     }
