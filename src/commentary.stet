@@ -53,19 +53,44 @@ pub fn captions(race: Race) -> List<Caption> {
   }
 
   var shown = List<Caption>(), caption = Caption { call: :at_the_gate, since: 0 }
-  var last_named: Horse? = none
+
+  // The horse that was last called the leader, for as long as it stays ahead.
+  var known_leader: Horse? = none
+  spec var named = 0
   shown.reserve(tick_count)
   for tick in 0..tick_count {
-    caption = next_caption(race, tick, caption, last_named)
-    if caption.call.front_runners() is some((first, last)) and first == last { last_named = first }
+    invariant shown.size == tick and if tick > 0 { shown[tick - 1] == caption }
+    invariant if caption.call is :holds_lead(horse) { known_leader == horse }
+    invariant if known_leader is some(horse) {
+      0 <= named < tick
+        and shown[named].call.leaders() == [horse]
+        and leads_throughout(race.routes, horse, named, tick - 1)
+    }
+
+    invariant every at in 0..tick {
+      if shown[at].call is :holds_lead(horse) { has_kept_lead(horse, shown, race.routes, at) }
+    }
+
+    if known_leader is some(horse)
+        and not names_real_leaders(:holds_lead(horse), race.routes, tick) {
+      known_leader = none
+    }
+
+    caption = next_caption(race, tick, caption, known_leader)
+    if caption.call.front_runners() is some((first, last)) and first == last {
+      known_leader = first
+      spec named = tick
+    }
+
     shown.push(caption)
   }
 
   shown
 }
 
-fn next_caption(race: Race, tick: Tick, caption: Caption, last_named: Horse?) -> Caption {
+fn next_caption(race: Race, tick: Tick, caption: Caption, known_leader: Horse?) -> Caption {
   claim is_honest(result.call, race.routes, tick) and fits_gap(result.call, race.routes, tick)
+  claim if result.call is :holds_lead(horse) { result == caption or known_leader == horse }
   claim result == caption or (result.since == tick and is_real_news(result, race))
   claim if track.reaches_post(race.routes[race.order.winner()], tick) { result.call is :wins(_, _) }
 
@@ -73,20 +98,20 @@ fn next_caption(race: Race, tick: Tick, caption: Caption, last_named: Horse?) ->
     return Caption { call, since: tick }
   }
 
-  keeps = is_fresh(caption, race.routes, tick, last_named)
+  keeps = is_fresh(caption, race.routes, tick, known_leader)
   if keeps and can_say(caption.call, race.routes, tick) { return caption }
 
-  Caption { call: state_of_race(race.routes, tick, last_named), since: tick }
+  Caption { call: state_of_race(race.routes, tick, known_leader), since: tick }
 }
 
 // Whether a caption is still worth showing, when the state of the race could replace it.
-fn is_fresh(caption: Caption, routes: [Route], tick: Tick, last_named: Horse?) -> Bool {
+fn is_fresh(caption: Caption, routes: [Route], tick: Tick, known_leader: Horse?) -> Bool {
   if caption.call is :wins(_, _) { return true }
 
   age = tick - caption.since
   if age < min_ticks { return true }
 
-  state = state_of_race(routes, tick, last_named)
+  state = state_of_race(routes, tick, known_leader)
   age < max_ticks and (state is :holds_lead(_) or state == caption.call)
 }
 
@@ -145,12 +170,12 @@ fn news(race: Race, tick: Tick) -> Call? {
   none
 }
 
-fn state_of_race(routes: [Route], tick: Tick, last_named: Horse?) -> Call {
+fn state_of_race(routes: [Route], tick: Tick, known_leader: Horse?) -> Call {
   claim is_honest(result, routes, tick) and fits_gap(result, routes, tick)
 
   Front { first, second, lead } = front(routes, tick)
   if names_real_leaders(:holds_lead(first), routes, tick) {
-    if last_named == first { return :holds_lead(first) }
+    if known_leader == first { return :holds_lead(first) }
 
     // A lead of one cell is often gone before anyone could read about it.
     if lead > 1 { return :takes_lead(first) }
@@ -188,9 +213,12 @@ spec fn fits_gap(call: Call, routes: [Route], tick: Tick) -> Bool {
 // A horse was called the leader before this tick, and has been ahead of all the rest from then on.
 spec fn has_kept_lead(horse: Horse, shown: [Caption], routes: [Route], tick: Tick) -> Bool {
   any named in 0..tick {
-    shown[named].call.leaders() == [horse]
-      and every since in named..tick + 1 { is_clear(routes, horse, 1, since) }
+    shown[named].call.leaders() == [horse] and leads_throughout(routes, horse, named, tick)
   }
+}
+
+spec fn leads_throughout(routes: [Route], horse: Horse, from: Tick, to: Tick) -> Bool {
+  horse < routes.size and every tick in from..to + 1 { is_clear(routes, horse, 1, tick) }
 }
 
 // A win is only called of the winner as it reaches the post, by its real margin, and a moment only

@@ -12,7 +12,7 @@ VIEWS = ["live", "highlights", "commentary", "motors"]
 KINDS = ["fast-start", "stumble", "breakaway", "late-charge", "duel", "photo-finish"]
 
 # Of all that the program prints for this card.
-DIGEST = "487b791cc05bb19690fafb7c99e8522a3394de2a2420b61ec22e0b3d8a2a256d"
+DIGEST = "6c992dfba34d01fb1be72c460ef7cdda0c11fb26384fe6fca9f6e49b1c2406e6"
 
 rng = random.Random(1)
 
