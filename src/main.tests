@@ -71,6 +71,15 @@ test "a terminal under 77 columns or 21 rows gets the commentary alone" with sce
   })
 }
 
+test "a dumb terminal gets the commentary alone" with scenarios {
+  with_tool(() => {
+    app = start_command("TERM=dumb -o 2,1", has_terminal: true)
+    expect app.wait_for_exit(30s) == 0
+    expect app.terminal_output().count("MINIATURE DERBY") == 0
+    expect app.terminal_output().contains("Lodestone (#2) wins by")
+  })
+}
+
 test "in a pipe, it prints highlights with no escape codes" with scenarios {
   with_tool(() => {
     printed = run_command("-o 2,1").stdout
