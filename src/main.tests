@@ -87,6 +87,18 @@ test "in a pipe, it prints highlights with no escape codes" with scenarios {
   })
 }
 
+test "unless a live view is asked for, escape codes only go where they're understood"
+    with scenarios {
+  (term, has_terminal) = each(("dumb", true), ("dumb", false), ("xterm", false))
+  colors = each("", "NO_COLOR=1", "COLORTERM=truecolor")
+  view = each("", "-u", "-v highlights", "-v commentary", "-v motors")
+  with_tool(() => {
+    ran = run_command("TERM={term} {colors} -o 2,1 -t 0s {view}", has_terminal: has_terminal)
+    has_escapes = ran.stdout.contains("\u{1b}")
+    expect ran.exit_code == 0 and ran.stdout != "" and not has_escapes
+  })
+}
+
 test "a live race stops when its reader goes away" with scenarios {
   with_tool(() => {
     app = start_command("-o 2,1 -v live")
