@@ -39,5 +39,6 @@
 - A new leader, or one that was caught and has come back, "takes the lead" once it's 2 cells up and
   the last caption has had its time. That can be well after it first got its nose in front.
 - The seed is 0 unless one is given.
-- A terminal under 77 columns or 21 rows gets the commentary alone, unless `--view` says otherwise.
+- A terminal under 77 columns or 21 rows, or with TERM=dumb, gets the commentary alone, unless
+  `--view` says otherwise.
 - With `--tick 0s`, a live race is written many frames at a time.

@@ -10,13 +10,11 @@ import ./report
 import ./show
 
 fn default_view() -> View {
-  if show.fits_terminal() { return :live }
-  if Terminal.is_terminal(:output) {
-    io.print_error("derby: this terminal is too small for the picture, so here is the commentary")
-    return :commentary
-  }
+  if not Terminal.is_terminal(:output) { return :highlights }
 
-  :highlights
+  problem = show.terminal_problem() else return :live
+  io.print_error("derby: this terminal {problem}, so here is the commentary")
+  :commentary
 }
 
 fn main() -> u8 {

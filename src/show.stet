@@ -10,14 +10,15 @@ import ./track { winning_tick }
 // The picture freezes for this many ticks at the gate, and for the photo at the post.
 const held_ticks = 15
 
-// Whether the output is a terminal with room for a frame and the cursor below it.
-pub fn fits_terminal() -> Bool {
-  if not Terminal.is_terminal(:output) { return false }
+// Why the output's terminal can't show a live race, if it can't. It has to move its cursor, and have
+// room for a frame and the cursor below it.
+pub fn terminal_problem() -> Text? {
+  if Env.get("TERM") is some(kind) and kind == "dumb" { return "can't redraw the picture" }
 
-  match Terminal.size(:output) {
-    :ok(columns, rows) => columns > picture.columns and rows > picture.rows
-    :unknown => true
-  }
+  :ok(columns, rows) = Terminal.size(:output) else return none
+  if columns > picture.columns and rows > picture.rows { return none }
+
+  "is too small for the picture"
 }
 
 const back_to_top = "\r\u{1b}[{picture.rows}A"
