@@ -1,7 +1,7 @@
 // These tests run the real main on a simulated machine.
 import tasks
 import extra/tui
-import server/scenarios { HostProcess, run_command, start_command }
+import server/scenarios { HostProcess, becomes_true, run_command, start_command }
 
 fn with_tool(scene: fn()) { scenarios.run(main, autostart: false, scene) }
 
@@ -102,6 +102,16 @@ test "unless a live view is asked for, escape codes only go where they're unders
 test "a live race stops when its reader goes away" with scenarios {
   with_tool(() => {
     app = start_command("-o 2,1 -v live")
+    app.close_output()
+    expect app.wait_for_exit(2s) == 3
+  })
+}
+
+test "a live race's output counts as lost if only the result is" with scenarios {
+  with_tool(() => {
+    app = start_command("-o 2,1 -v live -t 1s")
+    _ = tasks.sleep(345s)
+    expect becomes_true(10s, () => app.stdout().contains("tick 319"))
     app.close_output()
     expect app.wait_for_exit(2s) == 3
   })
