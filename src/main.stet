@@ -41,12 +41,8 @@ fn main() -> u8 {
   }
 
   match asked.view else default_view() {
-    :live => {
-      show.play(race, look, asked.tick) catch e {
-        return io.report(3, "derby: output was lost: {e}")
-      }
-
-      Console.print(report.result(race))
+    :live => show.play(race, look, asked.tick) catch e {
+      return io.report(3, "derby: output was lost: {e}")
     }
     :highlights => report.highlights(race, look, bytes => Stdout.write(bytes))
     :commentary => Console.print("{report.transcript(race)}\n{report.result(race)}")

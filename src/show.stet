@@ -4,14 +4,15 @@ import io
 import ./commentary
 import ./picture { Look }
 import ./race { Race }
+import ./report
 import ./sheet { Sheet }
 import ./track { winning_tick }
 
 // The picture freezes for this many ticks at the gate, and for the photo at the post.
 const held_ticks = 15
 
-// Why the output's terminal can't show a live race, if it can't. It has to move its cursor, and have
-// room for a frame and the cursor below it.
+// Why the output's terminal can't show a live race, if it can't. It has to move its cursor, and
+// have room for a frame and the cursor below it.
 pub fn terminal_problem() -> Text? {
   if Env.get("TERM") is some(kind) and kind == "dumb" { return "can't redraw the picture" }
 
@@ -23,7 +24,7 @@ pub fn terminal_problem() -> Text? {
 
 const back_to_top = "\r\u{1b}[{picture.rows}A"
 
-// With no time between ticks, it writes many frames at once.
+// Ends with the result. With no time between ticks, it writes many frames at once.
 pub fn play(race: Race, look: Look, tick_time: Duration) {
   var page = Sheet.new(), words = ""
   for tick, caption in commentary.captions(race) {
@@ -42,5 +43,6 @@ pub fn play(race: Race, look: Look, tick_time: Duration) {
     if Timer.sleep(if is_held { tick_time * held_ticks } else { tick_time }) is not :woke { return }
   }
 
+  page.add("{report.result(race)}\n")
   page.flush(bytes => io.write_stdout(bytes))
 }
