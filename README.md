@@ -52,8 +52,7 @@ time a season's card of 1,000 races, run `PROGRAM=tmp/main test/season.py`.
 - Each one that's asked for is kept or dropped, just once and never both, and no other is either.
 - One that's dropped for the order couldn't have happened in it, and one that's dropped for a clash
   couldn't have happened beside the one that it names, which was asked for earlier and is in the
-  race. This counts on a duel's horses being read in order, which is only tested. Any other is
-  dropped only after its search found nothing, or found routes that broke a rule.
+  race. Any other is dropped only after its search found nothing, or found routes that broke a rule.
 - Planning always ends, and uses no clock or outside randomness. It only gives up on the race if
   the order alone can't be planned.
 

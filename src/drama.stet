@@ -188,6 +188,9 @@ pub Drama is FromText {
   misfit = "must be fast-start:N, stumble:N, breakaway:N, duel:N,M, late-charge:N or photo-finish"
 
   fn read(text: Str) -> Drama? {
+    // A duel has just one form, so it can't be taken to clash with itself.
+    claim if result is some(drama) and drama is :duel(a, b) { a < b }
+
     if text == "photo-finish" { return :photo_finish }
 
     (kind, numbers) = text.cut(':')
