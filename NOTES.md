@@ -7,13 +7,26 @@
   was asked for first is kept.
 - SPEC.md doesn't say what a stumble costs. Here it's a length on every rival, so the rest of the
   field can't ease while it lasts. Is that the effect that's wanted?
+- SPEC.md doesn't say what a late charge gains. Here it's at least a length on the pace, even for a
+  horse that finishes next to last, which may pass only one rival. Should that be dropped instead?
+- Carriages side by side have no gap between their four lanes, as at the gate. Do those lanes include
+  the real carriage's clearance? If not, they touch, and a spare lane would leave only three abreast.
+- The motors' schedule ends at tick 319 with every carriage at full speed. Does the cabinet brake by
+  itself, or should the plan bring them to rest?
+- A caption goes as soon as it's untrue, so about 1 in 25 lasts only a tick or two. Would you rather
+  have fewer calls, all readable?
+- A winning margin is measured to the runner-up. In about 1 race in 7,000, the third horse is a cell
+  nearer than that as the winner crosses. Should the margin be to the nearest horse?
+- The live view leaves the terminal's mode alone, so Enter leaves a stale line above the picture, and
+  narrowing the window garbles it. Should it take over the terminal instead?
 
 ## Rules that must always hold
 1. No two carriages ever reserve the same space at the same tick, or touch between ticks.
 2. An accepted plan finishes in the order that I asked for, with no dead heat.
 3. A dramatic moment either really happens, or I'm told that it was dropped and why. The order is
    never given up for one.
-4. The commentary names only leaders who are really ahead, for as long as its words are on screen.
+4. The commentary names only leaders who are really ahead, for as long as its words are on screen. A
+   horse only "still leads" if it hasn't been caught since it was called the leader.
 5. No carriage jumps, reverses or lurches.
 6. The same seed, order and moments always give the same race, and planning takes only a moment.
 

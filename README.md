@@ -34,6 +34,7 @@ A moment that doesn't fit is dropped, with the reason on standard error, and the
     tmp/main --order 2,1,3 --view motors             # each lane, position and speed, as CSV
 
 It exits with 1 if no plan is found, 2 for a bad command line, and 3 if a live race's output is lost.
+The other views exit with 141 if their pipe closes, and 101 if they can't write for another reason.
 
 ## How it plans
 The field runs inside a moving window of 64 cells, so the reservation table holds one `u64` for each
@@ -69,13 +70,15 @@ time a season's card of 1,000 races, run `PROGRAM=tmp/main test/season.py`.
   is called that the race doesn't have.
 
 Those proofs stop at the list of dropped moments and at the calls. Putting them into words, such as
-"by a neck" for a margin, and printing them are only tested.
+"by a neck" for a margin, and printing them are only tested. So is calling each moment that's kept,
+at the time that it happens.
 
 ## What's checked on every run
 It's proved that no race skips this check, and that it passes just the races that keep these rules
 (src/race.stet):
 - No two carriages reserve the same space at the same tick, and none jumps, reverses or lurches.
-  It's proved to follow that they don't touch at any fraction of a tick, if they glide evenly.
+  It's proved to follow that they don't overlap at any fraction of a tick, if they glide evenly. One
+  behind another always leaves a gap, but two side by side may have none.
 - The horses finish in the order asked for, each on a tick of its own, and the runner-up is beaten
   by less than a length.
 - Each moment that's kept really happens, as the table above describes it.
@@ -88,6 +91,7 @@ that passed is run. If it fails for the order alone, no plan is found.
   are all kept.
 - That nothing panics. A bug inside the search, such as a router that strayed into reserved space,
   could still stop the program before anything was shown.
+- That nobody passes the winner after the post.
 - That a resumed search finds what a fresh one would, and that a seed's race stays the same.
 - The command line, the words, the picture and the CSV. Every wording of every call is read for the
   horses that it names, and every winning margin is tried.
