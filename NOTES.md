@@ -1,24 +1,10 @@
 # Notes
 
 ## Open questions
-- SPEC.md gives no size for the cabinet. This one runs 2 to 8 horses on a straight track where only
-  four carriages fit abreast, so that a race fits an 80 by 24 terminal. Is a larger field wanted?
-- SPEC.md doesn't say which dramatic moment gives way when two can't both happen. Here the one that
-  was asked for first is kept.
-- SPEC.md doesn't say what a stumble costs. Here it's a length on every rival, so the rest of the
-  field can't ease while it lasts. Is that the effect that's wanted?
-- SPEC.md doesn't say what a late charge gains. Here it's at least a length on the pace, even for a
-  horse that finishes next to last, which may pass only one rival. Should that be dropped instead?
-- Carriages side by side have no gap between their four lanes, as at the gate. Do those lanes include
-  the real carriage's clearance? If not, they touch, and a spare lane would leave only three abreast.
 - The motors' schedule ends at tick 319 with every carriage at full speed. Does the cabinet brake by
   itself, or should the plan bring them to rest?
 - A caption goes as soon as it's untrue, so about 1 in 25 lasts only a tick or two. Would you rather
   have fewer calls, all readable?
-- A winning margin is measured to the runner-up. In about 1 race in 7,000, the third horse is a cell
-  nearer than that as the winner crosses. Should the margin be to the nearest horse?
-- The live view leaves the terminal's mode alone, so Enter leaves a stale line above the picture, and
-  narrowing the window garbles it. Should it take over the terminal instead?
 
 ## Rules that must always hold
 1. No two carriages ever reserve the same space at the same tick, or touch between ticks.
@@ -31,27 +17,33 @@
 6. The same seed, order and moments always give the same race, and planning takes only a moment.
 
 ## Other rules
+- A field is 2 to 8 horses, on a straight track where four carriages fit abreast.
+- A carriage's four lanes include its clearance, so two side by side don't touch.
+- Of two moments that clash, the one that was asked for first is kept.
 - A moment is dropped if it's a late charge by the horse that has to finish last, or if the same kind
   is already kept for other horses. Any number of horses may stumble. A repeated moment counts once.
 - The search is bounded, so a moment that it can't route is dropped too, though a route might exist.
   So is one whose routes fail the checks, which would take a bug in the search.
 - A moment that names a horse outside the field is a bad command line, and isn't just dropped.
 - Each kind of moment has a fixed time in the race, which lasts 320 ticks.
-- No rival eases while a horse stumbles. The stumbles of horses with neighboring numbers share a
-  tick, and each makes up that cell during the other's.
-- The pace is 3 cells a tick, and a late charge is measured against it, up to the moment that the
-  race is won. The horses that beat a charger finish closer together if it needs them to.
+- A stumble costs a length on every rival, so none of them eases while it lasts. The stumbles of
+  horses with neighboring numbers share a tick, and each makes up that cell during the other's.
+- The pace is 3 cells a tick. A late charge gains a length on it by the time that the race is won,
+  even for a horse that finishes next to last. The horses that beat a charger finish closer together
+  if it needs them to.
 - The runner-up is always beaten by less than a length, and a race may end in a photo finish unasked.
+- A winning margin is measured to the runner-up, even if the third horse is nearer at that tick.
 - A length is 8 cells. A win by 1 is called a nose, by 2 or 3 a neck, by 4 or 5 half a length, and
   by 6 or 7 three-quarters of a length.
 - Horses 5 to 8 start in a second row.
 - A motor changes speed by at most one cell a tick, and moves over by at most a lane in two ticks.
-- "Neck and neck", "nothing between them" and a duel are only said of a gap of less than half a
-  length, and "broken away" of a length or more. The words go as soon as that stops being so.
+- "Neck and neck", "nothing between them" and a duel are true of any gap under half a length, and
+  "broken away" of a length or more. The words go as soon as that stops being so.
 - When horses are level, none of them is called the leader alone.
 - A new leader, or one that was caught and has come back, "takes the lead" once it's 2 cells up and
   the last caption has had its time. That can be well after it first got its nose in front.
 - The seed is 0 unless one is given.
 - A terminal under 77 columns or 21 rows, or with TERM=dumb, gets the commentary alone, unless
   `--view` says otherwise.
+- The live view leaves the terminal's mode alone.
 - With `--tick 0s`, a live race is written many frames at a time.

@@ -33,6 +33,8 @@ A moment that doesn't fit is dropped, with the reason on standard error, and the
     tmp/main --order 2,1,3 --view commentary         # just the calls
     tmp/main --order 2,1,3 --view motors             # each lane, position and speed, as CSV
 
+While a live race runs, don't press Enter or narrow the window, since either spoils the picture.
+
 It exits with 1 if no plan is found, 2 for a bad command line, and 3 if a live race's output is lost.
 The other views exit with 141 if their pipe closes, and 101 if they can't write for another reason.
 
@@ -78,7 +80,7 @@ It's proved that no race skips this check, and that it passes just the races tha
 (src/race.stet):
 - No two carriages reserve the same space at the same tick, and none jumps, reverses or lurches.
   It's proved to follow that they don't overlap at any fraction of a tick, if they glide evenly. One
-  behind another always leaves a gap, but two side by side may have none.
+  behind another always leaves a gap, and side by side, each one's four lanes include its clearance.
 - The horses finish in the order asked for, each on a tick of its own, and the runner-up is beaten
   by less than a length.
 - Each moment that's kept really happens, as the table above describes it.

@@ -9,7 +9,8 @@ pub const window_cells = 64
 pub const tick_count = 320
 pub const max_horses = 8
 
-// A horse stands on one lane, and its carriage takes four. Both are this many cells long.
+// A horse stands on one lane, and its carriage takes four, including the clearance at its sides.
+// Both are this many cells long.
 pub const horse_length = 8
 pub const carriage_lanes = 4
 
