@@ -82,7 +82,7 @@ It's proved that no race skips this check, and that it passes just the races tha
   It's proved to follow that they don't overlap at any fraction of a tick, if they glide evenly. One
   behind another always leaves a gap, and side by side, each one's four lanes include its clearance.
 - The horses finish in the order asked for, each on a tick of its own, and the runner-up is beaten
-  by less than a length.
+  by less than a length. Nobody catches the winner after the post.
 - Each moment that's kept really happens, as the table above describes it.
 
 The check is made as each moment is added. If it fails, that moment is dropped and the last race
@@ -93,7 +93,6 @@ that passed is run. If it fails for the order alone, no plan is found.
   are all kept.
 - That nothing panics. A bug inside the search, such as a router that strayed into reserved space,
   could still stop the program before anything was shown.
-- That nobody passes the winner after the post.
 - That a resumed search finds what a fresh one would, and that a seed's race stays the same.
 - The command line, the words, the picture and the CSV. Every wording of every call is read for the
   horses that it names, and every winning margin is tried.

@@ -3,8 +3,8 @@
 import ./drama { Drama }
 import ./field { Order }
 import ./track {
-  Horse, Route, Tick, are_apart, horse_length, is_drivable, is_home, position, reaches_post,
-  tick_count,
+  Horse, Route, Tick, are_apart, horse_length, is_clear, is_drivable, is_home, position,
+  reaches_post, tick_count,
 }
 
 // `routes[horse]` is that horse's route.
@@ -22,10 +22,14 @@ pub type Race {
   claim every tick in 0..tick_count {
     is_close(@routes[@order.winner()], @routes[@order.runner_up()], tick)
   }
+  claim every tick in 0..tick_count {
+    if is_home(@routes[@order.winner()], tick) { is_clear(@routes, @order.winner(), 1, tick) }
+  }
   claim every shown in @dramas { drama.is_seen(shown, @routes, @order) }
 
 // Returns none unless every horse has a drivable route that keeps clear of the others, and they
-// finish in order, with less than a length between the first two, and show all of the moments.
+// finish in order, with less than a length between the first two and a winner that stays ahead, and
+// show all of the moments.
 pub fn Race.accept(order: Order, dramas: [Drama], take routes: List<Route>) -> Race? {
   claim if result is some(race) {
     race.order == order and race.dramas == dramas and race.routes == old routes
@@ -48,6 +52,7 @@ pub fn Race.accept(order: Order, dramas: [Drama], take routes: List<Route>) -> R
     return none
   }
 
+  if not leads_after_post(routes, order.winner()) { return none }
   if not dramas.all(shown => shown.fits_field(order) and shown.happens_in(routes, order)) {
     return none
   }
@@ -97,6 +102,16 @@ fn beats(first: Route, second: Route) -> Bool {
 fn is_close(winner: Route, runner_up: Route, tick: Tick) -> Bool {
   not reaches_post(winner, tick)
     or position(winner, tick) - position(runner_up, tick) < horse_length
+}
+
+// A rival that caught the winner would cut short the call of the win.
+fn leads_after_post(routes: [Route], winner: Horse) -> Bool {
+  every rival in 0..routes.size {
+    rival == winner or every tick in post_in_reach..tick_count {
+      routes[rival].offsets[tick] < routes[winner].offsets[tick]
+        or not is_home(routes[winner], tick)
+    }
+  }
 }
 
 // The first tick at which the post is inside the window.

@@ -26,6 +26,15 @@ test "the runner-up has to be beaten by less than a length, whenever the winner 
   expect Race.accept(Order { horses: [0, 1] }, [], holding([front, front - 8])) is none
 }
 
+test "a plan is refused if its winner is caught after the post" {
+  order = Order { horses: [0, 1] }
+  var routes = holding([52, 50])
+  routes[1].offsets[305..].fill(51)
+  expect Race.accept(order, [], routes) is not none
+  routes[1].offsets[each(306, tick_count - 1)..].fill(52)
+  expect routes[1].can_be_driven() and Race.accept(order, [], routes) is none
+}
+
 test "a missing horse or an undrivable route is refused" {
   var routes = holding([50])
   expect Race.accept(Order { horses: [0, 1] }, [], routes) is none
