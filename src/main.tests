@@ -14,6 +14,37 @@ test "it prints the result, or the motors' schedule" with scenarios {
   })
 }
 
+// The lines that come before the result.
+fn calls(arguments: Str) -> Text {
+  ran = run_command("{arguments} -v commentary")
+  expect ran.exit_code == 0
+  ran.stdout.cut_text("\nResult:").0
+}
+
+test "calls that would flash past aren't made" with scenarios {
+  with_tool(() => {
+    expect calls("-s 177 -o 4,5,3,7,1,2,6 breakaway:3") == """
+        0  They're under starter's orders...
+        1  And they're off!
+       15  Tin Lizzie (#1) takes the lead.
+       41  There's nothing between them up front!
+       55  Lodestone (#2) shows in front.
+       91  Lodestone (#2) shows the way.
+      118  Lodestone (#2) and Clockwork (#3) are neck and neck!
+      126  Clockwork (#3) takes the lead.
+      153  Clockwork (#3) has broken away from the field!
+      186  There's nothing between them up front!
+      205  Clockwork (#3) and Brass Tacks (#5) are neck and neck!
+      221  There's nothing between them up front!
+      235  Penny Drop (#4) and Brass Tacks (#5) are neck and neck!
+      247  Penny Drop (#4) takes the lead.
+      267  Penny Drop (#4) and Brass Tacks (#5) are neck and neck!
+      280  Brass Tacks (#5) hits the front!
+      300  Penny Drop (#4) wins by half a length!
+      """
+  })
+}
+
 test "a bad command line is refused" with scenarios {
   with_tool(() => {
     for arguments in [
