@@ -34,6 +34,13 @@ pub fn captions(race: Race) -> List<Caption> {
   claim every tick in 0..tick_count { fits_gap(result[tick].call, race.routes, tick) }
   claim every tick in 0..tick_count { is_real_news(result[tick], race) }
 
+  // Every call after the one at the gate is on screen for at least 7 ticks.
+  claim every tick in 1..tick_count {
+    if result[tick].since == tick {
+      tick + 7 <= tick_count and every later in tick..tick + 7 { result[later] == result[tick] }
+    }
+  }
+
   // A horse only "still leads" if it hasn't been caught since it was called the leader.
   claim every tick in 0..tick_count {
     if result[tick].call is :holds_lead(horse) { has_kept_lead(horse, result, race.routes, tick) }

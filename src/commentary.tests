@@ -98,12 +98,20 @@ test "each horse that's mentioned is ahead of the rest, unless it stumbles or ch
   expect_true_words(planned(each(0..5), everything[..each(0, 6)]))
 }
 
-test "the words are true of any field, in any order" (seed: Int, size: FieldSize, count: u8) {
+fn any_race(seed: Int, size: FieldSize, count: u8) -> Race {
   var rng = random.new(seed)
   order = shuffled_order(size, edit rng)
   wanted = compatible_dramas(order, edit rng)
-  made = planner.plan(seed, order, wanted.first_items(count % 14)) else panic("no plan")
-  expect_true_words(made.race)
+  (planner.plan(seed, order, wanted.first_items(count % 14)) else panic("no plan")).race
+}
+
+test "the words are true of any field, in any order" (seed: Int, size: FieldSize, count: u8) {
+  expect_true_words(any_race(seed, size, count))
+}
+
+test "any words after the gate's stay for seven ticks" (seed: Int, size: FieldSize, count: u8) {
+  lines = captions(any_race(seed, size, count)).map(caption => caption.words())
+  for spell in lines[1..].chunks_by(words => words[..]) { expect spell[0] == "" or spell.size >= 7 }
 }
 
 test "every kept moment is called, and no other" {

@@ -104,6 +104,9 @@ def judge_moments(moments, complaints, noses, order):
 def judge_commentary(screen, kept, noses, order):
     captions = [frame.split("\x1b[K\n")[19] for frame in screen.split("MINIATURE DERBY")[1:]]
     assert len(captions) == len(noses)
+    for words, spell in itertools.groupby(captions[1:]):
+        assert not words or len(list(spell)) >= 7, f"'{words}' flashes past"
+
     for tick, (words, now) in enumerate(zip(captions, noses)):
         named = [int(number) for number in re.findall(r"#(\d)", words)]
         first_gap = max(lead(now, [horse]) for horse in order)
