@@ -3,8 +3,6 @@
 ## Open questions
 - The motors' schedule ends at tick 319 with every carriage at full speed. Does the cabinet brake by
   itself, or should the plan bring them to rest?
-- A caption goes as soon as it's untrue, so about 1 in 25 lasts only a tick or two. Would you rather
-  have fewer calls, all readable?
 
 ## Rules that must always hold
 1. No two carriages ever reserve the same space at the same tick, or touch between ticks.
@@ -15,6 +13,8 @@
    horse only "still leads" if it hasn't been caught since it was called the leader.
 5. No carriage jumps, reverses or lurches.
 6. The same seed, order and moments always give the same race, and planning takes only a moment.
+7. Every call after "They're under starter's orders..." stays on screen for at least 7 ticks, and is
+   true for as long as it's there.
 
 ## Other rules
 - A field is 2 to 8 horses, on a straight track where four carriages fit abreast.
@@ -39,9 +39,23 @@
 - A motor changes speed by at most one cell a tick, and moves over by at most a lane in two ticks.
 - "Neck and neck", "nothing between them" and a duel are true of any gap under half a length, and
   "broken away" of a length or more. The words go as soon as that stops being so.
+- The start, the moments and the win are called as they happen. Otherwise a caption is due to change
+  when it stops being true, after 36 ticks, or after 14 if there's something new to say, which "still
+  leads" isn't. The win stays to the end, and an empty line is always due to change.
+- A call *will last* if it's true at its own tick and the next 6, and no moment or win is called
+  during those 6. At each tick where the caption is due to change, the first of these applies:
+  1. The state of the race is called, if that will last.
+  2. The caption stays, if it's still true. It isn't called again.
+  3. "There's nothing between them up front!" is called, if it will last.
+  4. The caption line is empty.
+- "And they're off!", a stumble and a late charge are calls of something that has happened, so they
+  stay true, and can outstay their 36 ticks while no other call would last.
+- An empty line shows nothing of the words before it. It has no line in the commentary, and no still
+  in the highlights.
 - When horses are level, none of them is called the leader alone.
-- A new leader, or one that was caught and has come back, "takes the lead" once it's 2 cells up and
-  the last caption has had its time. That can be well after it first got its nose in front.
+- A new leader, or one that was caught and has come back, "takes the lead" once it's 2 cells up, the
+  caption is due to change and the call will last. That can be well after it first got its nose in
+  front. A call that wasn't made doesn't count as having called a horse the leader.
 - The seed is 0 unless one is given.
 - A terminal under 77 columns or 21 rows, or with TERM=dumb, gets the commentary alone, unless
   `--view` says otherwise.

@@ -68,6 +68,7 @@ time a season's card of 1,000 races, run `PROGRAM=tmp/main test/season.py`.
 - A horse only "still leads" if it has been ahead ever since it was called the leader.
 - Horses that are neck and neck or in a duel are less than half a length apart, as are the first two
   when there's nothing between them. One that has broken away is at least a length clear.
+- Every call after the one at the gate stays on screen for at least 7 ticks.
 - The win is called as the winner reaches the post, by its real margin over the runner-up. No moment
   is called that the race doesn't have.
 

@@ -1,4 +1,4 @@
-// The commentator, who watches the accepted plan and has something to say at every tick.
+// The commentator, who watches the accepted plan and only says what there's time to read.
 import ./drama { Stage, half_length }
 import ./field { name }
 import ./race { Race, winner_is_home_first }
@@ -19,11 +19,15 @@ pub type Call =
   | duel(Horse, Horse)
   | charges(Horse)
   | wins(Horse, margin: Int)
+  | silence  // The line is empty, since no call would last.
 
 // A call, and the tick at which it was made.
 pub data Caption { call: Call, since: Tick }
 
-// A caption stays long enough to read, unless it stops being true or there's news.
+// The fewest ticks in which a call can be read.
+const reading_ticks = 7
+
+// When a caption is due to change, unless it stops being true or there's news.
 const min_ticks = 14
 const max_ticks = 36
 
@@ -36,7 +40,7 @@ pub fn captions(race: Race) -> List<Caption> {
 
   // Every call after the one at the gate is on screen for at least 7 ticks.
   claim every tick in 1..tick_count {
-    if result[tick].since == tick {
+    if result[tick].since == tick and result[tick].call is not :silence {
       tick + 7 <= tick_count and every later in tick..tick + 7 { result[later] == result[tick] }
     }
   }
@@ -78,6 +82,16 @@ pub fn captions(race: Race) -> List<Caption> {
       if shown[at].call is :holds_lead(horse) { has_kept_lead(horse, shown, race.routes, at) }
     }
 
+    invariant if caption.since > 0 and caption.call is not :silence {
+      caption.since < tick and lasts(caption.call, race, caption.since)
+    }
+
+    invariant every at in 1..tick {
+      if shown[at].since == at and shown[at].call is not :silence {
+        at + 7 <= tick_count and every later in at..min(at + 7, tick) { shown[later] == shown[at] }
+      }
+    }
+
     if known_leader is some(horse)
         and not names_real_leaders(:holds_lead(horse), race.routes, tick) {
       known_leader = none
@@ -95,20 +109,50 @@ pub fn captions(race: Race) -> List<Caption> {
   shown
 }
 
+// The calls that are made, each just once.
+pub fn calls_made(race: Race) -> List<Caption> {
+  var calls = captions(race)
+  calls.dedup()
+  calls.retain(caption => caption.call is not :silence)
+  calls
+}
+
 fn next_caption(race: Race, tick: Tick, caption: Caption, known_leader: Horse?) -> Caption {
   claim is_honest(result.call, race.routes, tick) and fits_gap(result.call, race.routes, tick)
   claim if result.call is :holds_lead(horse) { result == caption or known_leader == horse }
   claim result == caption or (result.since == tick and is_real_news(result, race))
   claim if track.reaches_post(race.routes[race.order.winner()], tick) { result.call is :wins(_, _) }
+  claim if tick > 0 and result != caption and result.call is not :silence {
+    lasts(result.call, race, tick)
+  }
+
+  claim if caption.call is not :silence
+      and caption.since < tick < caption.since + reading_ticks
+      and lasts(caption.call, race, caption.since) {
+    result == caption
+  }
 
   if news(race, tick) is some(call) and can_say(call, race.routes, tick) {
+    prove if tick > 0 { lasts(call, race, tick) } by { news_will_last(race, call, tick) }
     return Caption { call, since: tick }
   }
 
-  keeps = is_fresh(caption, race.routes, tick, known_leader)
-  if keeps and can_say(caption.call, race.routes, tick) { return caption }
+  can_stay = caption.call is not :silence and can_say(caption.call, race.routes, tick)
+  if can_stay and is_fresh(caption, race.routes, tick, known_leader) { return caption }
 
-  Caption { call: state_of_race(race.routes, tick, known_leader), since: tick }
+  state = state_of_race(race.routes, tick, known_leader)
+  if will_last(state, race, tick) { return Caption { call: state, since: tick } }
+  if can_stay { return caption }
+
+  Caption { call: if will_last(:bunched, race, tick) { :bunched } else { :silence }, since: tick }
+}
+
+fn will_last(call: Call, race: Race, tick: Tick) -> Bool {
+  claim result == lasts(call, race, tick)
+
+  tick + reading_ticks <= tick_count and every at in tick..tick + reading_ticks {
+    can_say(call, race.routes, at) and (at == tick or news(race, at) is none)
+  }
 }
 
 // Whether a caption is still worth showing, when the state of the race could replace it.
@@ -149,6 +193,7 @@ fn front(routes: [Route], tick: Tick) -> Front {
 // The start, the finish or a dramatic moment, if one happens at this tick.
 fn news(race: Race, tick: Tick) -> Call? {
   claim if result is some(call) { is_real_news(Caption { call, since: tick }, race) }
+  claim if result is some(call) { is_on_cue(call, tick) }
   claim if track.reaches_post(race.routes[race.order.winner()], tick) {
     result is some(call) and call is :wins(_, _) and is_honest(call, race.routes, tick)
   }
@@ -175,6 +220,46 @@ fn news(race: Race, tick: Tick) -> Call? {
   }
 
   none
+}
+
+// When each piece of news can come. From the off, there's time to read each before the next.
+spec fn is_on_cue(call: Call, tick: Tick) -> Bool {
+  match call {
+    :at_the_gate => tick == 0
+    :off => tick == 1
+    :flies_out(_) => tick == Stage.opening.from
+    :stumbles(horse) => tick == drama.stumble_start(horse) + 1
+    :goes_clear(_) => tick == Stage.halfway.from
+    :duel(_, _) => tick == Stage.back_straight.from
+    :charges(_) => tick == Stage.last_furlong.to
+    :wins(_, _) => Stage.last_furlong.to + reading_ticks <= tick <= tick_count - reading_ticks
+    :takes_lead(_) | :holds_lead(_) | :neck_and_neck(_, _) | :bunched | :silence => false
+  }
+}
+
+// The start, the moments and the win are called without looking ahead, since they always last.
+proof fn news_will_last(race: Race, call: Call, tick: Tick) {
+  require tick > 0, news(race, tick) == call, can_say(call, race.routes, tick)
+  claim lasts(call, race, tick)
+
+  prove tick + reading_ticks <= tick_count
+  prove every at in tick + 1..tick + reading_ticks { news(race, at) is none }
+
+  match call {
+    :flies_out(horse) => prove drama.is_seen(:fast_start(horse), race.routes, race.order)
+    :goes_clear(horse) => prove drama.is_seen(:breakaway(horse), race.routes, race.order)
+    :duel(a, b) => prove drama.is_seen(:duel(a, b), race.routes, race.order)
+    :wins(horse, _) => prove every at in tick..tick + reading_ticks {
+      track.is_home(race.routes[horse], at)
+    }
+    else => {}
+  }
+
+  prove every at in tick..tick + reading_ticks { is_honest(call, race.routes, at) } by {
+    cases call
+  }
+
+  prove every at in tick..tick + reading_ticks { fits_gap(call, race.routes, at) } by { cases call }
 }
 
 fn state_of_race(routes: [Route], tick: Tick, known_leader: Horse?) -> Call {
@@ -217,6 +302,15 @@ spec fn fits_gap(call: Call, routes: [Route], tick: Tick) -> Bool {
   }
 }
 
+// A call is true at its own tick and the next 6, and there's no news during those 6.
+spec fn lasts(call: Call, race: Race, tick: Tick) -> Bool {
+  tick + 7 <= tick_count and every at in tick..tick + 7 {
+    is_honest(call, race.routes, at)
+      and fits_gap(call, race.routes, at)
+      and (at == tick or news(race, at) is none)
+  }
+}
+
 // A horse was called the leader before this tick, and has been ahead of all the rest from then on.
 spec fn has_kept_lead(horse: Horse, shown: [Caption], routes: [Route], tick: Tick) -> Bool {
   any named in 0..tick {
@@ -241,7 +335,13 @@ spec fn is_real_news(caption: Caption, race: Race) -> Bool {
     :goes_clear(horse) => race.dramas.has(:breakaway(horse))
     :duel(a, b) => race.dramas.has(:duel(a, b))
     :charges(horse) => race.dramas.has(:late_charge(horse))
-    :at_the_gate | :off | :takes_lead(_) | :holds_lead(_) | :neck_and_neck(_, _) | :bunched => true
+    :at_the_gate
+      | :off
+      | :takes_lead(_)
+      | :holds_lead(_)
+      | :neck_and_neck(_, _)
+      | :bunched
+      | :silence => true
   }
 }
 
@@ -275,7 +375,7 @@ inline fn Call.front_runners(self) -> (Horse, Horse)? {
       | :goes_clear(horse)
       | :wins(horse, _) => (horse, horse)
     :neck_and_neck(a, b) | :duel(a, b) => (a, b)
-    :at_the_gate | :off | :bunched | :stumbles(_) | :charges(_) => none
+    :at_the_gate | :off | :bunched | :stumbles(_) | :charges(_) | :silence => none
   }
 }
 
@@ -288,7 +388,7 @@ spec fn Call.leaders(self) -> [Horse] {
       | :goes_clear(horse)
       | :wins(horse, _) => [horse]
     :neck_and_neck(a, b) | :duel(a, b) => [a, b]
-    :at_the_gate | :off | :bunched | :stumbles(_) | :charges(_) => []
+    :at_the_gate | :off | :bunched | :stumbles(_) | :charges(_) | :silence => []
   }
 }
 
@@ -314,6 +414,7 @@ pub fn Caption.words(self) -> Text {
     :wins(horse, margin) if margin < half_length => "{name(horse)} wins by a neck!"
     :wins(horse, margin) if 4 * margin < 3 * horse_length => "{name(horse)} wins by half a length!"
     :wins(horse, _) => "{name(horse)} wins by three-quarters of a length!"
+    :silence => ""
   }
 }
 

@@ -131,14 +131,15 @@ test "the win is called from the moment it happens, and not before" {
   }
 }
 
-// Three horses are level, apart from the first one's spell in front over ticks 40 to 43.
-fn tied_race() -> Race {
+// Three horses are level, apart from the first one's spell in front, from tick 40 to `last`.
+fn tied_race(last: Tick) -> Race {
   var routes = List<Route>()
   for horse in 0..3 {
     var route = Route.parked(Pose { lane: 4 * horse, offset: 40 })
     for tick in 200..tick_count { route.offsets[tick] = u8(40 - min(tick - 200, 3 * horse)) }
     if horse == 0 {
-      for step, offset in [41, 42, 42, 41] { route.offsets[40 + step] = u8(offset) }
+      route.offsets[40..last + 1].fill(41)
+      route.offsets[41..last].fill(42)
     }
 
     routes.push(route)
@@ -148,8 +149,14 @@ fn tied_race() -> Race {
 }
 
 test "a tie has no leader, and a caption goes as soon as its leader is caught" {
-  calls = captions(tied_race()).map(caption => caption.call)
-  expect calls[40..45] == [:bunched, :takes_lead(0), :takes_lead(0), :takes_lead(0), :bunched]
+  calls = captions(tied_race(47)).map(caption => caption.call)
+  expect calls[40] == :bunched and calls[48] == :bunched
+  expect calls[41..48].all(call => call == :takes_lead(0))
+}
+
+test "a lead that would be called for six ticks or fewer isn't called at all" {
+  calls = captions(tied_race(each(43..47))).map(caption => caption.call)
+  expect calls[15..200].all(call => call == :bunched)
 }
 
 test "a horse that was passed and has come back takes the lead, and doesn't still have it" {

@@ -9,18 +9,15 @@ import ./track { tick_count }
 
 // Each call on a line of its own, after the tick at which it's made.
 pub fn transcript(race: Race) -> Text {
-  var calls = commentary.captions(race)
-  calls.dedup()
+  calls = commentary.calls_made(race)
   calls.map(caption => "{"{caption.since}".pad_start(3)}  {caption.words()}").join("\n")
 }
 
 // A frame for each call that the commentator makes, and then the result.
 pub fn highlights(race: Race, look: Look, write: fn([u8])) {
   var page = Sheet.new()
-  for tick, caption in commentary.captions(race) {
-    if caption.since != tick { continue }
-
-    picture.draw(edit page, race, tick, caption.words(), look, is_live: false)
+  for caption in commentary.calls_made(race) {
+    picture.draw(edit page, race, caption.since, caption.words(), look, is_live: false)
     page.add("\n")
     page.make_room(picture.max_frame_size(look), write)
   }

@@ -12,7 +12,7 @@ VIEWS = ["live", "highlights", "commentary", "motors"]
 KINDS = ["fast-start", "stumble", "breakaway", "late-charge", "duel", "photo-finish"]
 
 # Of all that the program prints for this card.
-DIGEST = "6c992dfba34d01fb1be72c460ef7cdda0c11fb26384fe6fca9f6e49b1c2406e6"
+DIGEST = "2bb55741a28c82d1f09964d6d700614abf769923e97ec755b74140c7a314d0e1"
 
 rng = random.Random(1)
 
