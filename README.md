@@ -69,12 +69,14 @@ time a season's card of 1,000 races, run `PROGRAM=tmp/main test/season.py`.
 - Horses that are neck and neck or in a duel are less than half a length apart, as are the first two
   when there's nothing between them. One that has broken away is at least a length clear.
 - Every call after the one at the gate stays on screen for at least 7 ticks.
+- The line is only empty if the last call has stopped being true, and "nothing between them"
+  wouldn't last.
 - The win is called as the winner reaches the post, by its real margin over the runner-up. No moment
   is called that the race doesn't have.
 
 Those proofs stop at the list of dropped moments and at the calls. Putting them into words, such as
 "by a neck" for a margin, and printing them are only tested. So is calling each moment that's kept,
-at the time that it happens.
+at the time that it happens, and choosing which call to make between the moments.
 
 ## What's checked on every run
 It's proved that no race skips this check, and that it passes just the races that keep these rules

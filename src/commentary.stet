@@ -45,6 +45,13 @@ pub fn captions(race: Race) -> List<Caption> {
     }
   }
 
+  // The line is only empty if there's no true call to keep and "nothing between them" won't last.
+  claim every tick in 0..tick_count {
+    if result[tick].call is :silence {
+      tick > 0 and is_lost_for_words(result[tick - 1].call, race, tick)
+    }
+  }
+
   // A horse only "still leads" if it hasn't been caught since it was called the leader.
   claim every tick in 0..tick_count {
     if result[tick].call is :holds_lead(horse) { has_kept_lead(horse, result, race.routes, tick) }
@@ -122,6 +129,7 @@ fn next_caption(race: Race, tick: Tick, caption: Caption, known_leader: Horse?) 
   claim if result.call is :holds_lead(horse) { result == caption or known_leader == horse }
   claim result == caption or (result.since == tick and is_real_news(result, race))
   claim if track.reaches_post(race.routes[race.order.winner()], tick) { result.call is :wins(_, _) }
+  claim if result.call is :silence { tick > 0 and is_lost_for_words(caption.call, race, tick) }
   claim if tick > 0 and result != caption and result.call is not :silence {
     lasts(result.call, race, tick)
   }
@@ -194,6 +202,7 @@ fn front(routes: [Route], tick: Tick) -> Front {
 fn news(race: Race, tick: Tick) -> Call? {
   claim if result is some(call) { is_real_news(Caption { call, since: tick }, race) }
   claim if result is some(call) { is_on_cue(call, tick) }
+  claim if tick == 0 { result == :at_the_gate }
   claim if track.reaches_post(race.routes[race.order.winner()], tick) {
     result is some(call) and call is :wins(_, _) and is_honest(call, race.routes, tick)
   }
@@ -309,6 +318,11 @@ spec fn lasts(call: Call, race: Race, tick: Tick) -> Bool {
       and fits_gap(call, race.routes, at)
       and (at == tick or news(race, at) is none)
   }
+}
+
+spec fn is_lost_for_words(last: Call, race: Race, tick: Tick) -> Bool {
+  is_true = is_honest(last, race.routes, tick) and fits_gap(last, race.routes, tick)
+  (last is :silence or not is_true) and not lasts(:bunched, race, tick)
 }
 
 // A horse was called the leader before this tick, and has been ahead of all the rest from then on.

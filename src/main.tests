@@ -45,6 +45,108 @@ test "calls that would flash past aren't made" with scenarios {
   })
 }
 
+test "the calls of a race with a breakaway, a late charge and a photo finish" with scenarios {
+  with_tool(() => {
+    expect calls("-s 7 -o 3,1,4,2,6,5 late-charge:3 breakaway:6 photo-finish") == """
+        0  They're under starter's orders...
+        1  And they're off!
+       15  Clockwork (#3) takes the lead.
+       51  Clockwork (#3) sets the pace.
+       87  Clockwork (#3) shows the way.
+      103  Clockwork (#3) and Dynamo (#6) are neck and neck!
+      117  Dynamo (#6) takes the lead.
+      153  Dynamo (#6) has broken away from the field!
+      181  Dynamo (#6) shows the way.
+      193  Lodestone (#2) goes on.
+      225  There's nothing between them up front!
+      233  Brass Tacks (#5) takes the lead.
+      250  From dead last, here comes Clockwork (#3) with a late charge!
+      264  Penny Drop (#4) hits the front!
+      300  A photo finish! Clockwork (#3) wins by a nose!
+      """
+  })
+}
+
+test "the calls of a race with a duel and a charge to a minor place" with scenarios {
+  with_tool(() => {
+    expect calls("-s 436 -o 1,2,8,5,7,6,3,4 duel:1,7 late-charge:3") == """
+        0  They're under starter's orders...
+        1  And they're off!
+       15  Clockwork (#3) and Penny Drop (#4) are neck and neck!
+       51  Clockwork (#3) and Penny Drop (#4) are neck and neck!
+       64  Tin Lizzie (#1) and Clockwork (#3) are neck and neck!
+      100  Tin Lizzie (#1) and Clockwork (#3) are neck and neck!
+      112  Tin Lizzie (#1) takes the lead.
+      148  Tin Lizzie (#1) sets the pace.
+      162  Tin Lizzie (#1) and Velvet Turf (#7) are neck and neck!
+      195  What a duel! Tin Lizzie (#1) and Velvet Turf (#7) fight it out!
+      214  Tin Lizzie (#1) goes on.
+      224  Tin Lizzie (#1) takes the lead.
+      250  From dead last, here comes Clockwork (#3) with a late charge!
+      264  Tin Lizzie (#1) and Last Token (#8) are neck and neck!
+      271  Tin Lizzie (#1) and Lodestone (#2) are neck and neck!
+      281  Lodestone (#2) hits the front!
+      300  Tin Lizzie (#1) wins by a neck!
+      """
+  })
+}
+
+test "the calls of a race with three stumbles in a row" with scenarios {
+  with_tool(() => {
+    expect calls("-s 5 -o 2,4,1,3 fast-start:4 stumble:1 stumble:2 stumble:3 late-charge:3") == """
+        0  They're under starter's orders...
+        1  And they're off!
+       15  Penny Drop (#4) takes the lead.
+       40  A flying start, and Penny Drop (#4) has the early lead!
+       55  Oh! Tin Lizzie (#1) stumbles!
+       62  Oh! Lodestone (#2) stumbles!
+       69  Oh! Clockwork (#3) stumbles!
+      105  Penny Drop (#4) shows the way.
+      141  Penny Drop (#4) still leads.
+      177  Penny Drop (#4) sets the pace.
+      198  Lodestone (#2) goes on.
+      237  Tin Lizzie (#1) and Lodestone (#2) are neck and neck!
+      247  Tin Lizzie (#1) takes the lead.
+      266  There's nothing between them up front!
+      280  Lodestone (#2) and Penny Drop (#4) are neck and neck!
+      300  Lodestone (#2) wins by a neck!
+      """
+  })
+}
+
+test "the calls of a race with no moments" with scenarios {
+  with_tool(() => {
+    expect calls("-s 2 -o 2,3,1") == """
+        0  They're under starter's orders...
+        1  And they're off!
+       15  Lodestone (#2) takes the lead.
+       51  Lodestone (#2) sets the pace.
+       87  Lodestone (#2) shows the way.
+      123  Lodestone (#2) still leads.
+      142  Tin Lizzie (#1) and Lodestone (#2) are neck and neck!
+      149  Tin Lizzie (#1) shows in front.
+      176  Tin Lizzie (#1) and Lodestone (#2) are neck and neck!
+      186  Lodestone (#2) goes on.
+      222  Lodestone (#2) still leads.
+      258  It's Lodestone (#2) in front, with the post to come!
+      265  Lodestone (#2) and Clockwork (#3) are neck and neck!
+      279  Clockwork (#3) hits the front!
+      300  A photo finish! Lodestone (#2) wins by a nose!
+      """
+  })
+}
+
+// In this race, no call would last at ticks 183 to 185, or 296 to 299.
+const has_empty_lines = "-s 177 -o 4,5,3,7,1,2,6 breakaway:3"
+
+test "the highlights have a still for each call, and none for an empty line" with scenarios {
+  with_tool(() => {
+    stills = run_command("{has_empty_lines} -v highlights").stdout.split_text("]   tick ").list()
+    captioned = stills[1..].map(still => "{still.lines()[0].pad_start(3)}  {still.lines()[19]}")
+    expect captioned.join("\n") == calls(has_empty_lines)
+  })
+}
+
 test "a bad command line is refused" with scenarios {
   with_tool(() => {
     for arguments in [
@@ -87,6 +189,22 @@ test "on a terminal, the race is animated in place and in real time" with scenar
     expect screen(app).contains("tick 300") and screen(app).contains("(#2) wins by a nose!")
     expect app.wait_for_exit(3s) == 0
     expect screen(app).contains("1. Lodestone (#2)")
+  })
+}
+
+test "on a terminal, an empty line shows nothing of the words before it" with scenarios {
+  with_tool(() => {
+    app = start_command("{has_empty_lines} -t 1s", has_terminal: true)
+
+    // The gate is held for 15 ticks, so this is halfway through tick 182.
+    _ = tasks.sleep(196.5s)
+    expect screen(app).lines()[19].trim() == "Clockwork (#3) has broken away from the field!"
+
+    _ = tasks.sleep(1s)
+    expect screen(app).contains("tick 183") and screen(app).split('\n').get(19)?.trim() == ""
+
+    _ = tasks.sleep(3s)
+    expect screen(app).lines()[19].trim() == "There's nothing between them up front!"
   })
 }
 
