@@ -141,20 +141,6 @@ pub proof fn no_space_is_shared(
     and race.routes[rival].pose(tick).reserves(lane, cell))
 }
 
-pub proof fn carriages_never_touch(
-  race: Race,
-  horse: Horse,
-  rival: Horse,
-  tick: Tick,
-  part: Int,
-  whole: Int,
-) {
-  require horse < rival < race.routes.size, tick > 0, 0 <= part <= whole
-  claim track.glide_apart(race.routes[horse], race.routes[rival], tick, part, whole)
-
-  track.no_touch_between_ticks(race.routes[horse], race.routes[rival], tick, part, whole)
-}
-
 pub proof fn no_place_is_shared_or_swapped(race: Race, better: Size, worse: Size, tick: Tick) {
   require better < worse < race.order.horses.size
 

@@ -1,11 +1,11 @@
 // The plain text that's printed about a race.
 import ./commentary
 import ./field
+import ./motors { Motion }
 import ./picture { Look }
 import ./planner { Dropped }
 import ./race { Race }
 import ./sheet { Sheet }
-import ./track { tick_count }
 
 // Each call on a line of its own, after the tick at which it's made.
 pub fn transcript(race: Race) -> Text {
@@ -50,13 +50,14 @@ const max_line_size = 25
 pub fn motor_schedule(race: Race, write: fn([u8])) {
   var page = Sheet.new()
   page.add("tick,horse,lane,position,speed\n")
-  for tick in 0..tick_count {
+  for tick in 0..motors.schedule_ticks {
     for horse, route in race.routes {
+      Motion { lane, position, speed } = motors.motion(route, tick)
       page.add_field(tick, ',')
       page.add_field(field.number(horse), ',')
-      page.add_field(route.lanes[tick], ',')
-      page.add_field(track.position(route, tick), ',')
-      page.add_field(track.speed(route, tick), '\n')
+      page.add_field(lane, ',')
+      page.add_field(position, ',')
+      page.add_field(speed, '\n')
     }
 
     page.make_room(max_line_size * race.routes.size, write)

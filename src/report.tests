@@ -1,5 +1,6 @@
 import ./field { Order }
 import ./planner
+import ./track { tick_count }
 
 test "the schedule is whole, though it fills more than a sheet" {
   order = Order { horses: [6, 4, 0, 7, 2, 1, 5, 3] }

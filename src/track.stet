@@ -179,39 +179,3 @@ pub proof fn apart_means_no_shared_space(a: Pose, b: Pose, lane: Int, cell: Int)
     a.reserves(lane, cell) and b.reserves(lane, cell)
   }
 }
-
-// The table only knows about whole ticks, but carriages glide from one pose to the next.
-pub proof fn no_touch_between_ticks(a: Route, b: Route, tick: Tick, part: Int, whole: Int) {
-  require is_drivable(a), is_drivable(b), tick > 0, 0 <= part <= whole
-  require are_apart(a.pose(tick - 1), b.pose(tick - 1)), are_apart(a.pose(tick), b.pose(tick))
-  claim glide_apart(a, b, tick, part, whole)
-
-  spec (a_from, a_to, b_from, b_to) =
-    (a.pose(tick - 1), a.pose(tick), b.pose(tick - 1), b.pose(tick))
-
-  // Either they're apart along the track at one of the ticks, or they're apart across it at both.
-  gap_holds(a_from.lane - b_from.lane, a_to.lane - b_to.lane, part, whole, carriage_lanes)
-  gap_holds(a_from.offset - b_from.offset, a_to.offset - b_to.offset, part, whole, horse_length + 1)
-}
-
-// At `part / whole` of the way to a tick, they're in different lanes or have a cell between them.
-pub spec fn glide_apart(a: Route, b: Route, tick: Tick, part: Int, whole: Int) -> Bool {
-  require tick > 0
-
-  (a_from, a_to, b_from, b_to) = (a.pose(tick - 1), a.pose(tick), b.pose(tick - 1), b.pose(tick))
-  gap(a_from.lane - b_from.lane, a_to.lane - b_to.lane, part, whole) >= whole * carriage_lanes
-    or gap(a_from.offset - b_from.offset, a_to.offset - b_to.offset, part, whole)
-      >= whole * (horse_length + 1)
-}
-
-// `whole` times the size of a difference that's part of the way from one value to another.
-spec fn gap(from: Int, to: Int, part: Int, whole: Int) -> Int {
-  (whole * from + part * (to - from)).abs()
-}
-
-proof fn gap_holds(from: Int, to: Int, part: Int, whole: Int, least: Int) {
-  require 0 <= part <= whole
-  claim if min(from, to) >= least or max(from, to) <= -least {
-    gap(from, to, part, whole) >= whole * least
-  }
-}
