@@ -14,6 +14,25 @@ test "it prints the result, or the motors' schedule" with scenarios {
   })
 }
 
+test "the schedule goes on until the carriages have stopped" with scenarios {
+  with_tool(() => {
+    ran = run_command("-s 1 -o 2,1 -v motors")
+    expect ran.exit_code == 0
+    expect ran.stdout.lines()[1 + 2 * 319..].join("\n") == """
+      319,1,12,1004,3
+      319,2,8,1008,3
+      320,1,12,1007,3
+      320,2,8,1011,3
+      321,1,12,1009,2
+      321,2,8,1013,2
+      322,1,12,1010,1
+      322,2,8,1014,1
+      323,1,12,1010,0
+      323,2,8,1014,0
+      """
+  })
+}
+
 // The lines that come before the result.
 fn calls(arguments: Str) -> Text {
   ran = run_command("{arguments} -v commentary")
