@@ -16,6 +16,11 @@ pub inline fn motion(route: Route, tick: ScheduleTick) -> Motion {
   }
 }
 
+pub proof fn ends_at_rest(race: Race, horse: Horse) {
+  require horse < race.routes.size
+  claim motion(race.routes[horse], schedule_ticks - 1).speed == 0
+}
+
 pub proof fn never_jumps_reverses_or_lurches(race: Race, horse: Horse, tick: ScheduleTick) {
   require horse < race.routes.size, tick > 0
 

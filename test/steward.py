@@ -47,6 +47,7 @@ def judge_schedule(schedule, order):
         if position >= POST:
             home.setdefault(horse, tick)
 
+    assert all(speed == 0 for _, _, speed in last.values()), f"the schedule ends on the move: {last}"
     assert all(home[a] < home[b] for a, b in zip(order, order[1:])), f"{home} isn't {order}"
     return noses
 
