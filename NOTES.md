@@ -1,8 +1,7 @@
 # Notes
 
 ## Open questions
-- The motors' schedule ends at tick 319 with every carriage at full speed. Does the cabinet brake by
-  itself, or should the plan bring them to rest?
+None.
 
 ## Rules that must always hold
 1. No two carriages ever reserve the same space at the same tick, or touch between ticks.
@@ -11,7 +10,8 @@
    never given up for one.
 4. The commentary names only leaders who are really ahead, for as long as its words are on screen. A
    horse only "still leads" if it hasn't been caught since it was called the leader.
-5. No carriage jumps, reverses or lurches.
+5. Every carriage ends the schedule at rest, and none touches another, jumps, reverses or lurches on
+   the way.
 6. The same seed, order and moments always give the same race, and planning takes only a moment.
 7. Every call after "They're under starter's orders..." stays on screen for at least 7 ticks, and is
    true for as long as it's there.
@@ -37,6 +37,9 @@
   by 6 or 7 three-quarters of a length.
 - Horses 5 to 8 start in a second row.
 - A motor changes speed by at most one cell a tick, and moves over by at most a lane in two ticks.
+- The motors' schedule goes on for ticks 320 to 323. Every carriage keeps the lane that it had at
+  tick 319, and its speeds are 3, 2, 1 and 0, so it comes to rest 6 cells further on. The live
+  picture ends at tick 319.
 - "Neck and neck", "nothing between them" and a duel are true of any gap under half a length, and
   "broken away" of a length or more. The words go as soon as that stops being so.
 - The start, the moments and the win are called as they happen. Otherwise a caption is due to change

@@ -33,6 +33,7 @@ A moment that doesn't fit is dropped, with the reason on standard error, and the
     tmp/main --order 2,1,3 --view commentary         # just the calls
     tmp/main --order 2,1,3 --view motors             # each lane, position and speed, as CSV
 
+The race lasts 320 ticks, and the motors' schedule has four more, which bring the carriages to rest.
 While a live race runs, don't press Enter or narrow the window, since either spoils the picture.
 
 It exits with 1 if no plan is found, 2 for a bad command line, and 3 if a live race's output is lost.
@@ -63,6 +64,12 @@ time a season's card of 1,000 races, run `PROGRAM=tmp/main test/season.py`.
 - It takes a path exactly when that keeps clear of those that it has, and whenever the router is
   given its bits, they show exactly the space that's free. The router's use of them is only tested.
 
+**The motors' schedule** (src/motors.stet), for any race that passes the check below
+- Every carriage ends it at rest. On the way, braking included, none jumps, reverses or lurches, and
+  no two reserve the same space.
+- No two touch at any fraction of a tick, if they glide evenly. One behind another always leaves a
+  gap, and side by side, each one's four lanes include its clearance.
+
 **The commentary** (src/commentary.stet), at every tick
 - A horse that the call puts in the lead is strictly ahead of every horse that it doesn't.
 - A horse only "still leads" if it has been ahead ever since it was called the leader.
@@ -74,16 +81,14 @@ time a season's card of 1,000 races, run `PROGRAM=tmp/main test/season.py`.
 - The win is called as the winner reaches the post, by its real margin over the runner-up. No moment
   is called that the race doesn't have.
 
-Those proofs stop at the list of dropped moments and at the calls. Putting them into words, such as
-"by a neck" for a margin, and printing them are only tested. So is calling each moment that's kept,
-at the time that it happens, and choosing which call to make between the moments.
+Those proofs stop at the list of dropped moments, the schedule's numbers and the calls. Putting them
+into words, such as "by a neck" for a margin, and printing them are only tested. So is calling each
+moment that's kept, at the time that it happens, and choosing which call to make between them.
 
 ## What's checked on every run
 It's proved that no race skips this check, and that it passes just the races that keep these rules
 (src/race.stet):
 - No two carriages reserve the same space at the same tick, and none jumps, reverses or lurches.
-  It's proved to follow that they don't overlap at any fraction of a tick, if they glide evenly. One
-  behind another always leaves a gap, and side by side, each one's four lanes include its clearance.
 - The horses finish in the order asked for, each on a tick of its own, and the runner-up is beaten
   by less than a length. Nobody catches the winner after the post.
 - Each moment that's kept really happens, as the table above describes it.

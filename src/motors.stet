@@ -2,17 +2,30 @@
 import ./race { Race }
 import ./track { Horse, Lane, Route, carriage_lanes, horse_length, tick_count }
 
-pub const schedule_ticks = tick_count
+// The cabinet doesn't brake by itself, so the schedule outlasts the race. Every carriage keeps its
+// lane and takes the same speeds, which keeps the gaps between them as they were.
+const braking_speeds = [3, 2, 1, 0]
+
+pub const schedule_ticks = tick_count + braking_speeds.size
 pub type ScheduleTick = Int where 0 <= it < schedule_ticks
 
 // Where a carriage is on the track, and the cells that it has covered since the tick before.
 pub data Motion { lane: Lane, position: Int, speed: Int }
 
 pub inline fn motion(route: Route, tick: ScheduleTick) -> Motion {
+  if tick < tick_count {
+    return Motion {
+      lane: route.lanes[tick],
+      position: track.position(route, tick),
+      speed: track.speed(route, tick),
+    }
+  }
+
+  step = tick - tick_count
   Motion {
-    lane: route.lanes[tick],
-    position: track.position(route, tick),
-    speed: track.speed(route, tick),
+    lane: route.lanes[tick_count - 1],
+    position: track.position(route, tick_count - 1) + braking_speeds[..step + 1].sum(),
+    speed: braking_speeds[step],
   }
 }
 
@@ -27,8 +40,19 @@ pub proof fn never_jumps_reverses_or_lurches(race: Race, horse: Horse, tick: Sch
   spec before = motion(race.routes[horse], tick - 1)
   spec now = motion(race.routes[horse], tick)
   claim now.position == before.position + now.speed and now.speed >= 0
-  claim (now.speed - before.speed).abs() <= 1
-    and (now.lane - before.lane).abs() <= track.steering(tick)
+  claim (now.speed - before.speed).abs() <= 1 and (now.lane - before.lane).abs() <= tick % 2
+}
+
+pub proof fn reservations_never_overlap(
+  race: Race,
+  horse: Horse,
+  rival: Horse,
+  tick: ScheduleTick,
+) {
+  require horse < rival < race.routes.size
+
+  spec apart = separation(race, horse, rival, tick)
+  claim apart.lanes.abs() >= carriage_lanes or apart.cells.abs() >= track.reserved_cells
 }
 
 // The table only knows about whole ticks, but carriages glide from one to the next.

@@ -1,6 +1,6 @@
 import ./field { Order }
 import ./planner
-import ./track { tick_count }
+import ./track { Pose, Route, tick_count }
 
 test "the schedule is whole, though it fills more than a sheet" {
   order = Order { horses: [6, 4, 0, 7, 2, 1, 5, 3] }
@@ -13,8 +13,25 @@ test "the schedule is whole, though it fills more than a sheet" {
     }
   }
 
+  for (tick, further, speed) in [(320, 3, 3), (321, 5, 2), (322, 6, 1), (323, 6, 0)] {
+    for horse, route in race.routes {
+      plain.add("{tick},{horse + 1},{route.lanes[319]}")
+      plain.add(",{track.position(route, 319) + further},{speed}\n")
+    }
+  }
+
   motor_schedule(race, bytes => printed.extend(bytes))
   expect printed.utf8() == plain
+}
+
+test "a carriage can brake from the very front of the window" {
+  routes = [Pose { lane: 0, offset: track.max_offset }, Pose { lane: 4, offset: 56 }].map(
+    pose => Route.parked(pose)
+  )
+  race = Race.accept(Order { horses: [0, 1] }, [], routes) else panic("not accepted")
+  var printed = List<u8>()
+  motor_schedule(race, bytes => printed.extend(bytes))
+  expect printed.ends_with("\n323,1,0,1023,0\n323,2,4,1016,0\n")
 }
 
 test "each reason for dropping a moment has its own words" {

@@ -21,7 +21,7 @@ pub inline fn Sheet.add_first(edit self, block: [u8], count: Int) {
   @size = at + count
 }
 
-// The largest number that's shown is a position just past the post.
+// The largest number that's shown is the furthest position at which a carriage can come to rest.
 pub type Number = Int where 0 <= it < 1024
 
 data Numeral { digits: [u8; 4], size: u8 } where size <= 4

@@ -12,7 +12,7 @@ VIEWS = ["live", "highlights", "commentary", "motors"]
 KINDS = ["fast-start", "stumble", "breakaway", "late-charge", "duel", "photo-finish"]
 
 # Of all that the program prints for this card.
-DIGEST = "2bb55741a28c82d1f09964d6d700614abf769923e97ec755b74140c7a314d0e1"
+DIGEST = "7e3f52ee4723a054d5b71ef01b94959bd0dee22279ad2e56d54fe78082764710"
 
 rng = random.Random(1)
 

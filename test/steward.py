@@ -11,6 +11,8 @@ import subprocess
 POST = 949
 LENGTH = 8
 PACE = 3
+RACE_TICKS = 320
+BRAKING = [3, 2, 1, 0]
 LARGEST_RACES = 25
 EVERYDAY_RACES = 140
 
@@ -31,8 +33,8 @@ def every_moment(horses):
 
 
 def judge_schedule(schedule, order):
-    """Returns each horse's position at each tick."""
-    reserved, home, last, noses = set(), {}, {}, [{} for _ in range(320)]
+    """Returns each horse's position at each tick of the race."""
+    reserved, home, last, noses = set(), {}, {}, [{} for _ in range(RACE_TICKS + len(BRAKING))]
     for row in csv.reader(schedule.splitlines()[1:]):
         tick, horse, lane, position, speed = map(int, row)
         space = {(tick, lane + across, position - back) for across in range(4) for back in range(11)}
@@ -40,7 +42,8 @@ def judge_schedule(schedule, order):
         reserved |= space
         if tick > 0:
             last_lane, last_position, last_speed = last[horse]
-            assert position - last_position == speed > 0
+            assert position - last_position == speed
+            assert speed > 0 if tick < RACE_TICKS else (lane, speed) == (last_lane, BRAKING[tick - RACE_TICKS])
             assert abs(speed - last_speed) <= 1 and abs(lane - last_lane) <= 1
         last[horse] = lane, position, speed
         noses[tick][horse] = position
@@ -49,7 +52,7 @@ def judge_schedule(schedule, order):
 
     assert all(speed == 0 for _, _, speed in last.values()), f"the schedule ends on the move: {last}"
     assert all(home[a] < home[b] for a, b in zip(order, order[1:])), f"{home} isn't {order}"
-    return noses
+    return noses[:RACE_TICKS]
 
 
 def lead(noses, horses):
