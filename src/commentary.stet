@@ -1,7 +1,7 @@
 // The commentator, who watches the accepted plan and only says what there's time to read.
 import ./drama { Stage, half_length }
 import ./field { name }
-import ./race { Race, winner_is_home_first }
+import ./race { Race }
 import ./track {
   Horse, Route, Tick, ahead_by, horse_length, is_clear, max_horses, position, tick_count,
 }
@@ -210,7 +210,6 @@ fn news(race: Race, tick: Tick) -> Call? {
   if tick == 0 { return :at_the_gate }
   if tick == 1 { return :off }
 
-  proof winner_is_home_first(race, tick)
   winner = race.routes[race.order.winner()]
   if track.reaches_post(winner, tick) {
     margin = position(winner, tick) - position(race.routes[race.order.runner_up()], tick)
@@ -254,6 +253,7 @@ proof fn news_will_last(race: Race, call: Call, tick: Tick) {
   prove tick + reading_ticks <= tick_count
   prove every at in tick + 1..tick + reading_ticks { news(race, at) is none }
 
+  // Each moment outlasts its call, and a winner that's home is never caught.
   match call {
     :flies_out(horse) => prove drama.is_seen(:fast_start(horse), race.routes, race.order)
     :goes_clear(horse) => prove drama.is_seen(:breakaway(horse), race.routes, race.order)

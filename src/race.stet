@@ -117,6 +117,7 @@ fn leads_after_post(routes: [Route], winner: Horse) -> Bool {
 // The first tick at which the post is inside the window.
 const post_in_reach = track.winning_tick - (track.max_offset - track.winning_offset) / track.pace
 
+// The rest say what those claims mean on the cabinet, for any two horses in any race.
 pub proof fn winner_is_home_first(race: Race, tick: Tick) {
   claim if reaches_post(race.routes[race.order.winner()], tick) {
     every rival in 0..race.routes.size {
@@ -127,7 +128,6 @@ pub proof fn winner_is_home_first(race: Race, tick: Tick) {
   field.has_every_horse(race.order)
 }
 
-// The rest say what those claims mean on the cabinet, for any two horses in any race.
 pub proof fn no_space_is_shared(
   race: Race,
   horse: Horse,
