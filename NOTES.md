@@ -15,15 +15,26 @@ None.
 6. The same seed, order and moments always give the same race, and planning takes only a moment.
 7. Every call after "They're under starter's orders..." stays on screen for at least 7 ticks, and is
    true for as long as it's there.
+8. If a `win-by` is kept, the winner wins by exactly that much, no horse is nearer, and that's the
+   margin that's called.
+9. If a `leads-from` is kept, no horse draws level with the winner from its tick to the end of the
+   race.
 
 ## Other rules
 - A field is 2 to 8 horses, on a straight track where four carriages fit abreast.
 - A carriage's four lanes include its clearance, so two side by side don't touch.
-- Of two moments that clash, the one that was asked for first is kept.
-- A moment is dropped if it's a late charge by the horse that has to finish last, or if the same kind
-  is already kept for other horses. Any number of horses may stumble. A repeated moment counts once.
+- Of two moments that clash, the one that was asked for first is kept. The message names the earliest
+  kept moment that's in the way. Just these pairs clash:
+  - Two different moments of the same kind, though any number of horses may stumble.
+  - A `win-by` and `photo-finish`.
+  - A `leads-from` and a late charge by the winner.
+  - `leads-from:start` or `leads-from:halfway`, and another horse's breakaway, or a duel without the
+    winner.
+  - `leads-from:start` and another horse's fast start.
+- A late charge by the horse that has to finish last is dropped. A repeated moment counts once.
 - The search is bounded, so a moment that it can't route is dropped too, though a route might exist.
-  So is one whose routes fail the checks, which would take a bug in the search.
+  That may happen to at most one in a hundred requests whose moments don't clash. A moment is also
+  dropped if its routes fail the checks, which would take a bug in the search.
 - A moment that names a horse outside the field is a bad command line, and isn't just dropped.
 - Each kind of moment has a fixed time in the race, which lasts 320 ticks.
 - A stumble costs a length on every rival, so none of them eases while it lasts. The stumbles of
@@ -31,10 +42,21 @@ None.
 - The pace is 3 cells a tick. A late charge gains a length on it by the time that the race is won,
   even for a horse that finishes next to last. The horses that beat a charger finish closer together
   if it needs them to.
-- The runner-up is always beaten by less than a length, and a race may end in a photo finish unasked.
+- `win-by:L` takes 0.5, 1, 1.5, 2, 2.5 or 3 lengths, written just so. The margin is measured as the
+  winner reaches the post, when another horse may be level with the runner-up. The winner is strictly
+  ahead from tick 290 on.
+- `leads-from:S` has the winner strictly ahead from tick 40 for `start`, 153 for `halfway` and 247 for
+  `furlong`. Some rival is level or ahead at tick 115 for `halfway`, and at 210 for `furlong`.
+- Any other L or S, even `win-by:1.0`, is a bad command line.
+- Unless a `win-by` is kept, the runner-up is beaten by less than a length, and a race may end in a
+  photo finish unasked.
 - A winning margin is measured to the runner-up, even if the third horse is nearer at that tick.
 - A length is 8 cells. A win by 1 is called a nose, by 2 or 3 a neck, by 4 or 5 half a length, and
-  by 6 or 7 three-quarters of a length.
+  by 6 or 7 three-quarters of a length. The wider margins are "a length", "a length and a half", "two
+  lengths", "two and a half lengths" and "three lengths".
+- A `leads-from` has no call, but if it's kept, a winner by under half a length "holds on by" it.
+- The summary has the win's call with no tick, the result, and the moments that were kept, or "none".
+  They're in the order asked for, each once, and spelled as in the messages about dropped moments.
 - Horses 5 to 8 start in a second row.
 - A motor changes speed by at most one cell a tick, and moves over by at most a lane in two ticks.
 - The motors' schedule goes on for ticks 320 to 323. Every carriage keeps the lane that it had at
