@@ -32,6 +32,7 @@ A moment that doesn't fit is dropped, with the reason on standard error, and the
     tmp/main --order 2,1,3 --view highlights         # a still for each call, the default in a pipe
     tmp/main --order 2,1,3 --view commentary         # just the calls
     tmp/main --order 2,1,3 --view motors             # each lane, position and speed, as CSV
+    tmp/main --order 2,1,3 --view summary            # the win, the result and the moments kept
 
 The race lasts 320 ticks, and the motors' schedule has four more, which bring the carriages to rest.
 While a live race runs, don't press Enter or narrow the window, since either spoils the picture.

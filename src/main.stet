@@ -47,6 +47,7 @@ fn main() -> u8 {
     :highlights => report.highlights(race, look, bytes => Stdout.write(bytes))
     :commentary => Console.print("{report.transcript(race)}\n{report.result(race)}")
     :motors => report.motor_schedule(race, bytes => Stdout.write(bytes))
+    :summary => Console.print(report.summary(race))
   }
 
   0

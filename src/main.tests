@@ -166,6 +166,29 @@ test "the highlights have a still for each call, and none for an empty line" wit
   })
 }
 
+test "the summary of a race with no moments" with scenarios {
+  with_tool(() => {
+    ran = run_command("-s 2 -o 2,3,1 -v summary")
+    expect ran.exit_code == 0 and ran.stderr == ""
+    expect ran.stdout == """
+      A photo finish! Lodestone (#2) wins by a nose!
+      Result:
+        1. Lodestone (#2)
+        2. Clockwork (#3)
+        3. Tin Lizzie (#1)
+      Moments: none
+
+      """
+  })
+}
+
+test "the summary lists each kept moment once, in the order asked for" with scenarios {
+  with_tool(() => {
+    ran = run_command("-o 2,3,1 -v summary stumble:3 duel:3,1 late-charge:1 duel:1,3 fast-start:2")
+    expect ran.stdout.ends_with("\nMoments: stumble:3 duel:1,3 fast-start:2\n")
+  })
+}
+
 test "a bad command line is refused" with scenarios {
   with_tool(() => {
     for arguments in [
@@ -259,7 +282,7 @@ test "unless a live view is asked for, escape codes only go where they're unders
     with scenarios {
   (term, has_terminal) = each(("dumb", true), ("dumb", false), ("xterm", false))
   colors = each("", "NO_COLOR=1", "COLORTERM=truecolor")
-  view = each("", "-u", "-v highlights", "-v commentary", "-v motors")
+  view = each("", "-u", "-v highlights", "-v commentary", "-v motors", "-v summary")
   with_tool(() => {
     ran = run_command("TERM={term} {colors} -o 2,1 -t 0s {view}", has_terminal: has_terminal)
     has_escapes = ran.stdout.contains("\u{1b}")

@@ -3,7 +3,7 @@ import cli
 import ./drama { Drama }
 import ./field { Order }
 
-pub type View = live | highlights | commentary | motors
+pub type View = live | highlights | commentary | motors | summary
 pub type TickTime = Duration where it >= 0s, "can't be negative"
 
 // Plans a race for a miniature derby cabinet, and runs it.

@@ -32,6 +32,14 @@ pub fn result(race: Race) -> Text {
   text
 }
 
+// The win's call, the result and the moments that were kept.
+pub fn summary(race: Race) -> Text {
+  calls = commentary.calls_made(race)
+  win = calls.first_where(caption => caption.call is :wins(_, _)) else panic("every win is called")
+  moments = race.dramas.map(moment => "{moment}").join(" ")
+  "{win.words()}\n{result(race)}\nMoments: {if moments.is_empty() { "none" } else { moments }}"
+}
+
 pub fn dropped(moment: Dropped) -> Text {
   why: Text = match moment.reason {
     :contradicts_order => "that horse has to finish last"
