@@ -24,6 +24,7 @@ to produce the finish that you ask for.
 | `duel:N,M` | The two run neck and neck, ahead of the rest |
 | `late-charge:N` | It's last as the final furlong begins, and then gains at least a length on the pace, without easing |
 | `photo-finish` | The winner wins by a nose |
+| `win-by:L` | The winner is in front from tick 290, and wins by exactly L lengths, with no horse nearer. L is `0.5`, `1`, `1.5`, `2`, `2.5` or `3` |
 
 A moment that doesn't fit is dropped, with the reason on standard error, and the race still runs.
 
@@ -91,7 +92,7 @@ It's proved that no race skips this check, and that it passes just the races tha
 (src/race.stet):
 - No two carriages reserve the same space at the same tick, and none jumps, reverses or lurches.
 - The horses finish in the order asked for, each on a tick of its own, and the runner-up is beaten
-  by less than a length. Nobody catches the winner after the post.
+  by less than a length unless a `win-by` is kept. Nobody catches the winner after the post.
 - Each moment that's kept really happens, as the table above describes it.
 
 The check is made as each moment is added. If it fails, that moment is dropped and the last race

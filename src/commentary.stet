@@ -223,7 +223,7 @@ fn news(race: Race, tick: Tick) -> Call? {
       :breakaway(horse) => if tick == Stage.halfway.from { return :goes_clear(horse) }
       :duel(a, b) => if tick == Stage.back_straight.from { return :duel(a, b) }
       :late_charge(horse) => if tick == Stage.last_furlong.to { return :charges(horse) }
-      :photo_finish => {}
+      :photo_finish | :win_by(_) => {}
     }
   }
 
@@ -342,7 +342,8 @@ spec fn is_real_news(caption: Caption, race: Race) -> Bool {
   match caption.call {
     :wins(horse, margin) => horse == race.order.winner()
       and track.reaches_post(race.routes[horse], caption.since)
-      and 0 < margin < horse_length
+      and margin > 0
+      and (margin < horse_length or race.dramas.any(moment => moment is :win_by(_)))
       and margin == ahead_by(race.routes, horse, race.order.runner_up(), caption.since)
     :flies_out(horse) => race.dramas.has(:fast_start(horse))
     :stumbles(horse) => race.dramas.has(:stumble(horse))
@@ -424,12 +425,26 @@ pub fn Caption.words(self) -> Text {
     :goes_clear(horse) => "{name(horse)} has broken away from the field!"
     :duel(a, b) => "What a duel! {name(a)} and {name(b)} fight it out!"
     :charges(horse) => "From dead last, here comes {name(horse)} with a late charge!"
-    :wins(horse, 1) => "A photo finish! {name(horse)} wins by a nose!"
-    :wins(horse, margin) if margin < half_length => "{name(horse)} wins by a neck!"
-    :wins(horse, margin) if 4 * margin < 3 * horse_length => "{name(horse)} wins by half a length!"
-    :wins(horse, _) => "{name(horse)} wins by three-quarters of a length!"
+    :wins(horse, margin) => {
+      win = "{name(horse)} wins by {distance(margin)}!"
+      if margin == 1 { "A photo finish! {win}" } else { win }
+    }
     :silence => ""
   }
+}
+
+// A race is only won by a length or more if that's a `Margin` that was asked for.
+table distance(cells: Int) -> Str {
+  1     => "a nose"
+  2..=3 => "a neck"
+  4..=5 => "half a length"
+  6..=7 => "three-quarters of a length"
+  8     => "a length"
+  12    => "a length and a half"
+  16    => "two lengths"
+  20    => "two and a half lengths"
+  24    => "three lengths"
+  else  => panic("no race is won by that margin")
 }
 
 // Varies the wording, without changing it while the caption is on screen.

@@ -1,9 +1,9 @@
 import random
-import ./drama { Drama }
+import ./drama { Drama, Margin }
 import ./field { Order }
 import ./picture
 import ./planner
-import ./requests { FieldSize, compatible_dramas, shuffled_order }
+import ./requests { FieldSize, dramas_with_any_win, shuffled_order }
 import ./track { Offset, Pose }
 
 const everything: List<Drama> = [
@@ -52,6 +52,7 @@ test "every wording of every call names just the call's horses, and fits on its 
     (:charges(horse), [horse]),
   ]
   for margin in 1..horse_length { calls.push((:wins(horse, margin), [horse])) }
+  for margin in Margin.all { calls.push((:wins(horse, margin.cells), [horse])) }
   for rival in horse + 1..max_horses {
     calls.extend([
       (:neck_and_neck(horse, rival), [horse, rival]),
@@ -101,7 +102,7 @@ test "each horse that's mentioned is ahead of the rest, unless it stumbles or ch
 fn any_race(seed: Int, size: FieldSize, count: u8) -> Race {
   var rng = random.new(seed)
   order = shuffled_order(size, edit rng)
-  wanted = compatible_dramas(order, edit rng)
+  wanted = dramas_with_any_win(order, edit rng)
   (planner.plan(seed, order, wanted.first_items(count % 14)) else panic("no plan")).race
 }
 
@@ -167,7 +168,7 @@ test "a horse that was passed and has come back takes the lead, and doesn't stil
     == :takes_lead(3)
 }
 
-// A horse is eight cells long, and no race is won by that much.
+// A horse is eight cells long, and no race is won by that much unasked.
 test "the winning margin is called as it is, to the quarter of a length below" {
   (margin, words) = each(
     (1, "a nose"),
@@ -183,6 +184,20 @@ test "the winning margin is called as it is, to the quarter of a length below" {
   )
   race = Race.accept(Order { horses: [1, 0] }, [], routes) else panic("not accepted")
   expect captions(race)[300].words().ends_with("Lodestone (#2) wins by {words}!")
+}
+
+test "a margin that was asked for is called in lengths" {
+  (margin, words): (Margin, Str) = each(
+    (:half, "half a length"),
+    (:one, "a length"),
+    (:one_and_a_half, "a length and a half"),
+    (:two, "two lengths"),
+    (:two_and_a_half, "two and a half lengths"),
+    (:three, "three lengths"),
+  )
+  for tick, caption in captions(planned(1, [:win_by(margin)])) {
+    expect (caption.words() == "Dynamo (#6) wins by {words}!") == (tick >= 300)
+  }
 }
 
 // After each of these ticks, horse 0's lead over horse 1 changes by a cell a tick to the next one.

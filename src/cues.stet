@@ -1,6 +1,6 @@
 // What the dramatic moments ask of each leg. A script sees only its own leg's cues, so a leg whose
 // cues and start are unchanged comes out the same, and needn't be routed again.
-import ./drama { Drama, Stage, breakaway_margin, half_length }
+import ./drama { Drama, Margin, Stage, breakaway_margin, half_length }
 import ./path { Leg }
 import ./track { Horse, Offset, max_offset, min_offset, tick_count }
 
@@ -27,6 +27,7 @@ pub data Cues {
   stumblers: Horses = 0,
   charger: Horse? = none,
   is_photo_finish: Bool = false,
+  margin: Margin? = none,
 }
 
 pub type CueSheet = [Cues; leg_count]
@@ -48,6 +49,7 @@ pub fn sheet(dramas: [Drama]) -> CueSheet {
         legs[leg_count - 1].charger = horse
       }
       :photo_finish => legs[leg_count - 1].is_photo_finish = true
+      :win_by(margin) => for edit cued in legs[Int(Stage.last_furlong)..] { cued.margin = margin }
     }
   }
 

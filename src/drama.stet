@@ -1,6 +1,8 @@
 // The dramatic moments that an operator can ask for, and what it takes for each to have happened.
 import ./field { Order, number }
-import ./track { Horse, Route, Tick, ahead_by, horse_length, is_clear, position, winning_tick }
+import ./track {
+  Horse, Route, Tick, ahead_by, horse_length, is_clear, position, tick_count, winning_tick,
+}
 
 pub type Drama =
   | fast_start(Horse)
@@ -9,6 +11,20 @@ pub type Drama =
   | duel(Horse, Horse)
   | late_charge(Horse)
   | photo_finish
+  | win_by(Margin)
+
+// The winning margins that can be asked for.
+pub table Margin | lengths: Str | cells: Int {
+  half           | "0.5"        | 4
+  one            | "1"          | 8
+  one_and_a_half | "1.5"        | 12
+  two            | "2"          | 16
+  two_and_a_half | "2.5"        | 20
+  three          | "3"          | 24
+}
+
+// A winner with a margin to win by is in front from this tick on.
+pub const drawing_clear_tick = 290
 
 // The stretches over which the field holds one running order.
 pub table Stage | from: Tick | to: Tick {
@@ -30,7 +46,7 @@ pub fn Drama.horses(self) -> List<Horse> {
   match self {
     :fast_start(horse) | :stumble(horse) | :breakaway(horse) | :late_charge(horse) => [horse]
     :duel(horse, rival) => [horse, rival]
-    :photo_finish => []
+    :photo_finish | :win_by(_) => []
   }
 }
 
@@ -81,6 +97,10 @@ pub spec fn is_seen(drama: Drama, routes: [Route], order: Order) -> Bool {
           >= track.pace * (winning_tick - Stage.last_furlong.to) + horse_length
       :photo_finish => track.reaches_post(routes[order.horses[0]], winning_tick)
         and ahead_by(routes, order.horses[0], order.horses[1], winning_tick) == 1
+      :win_by(margin) => track.reaches_post(routes[order.horses[0]], winning_tick)
+        and ahead_by(routes, order.horses[0], order.horses[1], winning_tick) == margin.cells
+        and is_clear(routes, order.horses[0], margin.cells, winning_tick)
+        and every tick in 290..tick_count { is_clear(routes, order.horses[0], 1, tick) }
     }
 }
 
@@ -110,6 +130,19 @@ pub fn Drama.happens_in(self, routes: [Route], order: Order) -> Bool {
       }
     :photo_finish => track.reaches_post(routes[order.winner()], winning_tick)
       and gap(routes, order.winner(), order.runner_up(), winning_tick) == 1
+    :win_by(margin) => track.reaches_post(routes[order.winner()], winning_tick)
+      and gap(routes, order.winner(), order.runner_up(), winning_tick) == margin.cells
+      and stays_in_front(routes, order.winner(), drawing_clear_tick)
+      and every rival in 0..routes.size {
+        rival == order.winner() or gap(routes, order.winner(), rival, winning_tick) >= margin.cells
+      }
+  }
+}
+
+// Whether a horse is strictly ahead of all the rest, from a tick to the end of the race.
+fn stays_in_front(routes: [Route], horse: Horse, from: Tick) -> Bool {
+  every rival in 0..routes.size {
+    rival == horse or every tick in from..tick_count { gap(routes, horse, rival, tick) > 0 }
   }
 }
 
@@ -150,12 +183,13 @@ pub fn Drama.contradicts(self, order: Order) -> Bool {
 
 // Whether no race can show both, since they need different horses in the same place.
 pub fn Drama.clashes_with(self, other: Drama) -> Bool {
-  match self {
-    :stumble(_) | :photo_finish => false
-    :fast_start(_) | :breakaway(_) | :duel(_, _) | :late_charge(_) =>
-      @kind() == other.kind() and self != other
-  }
+  if @kind() == other.kind() { return self != other and self is not :stumble(_) }
+
+  @rules_out(other) or other.rules_out(self)
 }
+
+// Whether this says how the race is won, in a way that leaves no room for a moment of another kind.
+fn Drama.rules_out(self, other: Drama) -> Bool { self is :win_by(_) and other is :photo_finish }
 
 // No moment is refused that could have happened. A duel's horses are read in order.
 pub proof fn objections_are_true(drama: Drama, other: Drama, routes: [Route], order: Order) {
@@ -174,18 +208,21 @@ fn Drama.kind(self) -> Str {
     :duel(_, _) => "duel"
     :late_charge(_) => "late-charge"
     :photo_finish => "photo-finish"
+    :win_by(_) => "win-by"
   }
 }
 
 pub Drama is Shown {
   fn text(self) -> Text {
+    if self is :win_by(margin) { return "{@kind()}:{margin.lengths}" }
+
     numbers = @horses().map(horse => "{number(horse)}")
     if numbers.is_empty() { @kind() } else { "{@kind()}:{numbers.join(",")}" }
   }
 }
 
 pub Drama is FromText {
-  misfit = "must be fast-start:N, stumble:N, breakaway:N, duel:N,M, late-charge:N or photo-finish"
+  misfit = "must be fast-start:N, stumble:N, breakaway:N, duel:N,M, late-charge:N, photo-finish or win-by:0.5|1|1.5|2|2.5|3"
 
   fn read(text: Str) -> Drama? {
     // A duel has just one form, so it can't be taken to clash with itself.
@@ -193,8 +230,12 @@ pub Drama is FromText {
 
     if text == "photo-finish" { return :photo_finish }
 
-    (kind, numbers) = text.cut(':')
-    match try field.parse_horses(try numbers) {
+    (kind, some(detail)) = text.cut(':') else return none
+    if kind == "win-by" {
+      return :win_by(try Margin.all.first_where(margin => margin.lengths == detail))
+    }
+
+    match try field.parse_horses(detail) {
       [horse] if kind == "fast-start" => :fast_start(horse)
       [horse] if kind == "stumble" => :stumble(horse)
       [horse] if kind == "breakaway" => :breakaway(horse)

@@ -1,4 +1,4 @@
-import ./track { Offset, Pose, tick_count }
+import ./track { Offset, Pose }
 
 const order = Order { horses: [0, 1, 2] }
 
@@ -12,6 +12,18 @@ test "a moment reads back as it was written" {
   text =
     each("fast-start:1", "stumble:8", "breakaway:2", "duel:1,2", "late-charge:3", "photo-finish")
   expect "{Drama.read(text) else panic("not read")}" == text
+}
+
+test "a margin is read in lengths of eight cells, and only as the help spells it" {
+  for at, lengths in ["0.5", "1", "1.5", "2", "2.5", "3"] {
+    drama = Drama.read("win-by:{lengths}") else panic("not read")
+    expect "{drama}" == "win-by:{lengths}"
+      and drama is :win_by(margin)
+      and margin.cells == 4 * (at + 1)
+  }
+
+  expect Drama.read("win-by{each("", ":", ":0", ":.5", ":1.0", ":0.75", ":3.5", ":-1", ":1,2")}")
+    is none
 }
 
 expect Drama.read("duel:2,1") == Drama.read("duel:1,2")
@@ -31,6 +43,18 @@ test "each moment needs its whole margin" {
 
 test "a photo finish is judged as the winner reaches the post, and not before or after" {
   expect not shows(:photo_finish, [51, 50, 30]) and not shows(:photo_finish, [55, 54, 30])
+}
+
+test "a margin is exact as the winner reaches the post, and no horse is nearer" {
+  expect shows(:win_by(:one), [52, 44, each(30, 44)])
+  expect not shows(:win_by(:one), each([52, 43, 30], [52, 45, 30], [52, 44, 45], [55, 47, 30]))
+}
+
+test "a winner by a margin is strictly ahead from tick 290" {
+  var routes = steady([52, 44, 30])
+  tick = each(289, 290, 319)
+  routes[each(1, 2)].offsets[tick] = 52
+  expect Drama.win_by(:one).happens_in(routes, order) == (tick < 290)
 }
 
 // One horse gains this many cells, and has gained the last of them as the race is won.

@@ -189,6 +189,52 @@ test "the summary lists each kept moment once, in the order asked for" with scen
   })
 }
 
+test "a win by a length and a half" with scenarios {
+  with_tool(() => {
+    ran = run_command("-s 1 -o 3,1,2 -v summary breakaway:2 win-by:1.5")
+    expect ran.exit_code == 0 and ran.stderr == ""
+    expect ran.stdout == """
+      Clockwork (#3) wins by a length and a half!
+      Result:
+        1. Clockwork (#3)
+        2. Tin Lizzie (#1)
+        3. Lodestone (#2)
+      Moments: breakaway:2 win-by:1.5
+
+      """
+  })
+}
+
+test "a late charger wins by three lengths in a full field" with scenarios {
+  with_tool(() => {
+    moments = ["win-by:3", "fast-start:5", "breakaway:1", "late-charge:6"]
+    ran = run_command("-s 9 -o 6,8,1,3,2,7,4,5 -v summary {moments.join(" ")}")
+    expect ran.exit_code == 0 and ran.stderr == ""
+    expect ran.stdout == """
+      Dynamo (#6) wins by three lengths!
+      Result:
+        1. Dynamo (#6)
+        2. Last Token (#8)
+        3. Tin Lizzie (#1)
+        4. Clockwork (#3)
+        5. Lodestone (#2)
+        6. Velvet Turf (#7)
+        7. Penny Drop (#4)
+        8. Brass Tacks (#5)
+      Moments: win-by:3 fast-start:5 breakaway:1 late-charge:6
+
+      """
+  })
+}
+
+test "a margin that isn't on offer is refused, and the help says which are" with scenarios {
+  with_tool(() => {
+    ran = run_command("-o 2,1 -v summary win-by:4")
+    expect ran.exit_code == 2 and ran.stdout == "" and ran.stderr.contains("win-by")
+    expect run_command("--help").stdout.contains("win-by:L")
+  })
+}
+
 test "a bad command line is refused" with scenarios {
   with_tool(() => {
     for arguments in [

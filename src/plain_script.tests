@@ -51,7 +51,12 @@ pub fn up_to(
   for horse in running {
     band = band_at(stage, horse, dramas)
     is_waiting = stage is :last_furlong and dramas.has(:late_charge(horse))
-    offset = next.clamp(band.low, band.high - if is_waiting { order.place_of(horse) } else { 0 })
+    place = order.place_of(horse)
+    var offset = next.clamp(band.low, band.high - if is_waiting { place } else { 0 })
+    if is_waiting and place > 0 and margin_in(dramas) is some(margin) {
+      offset = min(offset, max(post_offset(winning_tick + place - 1) - margin - 8, min_offset))
+    }
+
     next = offset - rng.between(3, 5)
 
     edit part = parts[horse]
@@ -69,6 +74,9 @@ pub fn run_in(order: Order, so_far: [Route], dramas: [Drama], edit rng: Rng) -> 
   var parts = parts_with_lanes(so_far, leg, edit rng), arrival = winning_tick
   for place, horse in order.horses {
     edit part = parts[horse]
+    if place == 1 and margin_in(dramas) is some(margin) {
+      while post_offset(arrival) > 54 - margin { arrival += 1 }
+    }
 
     // Nobody passes the winner after the post, which would confuse the result.
     past_post = cells.span(winning_offset, max_offset)
@@ -83,9 +91,14 @@ pub fn run_in(order: Order, so_far: [Route], dramas: [Drama], edit rng: Rng) -> 
       else => 0
     }
 
-    head_for(edit part, post_offset(arrival) + feint, leg.from, feint_tick)
-    overshoot = if dramas.has(:photo_finish) and place < 2 { 2 * place } else { rng.below(pace) }
-    head_for(edit part, post_offset(arrival) + overshoot, feint_tick, winning_tick)
+    if margin_in(dramas) is some(margin) {
+      finish_by(margin, edit part, place, arrival, is_charging: dramas.has(:late_charge(horse)))
+    } else {
+      head_for(edit part, post_offset(arrival) + feint, leg.from, feint_tick)
+      overshoot = if dramas.has(:photo_finish) and place < 2 { 2 * place } else { rng.below(pace) }
+      head_for(edit part, post_offset(arrival) + overshoot, feint_tick, winning_tick)
+    }
+
     if dramas.has(:late_charge(horse)) {
       part.least[leg.from + 1..winning_tick + 1].fill(0)
       part.corridor[winning_tick] &= cells.span(part.wish[leg.from].offset + 8, max_offset)
@@ -97,7 +110,9 @@ pub fn run_in(order: Order, so_far: [Route], dramas: [Drama], edit rng: Rng) -> 
         and post_offset(arrival + 2 + ticks) - so_far[later][leg.from].offset < 8
     }
 
-    arrival += if place == 0 or is_hurried or rng.below(4) == 0 { 1 } else { 2 }
+    // Nor may it push the last horse out of the window.
+    is_crowded = post_offset(arrival + order.horses.size - place) < min_offset
+    arrival += if place == 0 or is_hurried or is_crowded or rng.below(4) == 0 { 1 } else { 2 }
   }
 
   if dramas.has(:photo_finish) {
@@ -105,7 +120,49 @@ pub fn run_in(order: Order, so_far: [Route], dramas: [Drama], edit rng: Rng) -> 
     parts[order.runner_up()].corridor[winning_tick] &= cells.only(winning_offset - 1)
   }
 
+  if margin_in(dramas) is not none { keep_in_front(edit parts, order.winner(), 290, leg.to) }
+
   Script { leg, parts }
+}
+
+fn margin_in(dramas: [Drama]) -> Int? {
+  for wanted in dramas {
+    if wanted is :win_by(margin) { return margin.cells }
+  }
+
+  none
+}
+
+// The winner is at offset 54, the runner-up is the margin behind it, and no horse is nearer.
+fn finish_by(margin: Int, edit part: Part, place: Int, arrival: Tick, is_charging: Bool) {
+  (offset, allowed) = match place {
+    0 => (54, cells.only(54))
+    1 => (54 - margin, cells.only(54 - margin))
+    2 | 3 => (post_offset(arrival) + 2, cells.span(0, 54 - margin))
+    else => (post_offset(arrival), cells.span(0, 54 - margin))
+  }
+
+  part.corridor[winning_tick] &= allowed
+  if is_charging and place > 0 {
+    head_for(edit part, max(offset, part.wish[250].offset + 8), 250, winning_tick)
+    head_for(edit part, offset, winning_tick, max(arrival - 1, 303))
+  } else {
+    head_for(edit part, offset + if place == 0 { -3 } else { margin / 4 }, 250, feint_tick)
+    head_for(edit part, offset, feint_tick, winning_tick)
+  }
+}
+
+fn keep_in_front(edit parts: [Part], winner: Horse, from: Int, to: Tick) {
+  for tick in from..=to {
+    line = parts[winner].wish[tick].offset
+    for horse, edit part in parts {
+      part.corridor[tick] &= if horse == winner {
+        cells.span(line, 63)
+      } else {
+        cells.span(0, line - 1)
+      }
+    }
+  }
 }
 
 fn post_offset(tick: Tick) -> Int { winning_offset - pace * (tick - winning_tick) }

@@ -1,6 +1,7 @@
 import random
+import ./drama { Margin }
 import ./plain_planner
-import ./requests { FieldSize, compatible_dramas, shuffled_order }
+import ./requests { FieldSize, compatible_dramas, dramas_with_any_win, shuffled_order }
 import ./track { Horse, tick_count }
 
 // Judges a race from its positions alone, as a steward would.
@@ -162,6 +163,20 @@ test "a horse can charge to any place but the last, even straight from a duel" {
   expect plan(1, order, wanted)?.race.dramas == wanted
 }
 
+test "a late charger can win by any margin, or be beaten by it, even straight from a duel" {
+  margin = each(Margin.all)
+  place = each(0..7)
+  var rng = random.new(place)
+  order = shuffled_order(8, edit rng)
+  (horse, rival) = (order.horses[place], order.horses[7])
+  wanted: List<Drama> = [
+    :duel(min(horse, rival), max(horse, rival)),
+    :late_charge(horse),
+    :win_by(margin),
+  ]
+  expect plan(1, order, wanted)?.race.dramas == wanted
+}
+
 fn poses(route: track.Route) -> [track.Pose; tick_count] {
   var all = [route.pose(0); tick_count]
   for tick in 0..tick_count { all[tick] = route.pose(tick) }
@@ -190,4 +205,14 @@ test "any request gets the plain planner's race" (seed: Int, size: FieldSize, co
   order = shuffled_order(size, edit rng)
   offered = compatible_dramas(order, edit rng) + compatible_dramas(order, edit rng)
   expect_same_as_plain(seed, order, rng.sample(offered, count % 8), max_starts)
+}
+
+test "any way of winning gets the plain planner's race" (seed: Int, size: FieldSize, count: u8) {
+  set_time_limit(120s)
+  var rng = random.new(seed)
+  order = shuffled_order(size, edit rng)
+  offered = dramas_with_any_win(order, edit rng) + dramas_with_any_win(order, edit rng)
+  var wanted = rng.sample(offered, count % 6) + offered.filter(drama => drama.horses().is_empty())
+  rng.shuffle(edit wanted)
+  expect_same_as_plain(seed, order, wanted, max_starts)
 }

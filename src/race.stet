@@ -19,7 +19,7 @@ pub type Race {
   }
   claim every route in @routes { is_drivable(route) }
   claim finishes_in_order(@routes, @order)
-  claim every tick in 0..tick_count {
+  claim @dramas.any(shown => shown is :win_by(_)) or every tick in 0..tick_count {
     is_close(@routes[@order.winner()], @routes[@order.runner_up()], tick)
   }
   claim every tick in 0..tick_count {
@@ -28,8 +28,8 @@ pub type Race {
   claim every shown in @dramas { drama.is_seen(shown, @routes, @order) }
 
 // Returns none unless every horse has a drivable route that keeps clear of the others, and they
-// finish in order, with less than a length between the first two and a winner that stays ahead, and
-// show all of the moments.
+// finish in order, with a winner that stays ahead, and show all of the moments. Unless one of those
+// sets the margin, there has to be less than a length between the first two.
 pub fn Race.accept(order: Order, dramas: [Drama], take routes: List<Route>) -> Race? {
   claim if result is some(race) {
     race.order == order and race.dramas == dramas and race.routes == old routes
@@ -48,7 +48,8 @@ pub fn Race.accept(order: Order, dramas: [Drama], take routes: List<Route>) -> R
   }
 
   (winner, runner_up) = (routes[order.winner()], routes[order.runner_up()])
-  if not every tick in post_in_reach..tick_count { is_close(winner, runner_up, tick) } {
+  if not dramas.any(shown => shown is :win_by(_))
+      and not every tick in post_in_reach..tick_count { is_close(winner, runner_up, tick) } {
     return none
   }
 

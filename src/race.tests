@@ -26,6 +26,12 @@ test "the runner-up has to be beaten by less than a length, whenever the winner 
   expect Race.accept(Order { horses: [0, 1] }, [], holding([front, front - 8])) is none
 }
 
+test "a wider margin is accepted only if it's the one asked for" {
+  gap = each(1..30)
+  race = Race.accept(Order { horses: [0, 1] }, [:win_by(:two)], holding([52, 52 - gap]))
+  expect (race is not none) == (gap == 16)
+}
+
 test "a plan is refused if its winner is caught after the post" {
   order = Order { horses: [0, 1] }
   var routes = holding([52, 50])

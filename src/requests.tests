@@ -1,6 +1,6 @@
 // Makes up requests for the tests.
 import random
-import ./drama { Drama }
+import ./drama { Drama, Margin }
 import ./field { Order }
 import ./track { Horse }
 
@@ -12,7 +12,8 @@ pub fn shuffled_order(size: Int, edit rng: random.Rng) -> Order {
   Order { horses }
 }
 
-// One of each kind of moment, for horses chosen at random, and a stumble for up to all of them.
+// A photo finish, a moment at each stage for horses chosen at random, and a stumble for up to all
+// of them.
 pub fn compatible_dramas(order: Order, edit rng: random.Rng) -> List<Drama> {
   size = order.horses.size
   pair = rng.sample(order.horses, 2).sorted()
@@ -24,6 +25,18 @@ pub fn compatible_dramas(order: Order, edit rng: random.Rng) -> List<Drama> {
     :photo_finish,
   ]
   for horse in rng.sample(order.horses, rng.between(0, size)) { dramas.push(:stumble(horse)) }
+  rng.shuffle(edit dramas)
+  dramas
+}
+
+// The same, for a race that's won in any of the ways that can be asked for.
+pub fn dramas_with_any_win(order: Order, edit rng: random.Rng) -> List<Drama> {
+  var dramas = compatible_dramas(order, edit rng)
+  if rng.below(4) > 0 {
+    dramas.retain(drama => drama is not :photo_finish)
+    if Margin.all.get(rng.below(8)) is some(margin) { dramas.push(:win_by(margin)) }
+  }
+
   rng.shuffle(edit dramas)
   dramas
 }

@@ -3,18 +3,21 @@
 import random { Rng }
 import ./cells
 import ./cues { Band, Cues, Horses, LegNumber, band }
-import ./drama { Stage, stumble_ticks }
+import ./drama { Margin, Stage, stumble_ticks }
 import ./field { Order }
 import ./moves { easing, gaining, steady }
 import ./part { Part }
 import ./path { Leg }
 import ./track {
   Horse, Lane, Offset, Pose, Tick, carriage_lanes, horse_length, lane_count, max_horses, max_offset,
-  pace, tick_count, winning_offset, winning_tick,
+  min_offset, pace, tick_count, winning_offset, winning_tick,
 }
 
 const abreast = lane_count / carriage_lanes
 const feint_tick = winning_tick - 16
+
+// By this tick the post has passed the back of the window, so every horse is home.
+const last_arrival = arrival_from(min_offset)
 
 // Only four carriages fit abreast, so the rest start in a second row. A small field is centered.
 pub fn at_the_gate(field_size: Size) -> List<Pose> {
@@ -37,7 +40,14 @@ pub fn write(
   pick_lanes(starts, cues.leg(number), edit parts, edit rng)
   match Stage.all.get(number) {
     some(stage) => up_to(stage, cued, order, edit parts, edit rng)
-    none => run_in(cued, order, edit parts, edit rng)
+    none => {
+      match cued.margin {
+        some(margin) => draw_clear(margin, cued, order, edit parts, edit rng)
+        none => run_in(cued, order, edit parts, edit rng)
+      }
+
+      if cued.charger is some(horse) { play_charge(edit parts[horse]) }
+    }
   }
 }
 
@@ -76,7 +86,12 @@ fn up_to(stage: Stage, cued: Cues, order: Order, edit parts: [Part], edit rng: R
 
     // The lower a charger has to finish, the further back it waits, so that it has ground to gain.
     if stage is :last_furlong and cues.includes(cued.stars, horse) {
-      offset = min(offset, high - order.place_of(horse))
+      place = order.place_of(horse)
+      offset = min(offset, high - place)
+      if cued.margin is some(margin) and place > 0 {
+        finish = winning_offset - margin.cells - pace * (place - 1)
+        offset = (finish - horse_length).clamp(min_offset, offset)
+      }
     }
 
     next = offset - rng.between(3, 5)
@@ -94,12 +109,7 @@ fn run_in(cued: Cues, order: Order, edit parts: [Part], edit rng: Rng) {
   var arrival = winning_tick
   for place, horse in order.horses {
     edit part = parts[horse]
-
-    // Nobody passes the winner after the post, which would confuse the result.
-    past_post = cells.span(winning_offset, max_offset)
-    part.confine(if place == 0 { past_post } else { ~past_post }, winning_tick, leg.to)
-    part.confine(cells.span(0, post_offset(arrival - 1) - 1), arrival - 1, arrival - 1)
-    part.confine(cells.span(post_offset(arrival), max_offset), arrival, arrival)
+    get_home_at(edit part, arrival)
 
     // The runner-up looks like winning until the last strides, and is beaten by just one tick.
     feint = match place {
@@ -115,19 +125,78 @@ fn run_in(cued: Cues, order: Order, edit parts: [Part], edit rng: Rng) {
     arrival += if not can_straggle or rng.below(4) == 0 { 1 } else { 2 }
   }
 
-  if cued.charger is some(horse) {
-    edit part = parts[horse]
-    part.limit_drifts(steady | gaining, leg.from + 1, winning_tick)
-    part.confine(
-      cells.span(part.start.offset + horse_length, max_offset),
-      winning_tick,
-      winning_tick,
-    )
-  }
-
   if cued.is_photo_finish {
     parts[order.winner()].confine(cells.only(winning_offset), winning_tick, winning_tick)
     parts[order.runner_up()].confine(cells.only(winning_offset - 1), winning_tick, winning_tick)
+  }
+}
+
+// The last leg of a race that's won by a set margin.
+fn draw_clear(margin: Margin, cued: Cues, order: Order, edit parts: [Part], edit rng: Rng) {
+  // The winner is as far past the post as it can be, which leaves the most room for the rest.
+  first = winning_offset + pace - 1
+  edit winner = parts[order.winner()]
+  get_home_at(edit winner, winning_tick)
+  winner.confine(cells.only(first), winning_tick, winning_tick)
+  winner.head_for(first - 3, winner.leg.from, feint_tick)
+  winner.head_for(first, feint_tick, winning_tick)
+  keep_in_front(edit parts, order.winner(), drama.drawing_clear_tick)
+
+  second = first - margin.cells
+  var arrival = arrival_from(second)
+  for place in 1..order.horses.size {
+    horse = order.horses[place]
+    edit part = parts[horse]
+    get_home_at(edit part, arrival)
+    beaten = if place == 1 { cells.only(second) } else { cells.span(0, second) }
+    part.confine(beaten, winning_tick, winning_tick)
+
+    // A full field only fits in two rows, so the first keeps forward and the second keeps back.
+    overshoot = if place < abreast { pace - 1 } else { 0 }
+    offset = if place == 1 { second } else { post_offset(arrival) + overshoot }
+    if cued.charger == horse {
+      // If its charge takes it past its place, it fades once the race is won.
+      part.head_for(max(offset, part.start.offset + horse_length), part.leg.from, winning_tick)
+      part.head_for(offset, winning_tick, max(arrival - 1, winning_tick + 3))
+    } else {
+      part.head_for(offset + margin.cells / 4, part.leg.from, feint_tick)
+      part.head_for(offset, feint_tick, winning_tick)
+    }
+
+    can_straggle = arrival + order.horses.size - place <= last_arrival
+      and leaves_room_to_charge(cued, order, parts, place + 1, arrival + 2)
+    arrival += if not can_straggle or rng.below(4) == 0 { 1 } else { 2 }
+  }
+}
+
+// Has a horse reach the post at just this tick.
+inline fn get_home_at(edit part: Part, arrival: Tick) {
+  // Nobody passes the winner after the post, which would confuse the result.
+  past_post = cells.span(winning_offset, max_offset)
+  part.confine(
+    if arrival == winning_tick { past_post } else { ~past_post },
+    winning_tick,
+    part.leg.to,
+  )
+  part.confine(cells.span(0, post_offset(arrival - 1) - 1), arrival - 1, arrival - 1)
+  part.confine(cells.span(post_offset(arrival), max_offset), arrival, arrival)
+}
+
+// A charger never eases until the race is won, and has gained a length by then.
+fn play_charge(edit part: Part) {
+  part.limit_drifts(steady | gaining, part.leg.from + 1, winning_tick)
+  part.confine(cells.span(part.start.offset + horse_length, max_offset), winning_tick, winning_tick)
+}
+
+// Keeps a horse strictly ahead, from a tick to the end of the leg. Each carriage is routed alone,
+// so the leader's wish is a line that it can't fall behind and the rest can't reach.
+fn keep_in_front(edit parts: [Part], leader: Horse, from: Tick) {
+  leg = parts[leader].leg
+  for tick in from..=leg.to {
+    front = cells.span(parts[leader].wish[leg.step_at(tick)], max_offset)
+    for horse, edit part in parts {
+      part.confine(if horse == leader { front } else { ~front }, tick, tick)
+    }
   }
 }
 
@@ -147,6 +216,9 @@ fn leaves_room_to_charge(
 }
 
 fn post_offset(tick: Tick) -> Int { winning_offset - pace * (tick - winning_tick) }
+
+// When a horse that holds this offset reaches the post.
+fn arrival_from(offset: Offset) -> Int { winning_tick + (winning_offset - offset).ceil_div(pace) }
 
 // Each horse picks a lane that leaves room for three others abreast, and now and then moves over.
 simd fn pick_lanes(starts: [Pose], leg: Leg, edit parts: [Part], edit rng: Rng) {

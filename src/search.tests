@@ -6,15 +6,16 @@ const offered: List<Drama> = [
   :duel(1, 6),
   :late_charge(1),
   :photo_finish,
+  :win_by(:two),
 ]
 
-test "a search doesn't depend on those before it" (seed: Int, requests: [[Bool; 7]; 4]) {
+test "a search doesn't depend on those before it" (seed: Int, requests: [[Bool; 8]; 4]) {
   order = Order { horses: [3, 1, 4, 0, 5, 2, 7, 6] }
   var used = Search.new(seed, order, 2)
   for wants in requests {
     var dramas = List<Drama>(), fresh = Search.new(seed, order, 2)
     for at, drama in offered {
-      if wants[at] { dramas.push(drama) }
+      if wants[at] and not dramas.any(earlier => earlier.clashes_with(drama)) { dramas.push(drama) }
     }
 
     expect used.routes(dramas) == fresh.routes(dramas)
