@@ -25,6 +25,7 @@ to produce the finish that you ask for.
 | `late-charge:N` | It's last as the final furlong begins, and then gains at least a length on the pace, without easing |
 | `photo-finish` | The winner wins by a nose |
 | `win-by:L` | The winner is in front from tick 290, and wins by exactly L lengths, with no horse nearer. L is `0.5`, `1`, `1.5`, `2`, `2.5` or `3` |
+| `leads-from:S` | The winner is never caught from the `start` (tick 40), `halfway` (153) or the last `furlong` (247). For the last two, it isn't yet in front at tick 115 or 210 |
 
 A moment that doesn't fit is dropped, with the reason on standard error, and the race still runs.
 

@@ -223,7 +223,7 @@ fn news(race: Race, tick: Tick) -> Call? {
       :breakaway(horse) => if tick == Stage.halfway.from { return :goes_clear(horse) }
       :duel(a, b) => if tick == Stage.back_straight.from { return :duel(a, b) }
       :late_charge(horse) => if tick == Stage.last_furlong.to { return :charges(horse) }
-      :photo_finish | :win_by(_) => {}
+      :photo_finish | :win_by(_) | :leads_from(_) => {}
     }
   }
 

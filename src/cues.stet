@@ -1,8 +1,8 @@
 // What the dramatic moments ask of each leg. A script sees only its own leg's cues, so a leg whose
 // cues and start are unchanged comes out the same, and needn't be routed again.
-import ./drama { Drama, Margin, Stage, breakaway_margin, half_length }
+import ./drama { Drama, Landmark, Margin, Stage, breakaway_margin, half_length }
 import ./path { Leg }
-import ./track { Horse, Offset, max_offset, min_offset, tick_count }
+import ./track { Horse, Offset, Tick, max_offset, min_offset, tick_count }
 
 // There's a leg that ends with each stage, and then the run-in.
 pub const leg_count = 6
@@ -28,12 +28,18 @@ pub data Cues {
   charger: Horse? = none,
   is_photo_finish: Bool = false,
   margin: Margin? = none,
+  // The winner is in front from this tick to the end of the leg.
+  leads_from: Tick? = none,
+  // It ends the leg level with a rival, or behind it.
+  is_headed: Bool = false,
+  // It has to stay in front through a stumble, so it needs a length to spare.
+  needs_cushion: Bool = false,
 }
 
 pub type CueSheet = [Cues; leg_count]
 
 // No two of the moments may clash.
-pub fn sheet(dramas: [Drama]) -> CueSheet {
+pub fn sheet(dramas: [Drama], winner: Horse) -> CueSheet {
   var legs = [Cues {}; leg_count]
   for drama in dramas {
     match drama {
@@ -50,10 +56,22 @@ pub fn sheet(dramas: [Drama]) -> CueSheet {
       }
       :photo_finish => legs[leg_count - 1].is_photo_finish = true
       :win_by(margin) => for edit cued in legs[Int(Stage.last_furlong)..] { cued.margin = margin }
+      :leads_from(mark) => cue_lead(edit legs, mark, will_stumble: dramas.has(:stumble(winner)))
     }
   }
 
   legs
+}
+
+fn cue_lead(edit legs: CueSheet, mark: Landmark, will_stumble: Bool) {
+  for number, edit cued in legs {
+    Leg { from, to } = leg(number)
+    cued.is_headed = mark.headed_at == to
+    if mark.tick <= to {
+      cued.leads_from = max(mark.tick, from)
+      cued.needs_cushion = will_stumble and number <= Int(Stage.settling)
+    }
+  }
 }
 
 fn cast(edit legs: CueSheet, stage: Stage, horse: Horse) {

@@ -12,6 +12,7 @@ pub type Drama =
   | late_charge(Horse)
   | photo_finish
   | win_by(Margin)
+  | leads_from(Landmark)
 
 // The winning margins that can be asked for.
 pub table Margin | lengths: Str | cells: Int {
@@ -25,6 +26,13 @@ pub table Margin | lengths: Str | cells: Int {
 
 // A winner with a margin to win by is in front from this tick on.
 pub const drawing_clear_tick = 290
+
+// Where the winner can lead from, and an earlier tick at which a rival has to be level or ahead.
+pub table Landmark | tick: Tick | headed_at: Tick? {
+  start            | 40         | none
+  halfway          | 153        | 115
+  furlong          | 247        | 210
+}
 
 // The stretches over which the field holds one running order.
 pub table Stage | from: Tick | to: Tick {
@@ -46,7 +54,7 @@ pub fn Drama.horses(self) -> List<Horse> {
   match self {
     :fast_start(horse) | :stumble(horse) | :breakaway(horse) | :late_charge(horse) => [horse]
     :duel(horse, rival) => [horse, rival]
-    :photo_finish | :win_by(_) => []
+    :photo_finish | :win_by(_) | :leads_from(_) => []
   }
 }
 
@@ -101,6 +109,14 @@ pub spec fn is_seen(drama: Drama, routes: [Route], order: Order) -> Bool {
         and ahead_by(routes, order.horses[0], order.horses[1], winning_tick) == margin.cells
         and is_clear(routes, order.horses[0], margin.cells, winning_tick)
         and every tick in 290..tick_count { is_clear(routes, order.horses[0], 1, tick) }
+      :leads_from(mark) => (every tick in mark.tick..tick_count {
+        is_clear(routes, order.horses[0], 1, tick)
+      })
+        and if mark.headed_at is some(tick) {
+          not is_clear(routes, order.horses[0], 1, tick)
+        } else {
+          true
+        }
     }
 }
 
@@ -136,6 +152,8 @@ pub fn Drama.happens_in(self, routes: [Route], order: Order) -> Bool {
       and every rival in 0..routes.size {
         rival == order.winner() or gap(routes, order.winner(), rival, winning_tick) >= margin.cells
       }
+    :leads_from(mark) => stays_in_front(routes, order.winner(), mark.tick)
+      and if mark.headed_at is some(tick) { is_headed(routes, order.winner(), tick) } else { true }
   }
 }
 
@@ -144,6 +162,11 @@ fn stays_in_front(routes: [Route], horse: Horse, from: Tick) -> Bool {
   every rival in 0..routes.size {
     rival == horse or every tick in from..tick_count { gap(routes, horse, rival, tick) > 0 }
   }
+}
+
+// Whether some rival is level with a horse, or ahead of it.
+fn is_headed(routes: [Route], horse: Horse, tick: Tick) -> Bool {
+  any rival in 0..routes.size { rival != horse and gap(routes, rival, horse, tick) >= 0 }
 }
 
 // It slows for the whole of its stumble, and loses a length on every rival.
@@ -181,21 +204,30 @@ pub fn Drama.contradicts(self, order: Order) -> Bool {
   self is :late_charge(horse) and order.horses.last() == horse
 }
 
-// Whether no race can show both, since they need different horses in the same place.
-pub fn Drama.clashes_with(self, other: Drama) -> Bool {
+// Whether no race that finishes in this order can show both.
+pub fn Drama.clashes_with(self, other: Drama, order: Order) -> Bool {
   if @kind() == other.kind() { return self != other and self is not :stumble(_) }
 
-  @rules_out(other) or other.rules_out(self)
+  @rules_out(other, order.winner()) or other.rules_out(self, order.winner())
 }
 
 // Whether this says how the race is won, in a way that leaves no room for a moment of another kind.
-fn Drama.rules_out(self, other: Drama) -> Bool { self is :win_by(_) and other is :photo_finish }
+fn Drama.rules_out(self, other: Drama, winner: Horse) -> Bool {
+  match (self, other) {
+    (:win_by(_), :photo_finish) => true
+    (:leads_from(_), :late_charge(horse)) => horse == winner
+    (:leads_from(:start | :halfway), :breakaway(horse)) => horse != winner
+    (:leads_from(:start | :halfway), :duel(a, b)) => a != winner and b != winner
+    (:leads_from(:start), :fast_start(horse)) => horse != winner
+    else => false
+  }
+}
 
 // No moment is refused that could have happened. A duel's horses are read in order.
 pub proof fn objections_are_true(drama: Drama, other: Drama, routes: [Route], order: Order) {
   require [drama, other].all(moment => if moment is :duel(a, b) { a < b } else { true })
   claim if drama.contradicts(order) { not is_seen(drama, routes, order) }
-  claim if drama.clashes_with(other) {
+  claim if drama.clashes_with(other, order) {
     not (is_seen(drama, routes, order) and is_seen(other, routes, order))
   }
 }
@@ -209,12 +241,14 @@ fn Drama.kind(self) -> Str {
     :late_charge(_) => "late-charge"
     :photo_finish => "photo-finish"
     :win_by(_) => "win-by"
+    :leads_from(_) => "leads-from"
   }
 }
 
 pub Drama is Shown {
   fn text(self) -> Text {
     if self is :win_by(margin) { return "{@kind()}:{margin.lengths}" }
+    if self is :leads_from(mark) { return "{@kind()}:{mark.name}" }
 
     numbers = @horses().map(horse => "{number(horse)}")
     if numbers.is_empty() { @kind() } else { "{@kind()}:{numbers.join(",")}" }
@@ -222,7 +256,7 @@ pub Drama is Shown {
 }
 
 pub Drama is FromText {
-  misfit = "must be fast-start:N, stumble:N, breakaway:N, duel:N,M, late-charge:N, photo-finish or win-by:0.5|1|1.5|2|2.5|3"
+  misfit = "must be fast-start:N, stumble:N, breakaway:N, duel:N,M, late-charge:N, photo-finish, win-by:0.5|1|1.5|2|2.5|3 or leads-from:start|halfway|furlong"
 
   fn read(text: Str) -> Drama? {
     // A duel has just one form, so it can't be taken to clash with itself.
@@ -231,6 +265,7 @@ pub Drama is FromText {
     if text == "photo-finish" { return :photo_finish }
 
     (kind, some(detail)) = text.cut(':') else return none
+    if kind == "leads-from" { return :leads_from(try Landmark.from_name(detail)) }
     if kind == "win-by" {
       return :win_by(try Margin.all.first_where(margin => margin.lengths == detail))
     }

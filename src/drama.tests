@@ -26,6 +26,12 @@ test "a margin is read in lengths of eight cells, and only as the help spells it
     is none
 }
 
+test "a lead is from the start, halfway or the last furlong" {
+  text = "leads-from:{each("start", "halfway", "furlong")}"
+  expect "{Drama.read(text) else panic("not read")}" == text
+  expect Drama.read("leads-from{each("", ":", ":1", ":Start", ":half", ":start,halfway")}") is none
+}
+
 expect Drama.read("duel:2,1") == Drama.read("duel:1,2")
 
 test "a malformed moment is refused" {
@@ -55,6 +61,49 @@ test "a winner by a margin is strictly ahead from tick 290" {
   tick = each(289, 290, 319)
   routes[each(1, 2)].offsets[tick] = 52
   expect Drama.win_by(:one).happens_in(routes, order) == (tick < 290)
+}
+
+test "a lead is strict from its tick to the end of the race" {
+  (mark, from): (Landmark, Int) = each((:start, 40), (:halfway, 153), (:furlong, 247))
+  var routes = steady([52, 51, 51])
+  rival = each(1, 2)
+  routes[rival].offsets[..from].fill(52)
+  expect Drama.leads_from(mark).happens_in(routes, order)
+  routes[rival].offsets[each(from, 300, 319)] = 52
+  expect not Drama.leads_from(mark).happens_in(routes, order)
+}
+
+test "a later lead needs a rival level or ahead before it" {
+  (mark, tick): (Landmark, Int) = each((:halfway, 115), (:furlong, 210))
+  var routes = steady([52, 51, 51])
+  expect not Drama.leads_from(mark).happens_in(routes, order)
+  routes[each(1, 2)].offsets[tick] = each(52, 53)
+  expect Drama.leads_from(mark).happens_in(routes, order)
+}
+
+test "a way of winning clashes with just these moments, whichever comes first" {
+  offered = [
+    "fast-start:1", "fast-start:2", "stumble:1", "stumble:2", "breakaway:1", "breakaway:2",
+    "duel:1,2", "duel:1,3", "duel:2,3", "late-charge:1", "late-charge:2", "photo-finish",
+    "win-by:0.5", "win-by:3", "leads-from:start", "leads-from:halfway", "leads-from:furlong",
+  ].map(text => Drama.read(text) else panic("not read"))
+  (drama, clashes): (Drama, Str) = each(
+    (:win_by(:half), "photo-finish win-by:3"),
+    (:leads_from(:furlong), "late-charge:2 leads-from:start leads-from:halfway"),
+    (
+      :leads_from(:halfway),
+      "breakaway:1 duel:1,3 late-charge:2 leads-from:start leads-from:furlong",
+    ),
+    (
+      :leads_from(:start),
+      "fast-start:1 breakaway:1 duel:1,3 late-charge:2 leads-from:halfway leads-from:furlong",
+    ),
+  )
+  won_by_2 = Order { horses: [1, 0, 2] }
+  for other in offered {
+    expect drama.clashes_with(other, won_by_2) == clashes.split(' ').has("{other}")
+    expect other.clashes_with(drama, won_by_2) == drama.clashes_with(other, won_by_2)
+  }
 }
 
 // One horse gains this many cells, and has gained the last of them as the race is won.

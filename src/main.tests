@@ -227,11 +227,81 @@ test "a late charger wins by three lengths in a full field" with scenarios {
   })
 }
 
-test "a margin that isn't on offer is refused, and the help says which are" with scenarios {
+test "a lead from halfway and a margin outrank the moments after them" with scenarios {
   with_tool(() => {
-    ran = run_command("-o 2,1 -v summary win-by:4")
-    expect ran.exit_code == 2 and ran.stdout == "" and ran.stderr.contains("win-by")
-    expect run_command("--help").stdout.contains("win-by:L")
+    moments = [
+      "leads-from:halfway", "fast-start:1", "breakaway:1", "duel:2,6", "win-by:2.5", "photo-finish",
+      "leads-from:start", "win-by:2.5", "win-by:1", "late-charge:4", "late-charge:6",
+    ]
+    ran = run_command("-s 12 -o 4,2,6,1,5,3 -v summary {moments.join(" ")}")
+    expect ran.exit_code == 0
+    expect ran.stderr.lines() == [
+      "derby: dropped breakaway:1, because it clashes with leads-from:halfway",
+      "derby: dropped duel:2,6, because it clashes with leads-from:halfway",
+      "derby: dropped photo-finish, because it clashes with win-by:2.5",
+      "derby: dropped leads-from:start, because it clashes with leads-from:halfway",
+      "derby: dropped win-by:1, because it clashes with win-by:2.5",
+      "derby: dropped late-charge:4, because it clashes with leads-from:halfway",
+    ]
+    expect ran.stdout == """
+      Penny Drop (#4) wins by two and a half lengths!
+      Result:
+        1. Penny Drop (#4)
+        2. Lodestone (#2)
+        3. Dynamo (#6)
+        4. Tin Lizzie (#1)
+        5. Brass Tacks (#5)
+        6. Clockwork (#3)
+      Moments: leads-from:halfway fast-start:1 win-by:2.5 late-charge:6
+
+      """
+  })
+}
+
+test "a lead gives way to the earliest moment that's in its way" with scenarios {
+  with_tool(() => {
+    moments = ["breakaway:3", "duel:1,5", "leads-from:halfway", "leads-from:furlong", "win-by:0.5"]
+    ran = run_command("-s 3 -o 2,5,1,4,3 -v summary {moments.join(" ")}")
+    expect ran.exit_code == 0
+    expect ran.stderr.lines()
+      == ["derby: dropped leads-from:halfway, because it clashes with breakaway:3"]
+    expect ran.stdout == """
+      Lodestone (#2) wins by half a length!
+      Result:
+        1. Lodestone (#2)
+        2. Brass Tacks (#5)
+        3. Tin Lizzie (#1)
+        4. Penny Drop (#4)
+        5. Clockwork (#3)
+      Moments: breakaway:3 duel:1,5 leads-from:furlong win-by:0.5
+
+      """
+  })
+}
+
+test "a race is unchanged by a lead and a margin that are dropped" with scenarios {
+  view = each("live", "highlights", "commentary", "motors")
+  request = "-s 7 -o 3,1,4,2,6,5 -t 0s -v {view} late-charge:3 breakaway:6"
+  with_tool(() => {
+    ran = run_command("{request} leads-from:start photo-finish win-by:2")
+    expect ran.exit_code == 0 and ran.stdout == run_command("{request} photo-finish").stdout
+    expect ran.stderr.lines() == [
+      "derby: dropped leads-from:start, because it clashes with late-charge:3",
+      "derby: dropped win-by:2, because it clashes with photo-finish",
+    ]
+  })
+}
+
+test "a margin or a lead that isn't on offer is refused, and the help says which are"
+    with scenarios {
+  with_tool(() => {
+    for kind in ["win-by", "leads-from"] {
+      ran = run_command("-o 2,1 -v summary {kind}:4")
+      expect ran.exit_code == 2 and ran.stdout == "" and ran.stderr.contains(kind)
+    }
+
+    help = run_command("--help").stdout
+    expect help.contains("win-by:L") and help.contains("leads-from:S")
   })
 }
 

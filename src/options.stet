@@ -16,6 +16,7 @@ pub type TickTime = Duration where it >= 0s, "can't be negative"
 //   late-charge:N   it comes from last place in the final furlong
 //   photo-finish    the winner wins by a nose
 //   win-by:L        it wins by L lengths: 0.5, 1, 1.5, 2, 2.5 or 3
+//   leads-from:S    it's never caught from S on: start, halfway or furlong
 pub data Options {
   moments: List<Drama>,
   order: Order,           // the finishing order, winner first, such as 3,1,4,2

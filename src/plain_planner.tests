@@ -13,7 +13,7 @@ pub fn plan(seed: Int, order: Order, wanted: [Drama], starts: Int) -> Plan? {
   var made = Plan { routes: try search(seed, order, [], starts), kept: [] }
   for at, drama in wanted {
     if wanted[..at].has(drama) or drama.contradicts(order) { continue }
-    if made.kept.any(kept => kept.clashes_with(drama)) { continue }
+    if made.kept.any(kept => kept.clashes_with(drama, order)) { continue }
 
     kept = (copy made.kept) + [drama]
     if search(seed, order, kept, starts) is some(routes) { made = Plan { routes, kept } }

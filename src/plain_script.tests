@@ -47,7 +47,18 @@ pub fn up_to(
 
   running.sort_by(horse => -band_at(stage, horse, dramas).high)
 
-  var next = rng.between(53, 59)
+  // A winner that leads goes first, and one that mustn't lead yet waits from second to fourth.
+  winner = order.winner()
+  is_leading = must_lead(stage.to, dramas)
+  is_headed = (stage.to == 115 and dramas.has(:leads_from(:halfway)))
+    or (stage.to == 210 and dramas.has(:leads_from(:furlong)))
+  if is_leading or is_headed {
+    was = running.find(winner) else panic("the winner is running")
+    running.retain(horse => horse != winner)
+    running.insert(if is_leading { 0 } else { min(max(was, 1), 3) }, winner)
+  }
+
+  var next = rng.between(if is_leading { 55 } else { 53 }, 59)
   for horse in running {
     band = band_at(stage, horse, dramas)
     is_waiting = stage is :last_furlong and dramas.has(:late_charge(horse))
@@ -58,6 +69,9 @@ pub fn up_to(
     }
 
     next = offset - rng.between(3, 5)
+    if horse == winner and is_leading and stage.to <= 115 and dramas.has(:stumble(winner)) {
+      next = offset - 10
+    }
 
     edit part = parts[horse]
     head_for(edit part, offset, leg.from, stage.from)
@@ -65,6 +79,13 @@ pub fn up_to(
     if stage is :settling { play_stumbles(edit part, horse, dramas, leg) }
   }
 
+  if is_headed {
+    line = parts[running[0]].wish[stage.to].offset
+    parts[running[0]].corridor[stage.to] &= cells.span(line, max_offset)
+    parts[winner].corridor[stage.to] &= cells.span(0, line)
+  }
+
+  keep_in_front(edit parts, winner, leg, dramas)
   Script { leg, parts }
 }
 
@@ -86,6 +107,8 @@ pub fn run_in(order: Order, so_far: [Route], dramas: [Drama], edit rng: Rng) -> 
 
     // The runner-up looks like winning until the last strides, and is beaten by just one tick.
     feint = match place {
+      0 if must_lead(feint_tick, dramas) => 0
+      1 if must_lead(feint_tick, dramas) => -3
       0 => -3
       1 => if dramas.has(:late_charge(horse)) { 0 } else { 6 }
       else => 0
@@ -120,8 +143,7 @@ pub fn run_in(order: Order, so_far: [Route], dramas: [Drama], edit rng: Rng) -> 
     parts[order.runner_up()].corridor[winning_tick] &= cells.only(winning_offset - 1)
   }
 
-  if margin_in(dramas) is not none { keep_in_front(edit parts, order.winner(), 290, leg.to) }
-
+  keep_in_front(edit parts, order.winner(), leg, dramas)
   Script { leg, parts }
 }
 
@@ -152,8 +174,17 @@ fn finish_by(margin: Int, edit part: Part, place: Int, arrival: Tick, is_chargin
   }
 }
 
-fn keep_in_front(edit parts: [Part], winner: Horse, from: Int, to: Tick) {
-  for tick in from..=to {
+fn must_lead(tick: Tick, dramas: [Drama]) -> Bool {
+  (tick >= 40 and dramas.has(:leads_from(:start)))
+    or (tick >= 153 and dramas.has(:leads_from(:halfway)))
+    or (tick >= 247 and dramas.has(:leads_from(:furlong)))
+    or (tick >= 290 and margin_in(dramas) is not none)
+}
+
+fn keep_in_front(edit parts: [Part], winner: Horse, leg: Leg, dramas: [Drama]) {
+  for tick in leg.from..=leg.to {
+    if not must_lead(tick, dramas) { continue }
+
     line = parts[winner].wish[tick].offset
     for horse, edit part in parts {
       part.corridor[tick] &= if horse == winner {

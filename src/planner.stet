@@ -96,7 +96,7 @@ spec fn has_true_reason(moment: Dropped, wanted: [Drama], order: Order, kept: [D
   match moment.reason {
     :contradicts_order => moment.drama.contradicts(order)
     :clashes_with(other) => kept.has(other)
-      and other.clashes_with(moment.drama)
+      and other.clashes_with(moment.drama, order)
       and any at in 0..wanted.size { wanted[at] == other and not wanted[..at].has(moment.drama) }
     :no_route_found | :failed_check => not moment.drama.contradicts(order)
   }
@@ -106,5 +106,5 @@ spec fn has_true_reason(moment: Dropped, wanted: [Drama], order: Order, kept: [D
 fn objection(drama: Drama, order: Order, kept: [Drama]) -> Reason? {
   if drama.contradicts(order) { return :contradicts_order }
 
-  :clashes_with(try kept.first_where(earlier => earlier.clashes_with(drama)))
+  :clashes_with(try kept.first_where(earlier => earlier.clashes_with(drama, order)))
 }

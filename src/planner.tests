@@ -1,5 +1,5 @@
 import random
-import ./drama { Margin }
+import ./drama { Landmark, Margin }
 import ./plain_planner
 import ./requests { FieldSize, compatible_dramas, dramas_with_any_win, shuffled_order }
 import ./track { Horse, tick_count }
@@ -175,6 +175,32 @@ test "a late charger can win by any margin, or be beaten by it, even straight fr
     :win_by(margin),
   ]
   expect plan(1, order, wanted)?.race.dramas == wanted
+}
+
+test "a winner from either row can lead from any point, though it stumbles and fights a duel" {
+  winner: Horse = each(0..8)
+  order = Order { horses: List.filled_by(8, place => Horse((winner + place) % 8)) }
+  rival = order.horses[each(1, 7)]
+  wanted: List<Drama> = [
+    :leads_from(each(Landmark.all)),
+    :stumble(winner),
+    :duel(min(winner, rival), max(winner, rival)),
+  ]
+  expect plan(1, order, wanted)?.race.dramas == wanted
+}
+
+test "a full field loses a moment in at most one request in a hundred, however it's won" {
+  set_time_limit(120s)
+  var losses = 0
+  for seed in 0..200 {
+    var rng = random.new(seed)
+    order = shuffled_order(8, edit rng)
+    made = plan(seed, order, dramas_with_any_win(order, edit rng)) else panic("no plan")
+    expect made.dropped.all(moment => moment.reason is :no_route_found)
+    if not made.dropped.is_empty() { losses += 1 }
+  }
+
+  expect losses <= 2
 }
 
 fn poses(route: track.Route) -> [track.Pose; tick_count] {

@@ -1,6 +1,6 @@
 // Makes up requests for the tests.
 import random
-import ./drama { Drama, Margin }
+import ./drama { Drama, Landmark, Margin }
 import ./field { Order }
 import ./track { Horse }
 
@@ -37,6 +37,22 @@ pub fn dramas_with_any_win(order: Order, edit rng: random.Rng) -> List<Drama> {
     if Margin.all.get(rng.below(8)) is some(margin) { dramas.push(:win_by(margin)) }
   }
 
+  if Landmark.all.get(rng.below(4)) is some(mark) {
+    dramas = dramas.filter_map(drama => beside_lead(drama, mark, order.winner()))
+    dramas.push(:leads_from(mark))
+  }
+
   rng.shuffle(edit dramas)
   dramas
+}
+
+// Gives the winner a moment that only a leader can have, and takes away one that no leader can.
+fn beside_lead(drama: Drama, mark: Landmark, winner: Horse) -> Drama? {
+  match drama {
+    :fast_start(_) if mark is :start => :fast_start(winner)
+    :breakaway(_) if mark is not :furlong => :breakaway(winner)
+    :duel(a, _) if mark is not :furlong and a != winner => :duel(min(a, winner), max(a, winner))
+    :late_charge(horse) if horse == winner => none
+    else => drama
+  }
 }

@@ -49,6 +49,8 @@ pub fn write(
       if cued.charger is some(horse) { play_charge(edit parts[horse]) }
     }
   }
+
+  if cued.leads_from is some(tick) { keep_in_front(edit parts, order.winner(), tick) }
 }
 
 // Whether a horse starts the leg too far from its band to get there, whatever the script.
@@ -79,7 +81,12 @@ fn up_to(stage: Stage, cued: Cues, order: Order, edit parts: [Part], edit rng: R
     rank(edit running, horse => band(stage, cued.stars, horse).high)
   }
 
-  var next = rng.between(53, 59)
+  winner = order.winner()
+  if cued.leads_from is not none { place_between(edit running, winner, 0, 0) }
+  if cued.is_headed { place_between(edit running, winner, 1, abreast - 1) }
+
+  // A winner that's leading takes the front of a duel's band, to keep its nose ahead.
+  var next = rng.between(if cued.leads_from is none { 53 } else { 55 }, 59)
   for horse in running {
     Band { low, high } = band(stage, cued.stars, horse)
     var offset = next.clamp(low, high)
@@ -95,11 +102,19 @@ fn up_to(stage: Stage, cued: Cues, order: Order, edit parts: [Part], edit rng: R
     }
 
     next = offset - rng.between(3, 5)
+    if cued.needs_cushion and horse == winner { next = offset - horse_length - 2 }
 
     edit part = parts[horse]
     part.head_for(offset, part.leg.from, stage.from)
     part.confine(cells.span(low, high), stage.from, stage.to)
     if cued.stumblers != 0 { play_stumbles(edit part, horse, cued.stumblers) }
+  }
+
+  if cued.is_headed {
+    pacemaker = running[0]
+    line = parts[pacemaker].wish[parts[pacemaker].leg.last_step()]
+    parts[pacemaker].confine(cells.span(line, max_offset), stage.to, stage.to)
+    parts[winner].confine(cells.span(0, line), stage.to, stage.to)
   }
 }
 
@@ -111,8 +126,10 @@ fn run_in(cued: Cues, order: Order, edit parts: [Part], edit rng: Rng) {
     edit part = parts[horse]
     get_home_at(edit part, arrival)
 
-    // The runner-up looks like winning until the last strides, and is beaten by just one tick.
+    // The runner-up looks like winning until the last strides, and is beaten by just one tick. If
+    // it mustn't get in front, it closes in those strides instead.
     feint = match place {
+      0 | 1 if cued.leads_from is not none => -3 * place
       0 => -3
       1 if cued.charger != horse => 6
       else => 0
@@ -250,6 +267,13 @@ inline fn rank(edit horses: [Horse], score: fn(Horse) -> Int) {
     while to > 0 and score(horses[to - 1]) < own { to -= 1 }
     promote(edit horses, from, to)
   }
+}
+
+// Moves a horse to the nearest place from the best to the worst, including both.
+fn place_between(edit running: List<Horse>, horse: Horse, best: Int, worst: Int) {
+  place = running.find(horse) else panic("every horse is running")
+  _ = running.remove(place)
+  running.insert(place.clamp(best, worst), horse)
 }
 
 // Moves a horse up to an earlier place, and those that it passes back by one.

@@ -42,7 +42,7 @@ pub fn Search.new(seed: Int, order: Order, max_starts: Int) -> Search {
 
 // Returns each horse's route, from the first start that gets them all home with these moments.
 pub fn Search.routes(edit self, dramas: [Drama]) -> edit [Route]? {
-  sheet = cues.sheet(dramas)
+  sheet = cues.sheet(dramas, @order.winner())
   for number in 0..leg_count {
     if sheet[number] != @sheet[number] {
       for edit attempt in @attempts { attempt.go_back_to(number) }
