@@ -18,7 +18,7 @@ pub type Call =
   | goes_clear(Horse)
   | duel(Horse, Horse)
   | charges(Horse)
-  | wins(Horse, margin: Int)
+  | wins(Horse, margin: Int, holds_on: Bool)
   | silence  // The line is empty, since no call would last.
 
 // A call, and the tick at which it was made.
@@ -60,7 +60,7 @@ pub fn captions(race: Race) -> List<Caption> {
   // The win is called as it happens.
   claim every tick in 0..tick_count {
     if track.reaches_post(race.routes[race.order.winner()], tick) {
-      result[tick].call is :wins(_, _)
+      result[tick].call is :wins(_, _, _)
     }
   }
 
@@ -128,7 +128,10 @@ fn next_caption(race: Race, tick: Tick, caption: Caption, known_leader: Horse?) 
   claim is_honest(result.call, race.routes, tick) and fits_gap(result.call, race.routes, tick)
   claim if result.call is :holds_lead(horse) { result == caption or known_leader == horse }
   claim result == caption or (result.since == tick and is_real_news(result, race))
-  claim if track.reaches_post(race.routes[race.order.winner()], tick) { result.call is :wins(_, _) }
+  claim if track.reaches_post(race.routes[race.order.winner()], tick) {
+    result.call is :wins(_, _, _)
+  }
+
   claim if result.call is :silence { tick > 0 and is_lost_for_words(caption.call, race, tick) }
   claim if tick > 0 and result != caption and result.call is not :silence {
     lasts(result.call, race, tick)
@@ -165,7 +168,7 @@ fn will_last(call: Call, race: Race, tick: Tick) -> Bool {
 
 // Whether a caption is still worth showing, when the state of the race could replace it.
 fn is_fresh(caption: Caption, routes: [Route], tick: Tick, known_leader: Horse?) -> Bool {
-  if caption.call is :wins(_, _) { return true }
+  if caption.call is :wins(_, _, _) { return true }
 
   age = tick - caption.since
   if age < min_ticks { return true }
@@ -204,7 +207,7 @@ fn news(race: Race, tick: Tick) -> Call? {
   claim if result is some(call) { is_on_cue(call, tick) }
   claim if tick == 0 { result == :at_the_gate }
   claim if track.reaches_post(race.routes[race.order.winner()], tick) {
-    result is some(call) and call is :wins(_, _) and is_honest(call, race.routes, tick)
+    result is some(call) and call is :wins(_, _, _) and is_honest(call, race.routes, tick)
   }
 
   if tick == 0 { return :at_the_gate }
@@ -213,7 +216,8 @@ fn news(race: Race, tick: Tick) -> Call? {
   winner = race.routes[race.order.winner()]
   if track.reaches_post(winner, tick) {
     margin = position(winner, tick) - position(race.routes[race.order.runner_up()], tick)
-    return :wins(race.order.winner(), margin)
+    has_led = race.dramas.any(moment => moment is :leads_from(_))
+    return :wins(race.order.winner(), margin, has_led and margin < half_length)
   }
 
   for moment in race.dramas {
@@ -240,7 +244,7 @@ spec fn is_on_cue(call: Call, tick: Tick) -> Bool {
     :goes_clear(_) => tick == Stage.halfway.from
     :duel(_, _) => tick == Stage.back_straight.from
     :charges(_) => tick == Stage.last_furlong.to
-    :wins(_, _) => Stage.last_furlong.to + reading_ticks <= tick <= tick_count - reading_ticks
+    :wins(_, _, _) => Stage.last_furlong.to + reading_ticks <= tick <= tick_count - reading_ticks
     :takes_lead(_) | :holds_lead(_) | :neck_and_neck(_, _) | :bunched | :silence => false
   }
 }
@@ -258,7 +262,7 @@ proof fn news_will_last(race: Race, call: Call, tick: Tick) {
     :flies_out(horse) => prove drama.is_seen(:fast_start(horse), race.routes, race.order)
     :goes_clear(horse) => prove drama.is_seen(:breakaway(horse), race.routes, race.order)
     :duel(a, b) => prove drama.is_seen(:duel(a, b), race.routes, race.order)
-    :wins(horse, _) => prove every at in tick..tick + reading_ticks {
+    :wins(horse, _, _) => prove every at in tick..tick + reading_ticks {
       track.is_home(race.routes[horse], at)
     }
     else => {}
@@ -340,11 +344,13 @@ spec fn leads_throughout(routes: [Route], horse: Horse, from: Tick, to: Tick) ->
 // if the race has it.
 spec fn is_real_news(caption: Caption, race: Race) -> Bool {
   match caption.call {
-    :wins(horse, margin) => horse == race.order.winner()
+    :wins(horse, margin, holds_on) => horse == race.order.winner()
       and track.reaches_post(race.routes[horse], caption.since)
       and margin > 0
       and (margin < horse_length or race.dramas.any(moment => moment is :win_by(_)))
       and margin == ahead_by(race.routes, horse, race.order.runner_up(), caption.since)
+      and holds_on
+        == (2 * margin < horse_length and race.dramas.any(moment => moment is :leads_from(_)))
     :flies_out(horse) => race.dramas.has(:fast_start(horse))
     :stumbles(horse) => race.dramas.has(:stumble(horse))
     :goes_clear(horse) => race.dramas.has(:breakaway(horse))
@@ -388,7 +394,7 @@ inline fn Call.front_runners(self) -> (Horse, Horse)? {
       | :holds_lead(horse)
       | :flies_out(horse)
       | :goes_clear(horse)
-      | :wins(horse, _) => (horse, horse)
+      | :wins(horse, _, _) => (horse, horse)
     :neck_and_neck(a, b) | :duel(a, b) => (a, b)
     :at_the_gate | :off | :bunched | :stumbles(_) | :charges(_) | :silence => none
   }
@@ -401,7 +407,7 @@ spec fn Call.leaders(self) -> [Horse] {
       | :holds_lead(horse)
       | :flies_out(horse)
       | :goes_clear(horse)
-      | :wins(horse, _) => [horse]
+      | :wins(horse, _, _) => [horse]
     :neck_and_neck(a, b) | :duel(a, b) => [a, b]
     :at_the_gate | :off | :bunched | :stumbles(_) | :charges(_) | :silence => []
   }
@@ -425,8 +431,8 @@ pub fn Caption.words(self) -> Text {
     :goes_clear(horse) => "{name(horse)} has broken away from the field!"
     :duel(a, b) => "What a duel! {name(a)} and {name(b)} fight it out!"
     :charges(horse) => "From dead last, here comes {name(horse)} with a late charge!"
-    :wins(horse, margin) => {
-      win = "{name(horse)} wins by {distance(margin)}!"
+    :wins(horse, margin, holds_on) => {
+      win = "{name(horse)} {if holds_on { "holds on" } else { "wins" }} by {distance(margin)}!"
       if margin == 1 { "A photo finish! {win}" } else { win }
     }
     :silence => ""

@@ -51,8 +51,9 @@ test "every wording of every call names just the call's horses, and fits on its 
     (:stumbles(horse), [horse]),
     (:charges(horse), [horse]),
   ]
-  for margin in 1..horse_length { calls.push((:wins(horse, margin), [horse])) }
-  for margin in Margin.all { calls.push((:wins(horse, margin.cells), [horse])) }
+  for margin in 1..horse_length { calls.push((:wins(horse, margin, false), [horse])) }
+  for margin in 1..half_length { calls.push((:wins(horse, margin, true), [horse])) }
+  for margin in Margin.all { calls.push((:wins(horse, margin.cells, false), [horse])) }
   for rival in horse + 1..max_horses {
     calls.extend([
       (:neck_and_neck(horse, rival), [horse, rival]),
@@ -198,6 +199,22 @@ test "a margin that was asked for is called in lengths" {
   for tick, caption in captions(planned(1, [:win_by(margin)])) {
     expect (caption.words() == "Dynamo (#6) wins by {words}!") == (tick >= 300)
   }
+}
+
+test "a winner that was asked to lead holds on, if it wins by under half a length" {
+  (margin, words) = each(
+    (1, "A photo finish! Lodestone (#2) holds on by a nose!"),
+    (2, "Lodestone (#2) holds on by a neck!"),
+    (3, "Lodestone (#2) holds on by a neck!"),
+    (4, "Lodestone (#2) wins by half a length!"),
+    (7, "Lodestone (#2) wins by three-quarters of a length!"),
+  )
+  routes = [Pose { lane: 0, offset: 52 - margin }, Pose { lane: 4, offset: 52 }].map(
+    pose => Route.parked(pose)
+  )
+  race =
+    Race.accept(Order { horses: [1, 0] }, [:leads_from(:start)], routes) else panic("not accepted")
+  expect captions(race)[300].words() == words
 }
 
 // After each of these ticks, horse 0's lead over horse 1 changes by a cell a tick to the next one.

@@ -227,6 +227,28 @@ test "a late charger wins by three lengths in a full field" with scenarios {
   })
 }
 
+test "a winner leads through a stumble and a duel, and holds on" with scenarios {
+  with_tool(() => {
+    moments = ["leads-from:start", "stumble:7", "duel:7,2", "late-charge:2", "photo-finish"]
+    ran = run_command("-s 4 -o 7,2,5,1,8,3,6,4 -v summary {moments.join(" ")}")
+    expect ran.exit_code == 0 and ran.stderr == ""
+    expect ran.stdout == """
+      A photo finish! Velvet Turf (#7) holds on by a nose!
+      Result:
+        1. Velvet Turf (#7)
+        2. Lodestone (#2)
+        3. Brass Tacks (#5)
+        4. Tin Lizzie (#1)
+        5. Last Token (#8)
+        6. Clockwork (#3)
+        7. Dynamo (#6)
+        8. Penny Drop (#4)
+      Moments: leads-from:start stumble:7 duel:2,7 late-charge:2 photo-finish
+
+      """
+  })
+}
+
 test "a lead from halfway and a margin outrank the moments after them" with scenarios {
   with_tool(() => {
     moments = [

@@ -35,7 +35,8 @@ pub fn result(race: Race) -> Text {
 // The win's call, the result and the moments that were kept.
 pub fn summary(race: Race) -> Text {
   calls = commentary.calls_made(race)
-  win = calls.first_where(caption => caption.call is :wins(_, _)) else panic("every win is called")
+  win = calls.first_where(caption => caption.call is :wins(_, _, _))
+    else panic("every win is called")
   moments = race.dramas.map(moment => "{moment}").join(" ")
   "{win.words()}\n{result(race)}\nMoments: {if moments.is_empty() { "none" } else { moments }}"
 }
