@@ -15,13 +15,23 @@ RACE_TICKS = 320
 BRAKING = [3, 2, 1, 0]
 LARGEST_RACES = 25
 EVERYDAY_RACES = 140
+CHOSEN_WINS = 140
 
 MARGINS = {
     "a nose": [1],
     "a neck": [2, 3],
     "half a length": [4, 5],
     "three-quarters of a length": [6, 7],
+    "a length": [8],
+    "a length and a half": [12],
+    "two lengths": [16],
+    "two and a half lengths": [20],
+    "three lengths": [24],
 }
+
+# The tick that the winner is in front from, and one at which it isn't.
+LEADS = {"leads-from:start": (40, None), "leads-from:halfway": (153, 115), "leads-from:furlong": (247, 210)}
+WINS = [f"win-by:{lengths}" for lengths in ("0.5", "1", "1.5", "2", "2.5", "3")]
 
 
 def every_moment(horses):
@@ -68,6 +78,15 @@ def winning_margin(noses, order):
 
 def happens(moment, noses, order):
     kind, _, numbers = moment.partition(":")
+    if kind == "win-by":
+        at_post = next(now for now in noses if now[order[0]] >= POST)
+        is_exact = winning_margin(noses, order) == lead(at_post, order[:1]) == float(numbers) * LENGTH
+        return is_exact and all(lead(now, order[:1]) > 0 for now in noses[290:])
+    if kind == "leads-from":
+        start, headed = LEADS[moment]
+        has_waited = headed is None or lead(noses[headed], order[:1]) <= 0
+        return has_waited and all(lead(now, order[:1]) > 0 for now in noses[start:])
+
     horses = [int(number) for number in re.findall(r"\d", numbers)]
     rivals = [horse for horse in order if horse not in horses]
     if kind == "fast-start":
@@ -88,24 +107,39 @@ def happens(moment, noses, order):
     return winning_margin(noses, order) == 1
 
 
+def rules_out(moment, other, winner):
+    kind, _, numbers = other.partition(":")
+    has_winner = str(winner) in numbers.split(",")
+    if moment.partition(":")[0] == kind:
+        return kind != "stumble"
+    if kind == "photo-finish":
+        return moment in WINS
+    if kind == "late-charge":
+        return moment in LEADS and has_winner
+    if kind in ("breakaway", "duel"):
+        return moment in ("leads-from:start", "leads-from:halfway") and not has_winner
+    return kind == "fast-start" and moment == "leads-from:start" and not has_winner
+
+
 def judge_moments(moments, complaints, noses, order):
     """Returns the moments that were kept."""
-    kept, expected = {}, []
+    kept, expected = [], []
     for moment in dict.fromkeys(moments):
-        place = moment if moment.startswith("stumble") else moment.partition(":")[0]
+        clashes = [other for other in kept if rules_out(moment, other, order[0]) or rules_out(other, moment, order[0])]
         if moment == f"late-charge:{order[-1]}":
             expected.append(f"derby: dropped {moment}, because that horse has to finish last")
-        elif place in kept:
-            expected.append(f"derby: dropped {moment}, because it clashes with {kept[place]}")
+        elif clashes:
+            expected.append(f"derby: dropped {moment}, because it clashes with {clashes[0]}")
         else:
             assert happens(moment, noses, order), f"{moment} doesn't happen"
-            kept[place] = moment
+            kept.append(moment)
 
     assert complaints.splitlines() == expected, complaints
-    return list(kept.values())
+    return kept
 
 
 def judge_commentary(screen, kept, noses, order):
+    """Returns the win's call."""
     captions = [frame.split("\x1b[K\n")[19] for frame in screen.split("MINIATURE DERBY")[1:]]
     assert len(captions) == len(noses)
     for words, spell in itertools.groupby(captions[1:]):
@@ -126,21 +160,28 @@ def judge_commentary(screen, kept, noses, order):
         if "broken away" in words:
             assert first_gap >= LENGTH, wrong
 
-        assert ("wins" in words) == (now[order[0]] >= POST), wrong
-        if "wins" in words:
-            assert winning_margin(noses, order) in MARGINS[re.search("wins by (.*)!", words)[1]], wrong
+        win = re.search("(wins|holds on) by (.*)!", words)
+        assert bool(win) == (now[order[0]] >= POST), wrong
+        if win:
+            margin = winning_margin(noses, order)
+            assert margin in MARGINS[win[2]], wrong
+            assert (win[1] == "holds on") == (margin < LENGTH / 2 and any(moment in LEADS for moment in kept)), wrong
+
+    return captions[-1]
 
 
 def judge(seed, order, moments):
     command = [os.environ["PROGRAM"], "--seed", str(seed), "--order", ",".join(map(str, order)), *moments]
-    motors, live = (
+    motors, live, summary = (
         subprocess.run([*command, "--view", view, "--tick", "0s"], capture_output=True, text=True, check=True)
-        for view in ("motors", "live")
+        for view in ("motors", "live", "summary")
     )
     try:
         noses = judge_schedule(motors.stdout, order)
         kept = judge_moments(moments, motors.stderr, noses, order)
-        judge_commentary(live.stdout, kept, noses, order)
+        win = judge_commentary(live.stdout, kept, noses, order)
+        result = live.stdout[live.stdout.index("Result:") :]
+        assert summary.stdout == f"{win}\n{result}Moments: {' '.join(kept) or 'none'}\n", summary.stdout
     except AssertionError:
         print(*command[1:])
         raise
@@ -156,7 +197,16 @@ for seed in range(LARGEST_RACES):
     # Eight stumbles and one of each other kind are all that can happen together.
     assert len(judge(seed, order, moments)) == 13
 
-seconds = resource.getrusage(resource.RUSAGE_CHILDREN).ru_utime / (2 * LARGEST_RACES)
+for seed, way in enumerate(itertools.product(LEADS, WINS)):
+    rng = random.Random(seed)
+    order = rng.sample(range(1, 9), 8)
+    moments = every_moment(order) + [*LEADS, *WINS]
+    rng.shuffle(moments)
+
+    # These two take the photo finish's place.
+    assert len(judge(seed, order, [*way, *moments])) == 14
+
+seconds = resource.getrusage(resource.RUSAGE_CHILDREN).ru_utime / (3 * (LARGEST_RACES + len(LEADS) * len(WINS)))
 print(f"{seconds * 1000:.0f} ms a race")
 assert seconds < 1, "planning should take only a moment"
 
@@ -165,3 +215,11 @@ for seed in range(EVERYDAY_RACES):
     size = 2 + seed % 7
     order = rng.sample(range(1, size + 1), size)
     judge(seed, order, rng.choices(every_moment(order), k=rng.randrange(12)))
+
+for seed in range(CHOSEN_WINS):
+    rng = random.Random(seed)
+    size = 2 + seed % 7
+    order = rng.sample(range(1, size + 1), size)
+    moments = rng.choices(every_moment(order), k=rng.randrange(8)) + rng.choices([*LEADS, *LEADS, *WINS], k=2)
+    rng.shuffle(moments)
+    judge(seed, order, moments)
