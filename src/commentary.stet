@@ -116,6 +116,14 @@ pub fn captions(race: Race) -> List<Caption> {
   shown
 }
 
+// If a margin was asked for and kept, no other is ever called.
+pub proof fn calls_margin_asked_for(race: Race, asked: drama.Margin, tick: Tick) {
+  require race.dramas.has(:win_by(asked))
+  claim if captions(race) returns shown {
+    if shown[tick].call is :wins(_, margin, _) { margin == asked.cells }
+  }
+}
+
 // The calls that are made, each just once.
 pub fn calls_made(race: Race) -> List<Caption> {
   var calls = captions(race)

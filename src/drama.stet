@@ -159,6 +159,9 @@ pub fn Drama.happens_in(self, routes: [Route], order: Order) -> Bool {
 
 // Whether a horse is strictly ahead of all the rest, from a tick to the end of the race.
 fn stays_in_front(routes: [Route], horse: Horse, from: Tick) -> Bool {
+  require horse < routes.size
+  claim result == every tick in from..tick_count { is_clear(routes, horse, 1, tick) }
+
   every rival in 0..routes.size {
     rival == horse or every tick in from..tick_count { gap(routes, horse, rival, tick) > 0 }
   }
@@ -166,6 +169,9 @@ fn stays_in_front(routes: [Route], horse: Horse, from: Tick) -> Bool {
 
 // Whether some rival is level with a horse, or ahead of it.
 fn is_headed(routes: [Route], horse: Horse, tick: Tick) -> Bool {
+  require horse < routes.size
+  claim result == not is_clear(routes, horse, 1, tick)
+
   any rival in 0..routes.size { rival != horse and gap(routes, rival, horse, tick) >= 0 }
 }
 

@@ -1,6 +1,6 @@
 // An accepted plan. Only `Race.accept` can make one, so whatever the planner tries, a race that's
 // shown keeps the rules below.
-import ./drama { Drama }
+import ./drama { Drama, Margin }
 import ./field { Order }
 import ./track {
   Horse, Route, Tick, are_apart, horse_length, is_clear, is_drivable, is_home, position,
@@ -149,4 +149,21 @@ pub proof fn no_place_is_shared_or_swapped(race: Race, better: Size, worse: Size
   spec second = race.routes[race.order.horses[worse]]
   claim is_home(first, tick_count - 1) and is_home(second, tick_count - 1)
   claim if is_home(second, tick) { tick > 0 and is_home(first, tick - 1) }
+}
+
+pub proof fn margin_is_as_asked(race: Race, margin: Margin, tick: Tick) {
+  require race.dramas.has(:win_by(margin)), reaches_post(race.routes[race.order.winner()], tick)
+  claim track.ahead_by(race.routes, race.order.winner(), race.order.runner_up(), tick)
+    == margin.cells
+  claim is_clear(race.routes, race.order.winner(), margin.cells, tick)
+}
+
+pub proof fn leader_is_never_caught(race: Race, rival: Horse, tick: Tick) {
+  require rival < race.routes.size, rival != race.order.winner()
+
+  spec is_behind =
+    position(race.routes[rival], tick) < position(race.routes[race.order.winner()], tick)
+  claim if race.dramas.has(:leads_from(:start)) and tick >= 40 { is_behind }
+  claim if race.dramas.has(:leads_from(:halfway)) and tick >= 153 { is_behind }
+  claim if race.dramas.has(:leads_from(:furlong)) and tick >= 247 { is_behind }
 }
