@@ -54,6 +54,9 @@ A typical run takes about 1 ms from start to exit and 0.6 MB, and eight horses w
 moment about 4 ms. That's with AVX-512, and a run takes about a third longer with only AVX2. To
 time a season's card of 1,000 races, run `PROGRAM=tmp/main test/season.py`.
 
+The tightest fit is `win-by:3` in a field of eight, with a horse that duels and then charges to
+seventh. That can take 30 ms, and with every other moment too, loses one for 1 or 2 seeds in 100.
+
 ## What's proved
 **Moments** (src/planner.stet, src/drama.stet)
 - Each one that's asked for is kept or dropped, just once and never both, and no other is either.
@@ -83,6 +86,8 @@ time a season's card of 1,000 races, run `PROGRAM=tmp/main test/season.py`.
   wouldn't last.
 - The win is called as the winner reaches the post, by its real margin over the runner-up. No moment
   is called that the race doesn't have.
+- If a `win-by` is kept, that's the margin that's called. A winner "holds on" just when a
+  `leads-from` is kept and the margin is under half a length.
 
 Those proofs stop at the list of dropped moments, the schedule's numbers and the calls. Putting them
 into words, such as "by a neck" for a margin, and printing them are only tested. So is calling each
@@ -101,12 +106,15 @@ that passed is run. If it fails for the order alone, no plan is found.
 
 ## What's only tested
 - That a plan is found, and quickly, and that moments which don't contradict each other or the order
-  are all kept.
+  are all kept. With a `win-by` or a `leads-from`, at most one request in a hundred may lose one.
+- That every pair of moments which should clash does, and that the message names the earliest kept
+  moment that's in the way.
 - That nothing panics. A bug inside the search, such as a router that strayed into reserved space,
   could still stop the program before anything was shown.
 - That a resumed search finds what a fresh one would, and that a seed's race stays the same.
-- The command line, the words, the picture and the CSV. Every wording of every call is read for the
-  horses that it names, and every winning margin is tried.
+- The command line, including the cells that each `win-by` stands for, the words, the picture, the
+  summary and the CSV. Every wording of every call is read for the horses that it names, and every
+  winning margin is tried.
 
 The table, the router, the planner and the picture are compared with plain versions
 (src/plain_*.tests), and the quick reading of a command line with std/cli's. test/steward.py judges
