@@ -1,7 +1,9 @@
 # Notes
 
 ## Open questions
-None.
+- May second place cut the win's call short? It's to be called as promptly as can be, but a close
+  runner-up is home a tick after the winner, and rule 7 gives the win's call 7 ticks. Rule 7 is kept,
+  so second place waits for up to 6 ticks.
 
 ## Rules that must always hold
 1. No two carriages ever reserve the same space at the same tick, or touch between ticks.
@@ -19,6 +21,9 @@ None.
    margin that's called.
 9. If a `leads-from` is kept, no horse draws level with the winner from its tick to the end of the
    race.
+10. With `--places`, every race calls second place once, of the horse that I ordered second, and never
+    before that horse has reached the post.
+11. `--places` never changes the race that's run.
 
 ## Other rules
 - A field is 2 to 8 horses, on a straight track where four carriages fit abreast.
@@ -66,7 +71,12 @@ None.
   "broken away" of a length or more. The words go as soon as that stops being so.
 - The start, the moments and the win are called as they happen. Otherwise a caption is due to change
   when it stops being true, after 36 ticks, or after 14 if there's something new to say, which "still
-  leads" isn't. The win stays to the end, and an empty line is always due to change.
+  leads" isn't. The win stays until second place is called, or else to the end, and an empty line is
+  always due to change.
+- With `--places` or `-p`, second place is called at the first tick when the runner-up is home and the
+  win's call has had its 7 ticks, which is tick 307 at the soonest. The live view's freeze at the post
+  counts as one tick. The call stays to the end, even if another horse goes by, and no later place is
+  called. The summary leaves it out.
 - A call *will last* if it's true at its own tick and the next 6, and no moment or win is called
   during those 6. At each tick where the caption is due to change, the first of these applies:
   1. The state of the race is called, if that will last.
