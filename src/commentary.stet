@@ -3,7 +3,8 @@ import ./drama { Stage, half_length }
 import ./field { name }
 import ./race { Race }
 import ./track {
-  Horse, Route, Tick, ahead_by, horse_length, is_clear, max_horses, position, tick_count,
+  Horse, Route, Tick, ahead_by, horse_length, is_clear, max_horses, position, reading_ticks,
+  tick_count,
 }
 
 pub type Call =
@@ -23,9 +24,6 @@ pub type Call =
 
 // A call, and the tick at which it was made.
 pub data Caption { call: Call, since: Tick }
-
-// The fewest ticks in which a call can be read.
-const reading_ticks = 7
 
 // When a caption is due to change, unless it stops being true or there's news.
 const min_ticks = 14

@@ -4,7 +4,7 @@ import ./drama { Drama, Margin }
 import ./field { Order }
 import ./track {
   Horse, Route, Tick, are_apart, horse_length, is_clear, is_drivable, is_home, position,
-  reaches_post, tick_count,
+  reaches_post, reading_ticks, tick_count,
 }
 
 // `routes[horse]` is that horse's route.
@@ -25,11 +25,13 @@ pub type Race {
   claim every tick in 0..tick_count {
     if is_home(@routes[@order.winner()], tick) { is_clear(@routes, @order.winner(), 1, tick) }
   }
+  claim leaves_time_for_calls(@routes[@order.winner()], @routes[@order.runner_up()])
   claim every shown in @dramas { drama.is_seen(shown, @routes, @order) }
 
 // Returns none unless every horse has a drivable route that keeps clear of the others, and they
 // finish in order, with a winner that stays ahead, and show all of the moments. Unless one of those
-// sets the margin, there has to be less than a length between the first two.
+// sets the margin, there has to be less than a length between the first two, who both have to be
+// home in time to be called.
 pub fn Race.accept(order: Order, dramas: [Drama], take routes: List<Route>) -> Race? {
   claim if result is some(race) {
     race.order == order and race.dramas == dramas and race.routes == old routes
@@ -54,6 +56,7 @@ pub fn Race.accept(order: Order, dramas: [Drama], take routes: List<Route>) -> R
   }
 
   if not leads_after_post(routes, order.winner()) { return none }
+  if not leaves_time_for_calls(winner, runner_up) { return none }
   if not dramas.all(shown => shown.fits_field(order) and shown.happens_in(routes, order)) {
     return none
   }
@@ -113,6 +116,11 @@ fn leads_after_post(routes: [Route], winner: Horse) -> Bool {
         or not is_home(routes[winner], tick)
     }
   }
+}
+
+// Whether the win's call and then second place's could both be read before the race ends.
+fn leaves_time_for_calls(winner: Route, runner_up: Route) -> Bool {
+  is_home(winner, tick_count - 2 * reading_ticks) and is_home(runner_up, tick_count - reading_ticks)
 }
 
 // The first tick at which the post is inside the window.

@@ -41,6 +41,14 @@ test "a plan is refused if its winner is caught after the post" {
   expect routes[1].can_be_driven() and Race.accept(order, [], routes) is none
 }
 
+test "a plan is refused if it's won too late to call the win and second place" {
+  order = Order { horses: [0, 1] }
+
+  // These winners are home at ticks 306 and 307.
+  expect Race.accept(order, [], holding([34, 30])) is not none
+  expect Race.accept(order, [], holding([33, 30])) is none
+}
+
 test "a missing horse or an undrivable route is refused" {
   var routes = holding([50])
   expect Race.accept(Order { horses: [0, 1] }, [], routes) is none

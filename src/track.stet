@@ -30,6 +30,9 @@ pub const winning_tick = 300
 pub const winning_offset = 52
 pub const post = window_start(winning_tick) + winning_offset
 
+// The fewest ticks in which a call can be read.
+pub const reading_ticks = 7
+
 // Horses count from 0 here, and from 1 wherever a person sees them.
 pub type Horse = Int where 0 <= it < max_horses
 pub type Tick = Int where 0 <= it < tick_count
