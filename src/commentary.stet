@@ -20,6 +20,7 @@ pub type Call =
   | duel(Horse, Horse)
   | charges(Horse)
   | wins(Horse, margin: Int, holds_on: Bool)
+  | takes_second(Horse)
   | silence  // The line is empty, since no call would last.
 
 // A call, and the tick at which it was made.
@@ -30,7 +31,7 @@ const min_ticks = 14
 const max_ticks = 36
 
 // Returns the caption that's on screen at each tick.
-pub fn captions(race: Race) -> List<Caption> {
+pub fn captions(race: Race, calls_second: Bool = false) -> List<Caption> {
   claim result.size == tick_count
   claim every tick in 0..tick_count { is_honest(result[tick].call, race.routes, tick) }
   claim every tick in 0..tick_count { fits_gap(result[tick].call, race.routes, tick) }
@@ -111,7 +112,25 @@ pub fn captions(race: Race) -> List<Caption> {
     shown.push(caption)
   }
 
+  // Second place takes over from the win, and has no say in the calls before it.
+  if calls_second {
+    since = second_place_tick(race)
+    shown[since..].fill(Caption { call: :takes_second(race.order.runner_up()), since })
+  }
+
   shown
+}
+
+// The first tick at which the runner-up is home, and there has been time to read the win's call.
+fn second_place_tick(race: Race) -> Tick {
+  (winner, runner_up) = (race.routes[race.order.winner()], race.routes[race.order.runner_up()])
+  for tick in reading_ticks..tick_count {
+    if track.is_home(runner_up, tick) and track.is_home(winner, tick - reading_ticks) {
+      return tick
+    }
+  }
+
+  panic("a race leaves time to call second place")
 }
 
 // If a margin was asked for and kept, no other is ever called.
@@ -123,8 +142,8 @@ pub proof fn calls_margin_asked_for(race: Race, asked: drama.Margin, tick: Tick)
 }
 
 // The calls that are made, each just once.
-pub fn calls_made(race: Race) -> List<Caption> {
-  var calls = captions(race)
+pub fn calls_made(race: Race, calls_second: Bool) -> List<Caption> {
+  var calls = captions(race, calls_second)
   calls.dedup()
   calls.retain(caption => caption.call is not :silence)
   calls
@@ -251,7 +270,12 @@ spec fn is_on_cue(call: Call, tick: Tick) -> Bool {
     :duel(_, _) => tick == Stage.back_straight.from
     :charges(_) => tick == Stage.last_furlong.to
     :wins(_, _, _) => Stage.last_furlong.to + reading_ticks <= tick <= tick_count - reading_ticks
-    :takes_lead(_) | :holds_lead(_) | :neck_and_neck(_, _) | :bunched | :silence => false
+    :takes_lead(_)
+      | :holds_lead(_)
+      | :neck_and_neck(_, _)
+      | :bunched
+      | :takes_second(_)
+      | :silence => false
   }
 }
 
@@ -346,8 +370,8 @@ spec fn leads_throughout(routes: [Route], horse: Horse, from: Tick, to: Tick) ->
   horse < routes.size and every tick in from..to + 1 { is_clear(routes, horse, 1, tick) }
 }
 
-// A win is only called of the winner as it reaches the post, by its real margin, and a moment only
-// if the race has it.
+// A win is only called of the winner as it reaches the post, by its real margin, second place only
+// of the runner-up once it's home, and a moment only if the race has it.
 spec fn is_real_news(caption: Caption, race: Race) -> Bool {
   match caption.call {
     :wins(horse, margin, holds_on) => horse == race.order.winner()
@@ -357,6 +381,8 @@ spec fn is_real_news(caption: Caption, race: Race) -> Bool {
       and margin == ahead_by(race.routes, horse, race.order.runner_up(), caption.since)
       and holds_on
         == (2 * margin < horse_length and race.dramas.any(moment => moment is :leads_from(_)))
+    :takes_second(horse) =>
+      horse == race.order.horses[1] and track.is_home(race.routes[horse], caption.since)
     :flies_out(horse) => race.dramas.has(:fast_start(horse))
     :stumbles(horse) => race.dramas.has(:stumble(horse))
     :goes_clear(horse) => race.dramas.has(:breakaway(horse))
@@ -402,7 +428,8 @@ inline fn Call.front_runners(self) -> (Horse, Horse)? {
       | :goes_clear(horse)
       | :wins(horse, _, _) => (horse, horse)
     :neck_and_neck(a, b) | :duel(a, b) => (a, b)
-    :at_the_gate | :off | :bunched | :stumbles(_) | :charges(_) | :silence => none
+    :at_the_gate | :off | :bunched | :stumbles(_) | :charges(_) | :takes_second(_) | :silence =>
+      none
   }
 }
 
@@ -415,7 +442,7 @@ spec fn Call.leaders(self) -> [Horse] {
       | :goes_clear(horse)
       | :wins(horse, _, _) => [horse]
     :neck_and_neck(a, b) | :duel(a, b) => [a, b]
-    :at_the_gate | :off | :bunched | :stumbles(_) | :charges(_) | :silence => []
+    :at_the_gate | :off | :bunched | :stumbles(_) | :charges(_) | :takes_second(_) | :silence => []
   }
 }
 
@@ -441,6 +468,7 @@ pub fn Caption.words(self) -> Text {
       win = "{name(horse)} {if holds_on { "holds on" } else { "wins" }} by {distance(margin)}!"
       if margin == 1 { "A photo finish! {win}" } else { win }
     }
+    :takes_second(horse) => "{name(horse)} takes second place."
     :silence => ""
   }
 }

@@ -50,6 +50,7 @@ test "every wording of every call names just the call's horses, and fits on its 
     (:goes_clear(horse), [horse]),
     (:stumbles(horse), [horse]),
     (:charges(horse), [horse]),
+    (:takes_second(horse), [horse]),
   ]
   for margin in 1..horse_length { calls.push((:wins(horse, margin, false), [horse])) }
   for margin in 1..half_length { calls.push((:wins(horse, margin, true), [horse])) }
@@ -112,8 +113,13 @@ test "the words are true of any field, in any order" (seed: Int, size: FieldSize
 }
 
 test "any words after the gate's stay for seven ticks" (seed: Int, size: FieldSize, count: u8) {
-  lines = captions(any_race(seed, size, count)).map(caption => caption.words())
-  for spell in lines[1..].chunks_by(words => words[..]) { expect spell[0] == "" or spell.size >= 7 }
+  race = any_race(seed, size, count)
+  for calls_second in [false, true] {
+    lines = captions(race, calls_second).map(caption => caption.words())
+    for spell in lines[1..].chunks_by(words => words[..]) {
+      expect spell[0] == "" or spell.size >= 7
+    }
+  }
 }
 
 test "every kept moment is called, and no other" {
@@ -240,4 +246,51 @@ test "a duel is only called until one of the two is half a length up" {
 test "a breakaway is only called while the horse is still a length clear" {
   calls = calls_with_leads(:breakaway(0), 16, [(163, 3)])
   expect calls[153..172].all(call => call == :goes_clear(0)) and calls[172] == :holds_lead(0)
+}
+
+test "second place takes over from the win, and changes no call before it" (
+  seed: Int,
+  size: FieldSize,
+  count: u8,
+) {
+  race = any_race(seed, size, count)
+  second = race.order.horses[1]
+  since = max(307, race.routes[second].arrival())
+  (plain, placed) = (captions(race), captions(race, calls_second: true))
+  expect placed[..since] == plain[..since]
+  expect placed[since..].all(caption => caption == Caption { call: :takes_second(second), since })
+}
+
+fn Route.arrival(self) -> Int {
+  List.filled_by(tick_count, tick => position(self, tick)).count(nose => nose < 949)
+}
+
+// Two horses hold these offsets for the whole race.
+fn two_horse_race(winner: Offset, runner_up: Offset, dramas: [Drama]) -> Race {
+  routes = [Pose { lane: 0, offset: winner }, Pose { lane: 4, offset: runner_up }].map(
+    pose => Route.parked(pose)
+  )
+  Race.accept(Order { horses: [0, 1] }, dramas, routes) else panic("not accepted")
+}
+
+test "second place waits for the runner-up, and for the win to be read, and no longer" {
+  (race, win, second) = each(
+    (two_horse_race(52, 51, [:photo_finish]), 300, 307),
+    (two_horse_race(52, 32, [:win_by(:two_and_a_half)]), 300, 307),
+    (two_horse_race(52, 28, [:win_by(:three)]), 300, 308),
+    (two_horse_race(63, 60, []), 297, 304),
+    (two_horse_race(34, 27, []), 306, 313),
+  )
+  expect calls_made(race, calls_second: true).last_items(2).map(caption => caption.since)
+    == [win, second]
+}
+
+test "second place stays when another horse goes by after the post" {
+  var routes =
+    [(0, 52), (4, 47), (8, 44)].map(((lane, offset)) => Route.parked(Pose { lane, offset }))
+  for tick in 305..tick_count { routes[2].offsets[tick] = u8(min(44 + tick - 304, 50)) }
+  race = Race.accept(Order { horses: [0, 1, 2] }, [], routes) else panic("not accepted")
+  expect position(race.routes[2], 308) > position(race.routes[1], 308)
+  expect captions(race, calls_second: true)[307..]
+    .all(caption => caption.words() == "Lodestone (#2) takes second place.")
 }

@@ -41,11 +41,11 @@ fn main() -> u8 {
   }
 
   match asked.view else default_view() {
-    :live => show.play(race, look, asked.tick) catch e {
+    :live => show.play(race, asked.places, look, asked.tick) catch e {
       return io.report(3, "derby: output was lost: {e}")
     }
-    :highlights => report.highlights(race, look, bytes => Stdout.write(bytes))
-    :commentary => Console.print("{report.transcript(race)}\n{report.result(race)}")
+    :highlights => report.highlights(race, asked.places, look, bytes => Stdout.write(bytes))
+    :commentary => Console.print("{report.transcript(race, asked.places)}\n{report.result(race)}")
     :motors => report.motor_schedule(race, bytes => Stdout.write(bytes))
     :summary => Console.print(report.summary(race))
   }

@@ -159,10 +159,11 @@ test "the calls of a race with no moments" with scenarios {
 const has_empty_lines = "-s 177 -o 4,5,3,7,1,2,6 breakaway:3"
 
 test "the highlights have a still for each call, and none for an empty line" with scenarios {
+  request = each(has_empty_lines, "{has_empty_lines} --places")
   with_tool(() => {
-    stills = run_command("{has_empty_lines} -v highlights").stdout.split_text("]   tick ").list()
+    stills = run_command("{request} -v highlights").stdout.split_text("]   tick ").list()
     captioned = stills[1..].map(still => "{still.lines()[0].pad_start(3)}  {still.lines()[19]}")
-    expect captioned.join("\n") == calls(has_empty_lines)
+    expect captioned.join("\n") == calls(request)
   })
 }
 
@@ -327,6 +328,144 @@ test "a margin or a lead that isn't on offer is refused, and the help says which
   })
 }
 
+test "second place is called as the runner-up gets home" with scenarios {
+  with_tool(() => {
+    ran = run_command("-s 1 -o 3,1,2 -v commentary --places win-by:3")
+    expect ran.exit_code == 0 and ran.stderr == ""
+    expect ran.stdout == """
+        0  They're under starter's orders...
+        1  And they're off!
+       15  Clockwork (#3) takes the lead.
+       51  Clockwork (#3) sets the pace.
+       87  Clockwork (#3) shows the way.
+      123  Clockwork (#3) still leads.
+      137  Tin Lizzie (#1) and Clockwork (#3) are neck and neck!
+      151  Tin Lizzie (#1) shows in front.
+      187  Tin Lizzie (#1) and Lodestone (#2) are neck and neck!
+      195  Lodestone (#2) goes on.
+      225  Tin Lizzie (#1) and Lodestone (#2) are neck and neck!
+      233  Tin Lizzie (#1) takes the lead.
+      260  Tin Lizzie (#1) and Clockwork (#3) are neck and neck!
+      267  Clockwork (#3) hits the front!
+      300  Clockwork (#3) wins by three lengths!
+      308  Tin Lizzie (#1) takes second place.
+      Result:
+        1. Clockwork (#3)
+        2. Tin Lizzie (#1)
+        3. Lodestone (#2)
+
+      """
+    expect run_command("-s 1 -o 3,1,2 -v commentary win-by:3").stdout
+      == ran.stdout.replace("308  Tin Lizzie (#1) takes second place.\n", "")
+  })
+}
+
+test "second place is called with only two horses" with scenarios {
+  with_tool(() => {
+    ran = run_command("-s 6 -o 2,1 -v commentary -p leads-from:start win-by:3")
+    expect ran.exit_code == 0 and ran.stderr == ""
+    expect ran.stdout == """
+        0  They're under starter's orders...
+        1  And they're off!
+       15  Tin Lizzie (#1) and Lodestone (#2) are neck and neck!
+       29  Lodestone (#2) takes the lead.
+       65  Lodestone (#2) sets the pace.
+      101  Lodestone (#2) shows the way.
+      137  Lodestone (#2) still leads.
+      173  Lodestone (#2) sets the pace.
+      209  Lodestone (#2) shows the way.
+      245  Lodestone (#2) still leads.
+      281  It's Lodestone (#2) in front, with the post to come!
+      300  Lodestone (#2) wins by three lengths!
+      308  Tin Lizzie (#1) takes second place.
+      Result:
+        1. Lodestone (#2)
+        2. Tin Lizzie (#1)
+
+      """
+  })
+}
+
+test "second place is called in a full field, and no later place is" with scenarios {
+  with_tool(() => {
+    ran = run_command(
+      "-s 4 -o 7,2,5,1,8,3,6,4 -v commentary --places win-by:3 breakaway:4 late-charge:2 photo-finish"
+    )
+    expect ran.exit_code == 0
+      and ran.stderr == "derby: dropped photo-finish, because it clashes with win-by:3\n"
+    expect ran.stdout == """
+        0  They're under starter's orders...
+        1  And they're off!
+       15  Clockwork (#3) takes the lead.
+       47  Velvet Turf (#7) shows in front.
+       78  Clockwork (#3) and Velvet Turf (#7) are neck and neck!
+       97  There's nothing between them up front!
+      111  Penny Drop (#4) takes the lead.
+      153  Penny Drop (#4) has broken away from the field!
+      182  Clockwork (#3) goes on.
+      222  Brass Tacks (#5) takes the lead.
+      250  From dead last, here comes Lodestone (#2) with a late charge!
+      273  Velvet Turf (#7) hits the front!
+      300  Velvet Turf (#7) wins by three lengths!
+      308  Lodestone (#2) takes second place.
+      Result:
+        1. Velvet Turf (#7)
+        2. Lodestone (#2)
+        3. Brass Tacks (#5)
+        4. Tin Lizzie (#1)
+        5. Last Token (#8)
+        6. Clockwork (#3)
+        7. Dynamo (#6)
+        8. Penny Drop (#4)
+
+      """
+  })
+}
+
+test "the summary leaves out second place" with scenarios {
+  with_tool(() => {
+    ran = run_command("-s 1 -o 3,1,2 -v summary --places win-by:3")
+    expect ran.exit_code == 0 and ran.stderr == ""
+    expect ran.stdout == """
+      Clockwork (#3) wins by three lengths!
+      Result:
+        1. Clockwork (#3)
+        2. Tin Lizzie (#1)
+        3. Lodestone (#2)
+      Moments: win-by:3
+
+      """
+  })
+}
+
+test "in a photo finish, second place waits until the win has been read" with scenarios {
+  with_tool(() => {
+    expect calls("-s 2 -o 2,3,1 -p").lines().last_items(2) == [
+      "300  A photo finish! Lodestone (#2) wins by a nose!",
+      "307  Clockwork (#3) takes second place.",
+    ]
+  })
+}
+
+test "calling second place changes neither the race nor what's dropped" with scenarios {
+  view = each("motors", "summary")
+  request =
+    "-s 7 -o 3,1,4,2,6,5 -v {view} late-charge:3 {each("photo-finish", "win-by:3")} win-by:2"
+  with_tool(() => {
+    ran = run_command("{request} --places")
+    expect ran.exit_code == 0 and ran.stderr.contains("dropped win-by:2")
+    expect ran == run_command(request)
+  })
+}
+
+test "the option for second place takes no value, and the help lists it" with scenarios {
+  with_tool(() => {
+    ran = run_command("-o 2,1 -v commentary --places=2 win-by:3")
+    expect ran.exit_code == 2 and ran.stdout == "" and ran.stderr.contains("--places")
+    expect run_command("--help").stdout.contains("-p, --places")
+  })
+}
+
 test "a bad command line is refused" with scenarios {
   with_tool(() => {
     for arguments in [
@@ -385,6 +524,21 @@ test "on a terminal, an empty line shows nothing of the words before it" with sc
 
     _ = tasks.sleep(3s)
     expect screen(app).lines()[19].trim() == "There's nothing between them up front!"
+  })
+}
+
+test "on a terminal, second place takes over the caption line to the end" with scenarios {
+  with_tool(() => {
+    app = start_command("-s 2 -o 2,3,1 -t 1s -p", has_terminal: true)
+    _ = tasks.sleep(330s)
+    expect becomes_true(10s, () => screen(app).contains("tick 306"))
+    expect screen(app).lines()[19].trim() == "A photo finish! Lodestone (#2) wins by a nose!"
+
+    _ = tasks.sleep(1s)
+    expect screen(app).contains("tick 307")
+    expect screen(app).lines()[19].trim() == "Clockwork (#3) takes second place."
+    expect app.wait_for_exit(15s) == 0
+    expect screen(app).contains("takes second place.") and screen(app).contains("Result:")
   })
 }
 

@@ -24,6 +24,7 @@ pub data Options {
   view: View?,            // live on a terminal, and highlights elsewhere, by default
   tick: TickTime = 80ms,  // how long a live frame lasts
   underside: Bool,        // lift the turf, and watch the carriages
+  places: Bool,           // call the horse that comes second, too
 }
 
 pub Options is cli.Cli {
@@ -32,7 +33,8 @@ pub Options is cli.Cli {
   seed as "-s --seed",
   view as "-v --view",
   tick as "-t --tick",
-  underside as "-u --underside"
+  underside as "-u --underside",
+  places as "-p --places"
 }
 
 // Reads an ordinary command line, or returns none and leaves it to std/cli, which has the other
@@ -43,6 +45,7 @@ pub fn read_plain(words: [Str]) -> Options? {
     order: Order { horses: [0, 1] },
     view: none,
     underside: false,
+    places: false,
   }
 
   var has_order = false, at = 0
@@ -52,6 +55,8 @@ pub fn read_plain(words: [Str]) -> Options? {
       options.moments.push(try Drama.read(word))
     } else if word is "-u" | "--underside" {
       options.underside = true
+    } else if word is "-p" | "--places" {
+      options.places = true
     } else {
       value = try words.get(at)
       at += 1

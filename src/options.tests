@@ -7,15 +7,17 @@ test "an ordinary command line is read without std/cli" {
     "-o 2,1",
     "stumble:1 --order 3,1,2 --seed 7 --view live --tick 0s duel:2,1 --underside",
     "-o 1,2 -s 1 -v motors -t 40ms -u -o 2,1 -s 2 -v commentary",
+    "-p -o 2,1",
+    "-o 2,1 --places win-by:3",
   )
   words = line.split(' ').list()
   expect read_plain(words) is not none
   expect_same_as_cli(words)
 }
 
-const names: [Str; 14] = [
+const names: [Str; 16] = [
   "-o", "--order", "-s", "--seed", "-v", "--view", "-t", "--tick", "-u", "--underside", "--", "-",
-  "--help", "photo-finish",
+  "-p", "--places", "--help", "photo-finish",
 ]
 
 const values: [Str; 32] = [

@@ -8,15 +8,15 @@ import ./race { Race }
 import ./sheet { Sheet }
 
 // Each call on a line of its own, after the tick at which it's made.
-pub fn transcript(race: Race) -> Text {
-  calls = commentary.calls_made(race)
+pub fn transcript(race: Race, calls_second: Bool) -> Text {
+  calls = commentary.calls_made(race, calls_second)
   calls.map(caption => "{"{caption.since}".pad_start(3)}  {caption.words()}").join("\n")
 }
 
 // A frame for each call that the commentator makes, and then the result.
-pub fn highlights(race: Race, look: Look, write: fn([u8])) {
+pub fn highlights(race: Race, calls_second: Bool, look: Look, write: fn([u8])) {
   var page = Sheet.new()
-  for caption in commentary.calls_made(race) {
+  for caption in commentary.calls_made(race, calls_second) {
     picture.draw(edit page, race, caption.since, caption.words(), look, is_live: false)
     page.add("\n")
     page.make_room(picture.max_frame_size(look), write)
@@ -34,7 +34,7 @@ pub fn result(race: Race) -> Text {
 
 // The win's call, the result and the moments that were kept.
 pub fn summary(race: Race) -> Text {
-  calls = commentary.calls_made(race)
+  calls = commentary.calls_made(race, calls_second: false)
   win = calls.first_where(caption => caption.call is :wins(_, _, _))
     else panic("every win is called")
   moments = race.dramas.map(moment => "{moment}").join(" ")

@@ -25,9 +25,9 @@ pub fn terminal_problem() -> Text? {
 const back_to_top = "\r\u{1b}[{picture.rows}A"
 
 // Ends with the result. With no time between ticks, it writes many frames at once.
-pub fn play(race: Race, look: Look, tick_time: Duration) {
+pub fn play(race: Race, calls_second: Bool, look: Look, tick_time: Duration) {
   var page = Sheet.new(), words = ""
-  for tick, caption in commentary.captions(race) {
+  for tick, caption in commentary.captions(race, calls_second) {
     if caption.since == tick { words = caption.words() }
     if tick > 0 { page.add(back_to_top) }
     picture.draw(edit page, race, tick, words, look, is_live: true)
