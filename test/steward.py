@@ -138,9 +138,14 @@ def judge_moments(moments, complaints, noses, order):
     return kept
 
 
+def frames(screen):
+    """Each frame's lines, ending with its caption."""
+    return [frame.split("\x1b[K\n")[:20] for frame in screen.split("MINIATURE DERBY")[1:]]
+
+
 def judge_commentary(screen, kept, noses, order):
     """Returns the win's call."""
-    captions = [frame.split("\x1b[K\n")[19] for frame in screen.split("MINIATURE DERBY")[1:]]
+    captions = [frame[-1] for frame in frames(screen)]
     assert len(captions) == len(noses)
     for words, spell in itertools.groupby(captions[1:]):
         assert not words or len(list(spell)) >= 7, f"'{words}' flashes past"
@@ -170,10 +175,26 @@ def judge_commentary(screen, kept, noses, order):
     return captions[-1]
 
 
+def judge_second_place(screen, plain_screen, noses, order):
+    """Compares a race that has --places with the same race without."""
+    won, home = (next(tick for tick, now in enumerate(noses) if now[horse] >= POST) for horse in order[:2])
+    due = max(home, won + 7)
+    assert RACE_TICKS - due >= 7, "second place flashes past"
+
+    name = re.search(r"  2\. (.*)", plain_screen)[1]
+    assert name.endswith(f"(#{order[1]})")
+    expected = frames(plain_screen)
+    for frame in expected[due:]:
+        frame[-1] = f"{name} takes second place."
+    assert frames(screen) == expected, f"second place should be called from tick {due}, and nothing else change"
+    assert screen.partition("Result:")[2] == plain_screen.partition("Result:")[2]
+
+
 def judge(seed, order, moments):
     command = [os.environ["PROGRAM"], "--seed", str(seed), "--order", ",".join(map(str, order)), *moments]
-    motors, live, summary = (
-        subprocess.run([*command, "--view", view, "--tick", "0s"], capture_output=True, text=True, check=True)
+    motors, live, summary, placed_motors, placed_live, placed_summary = (
+        subprocess.run([*command, *places, "--view", view, "--tick", "0s"], capture_output=True, text=True, check=True)
+        for places in ([], ["--places"])
         for view in ("motors", "live", "summary")
     )
     try:
@@ -182,6 +203,10 @@ def judge(seed, order, moments):
         win = judge_commentary(live.stdout, kept, noses, order)
         result = live.stdout[live.stdout.index("Result:") :]
         assert summary.stdout == f"{win}\n{result}Moments: {' '.join(kept) or 'none'}\n", summary.stdout
+
+        judge_second_place(placed_live.stdout, live.stdout, noses, order)
+        assert (placed_motors.stdout, placed_summary.stdout) == (motors.stdout, summary.stdout)
+        assert placed_motors.stderr == placed_live.stderr == placed_summary.stderr == motors.stderr
     except AssertionError:
         print(*command[1:])
         raise
@@ -206,7 +231,7 @@ for seed, way in enumerate(itertools.product(LEADS, WINS)):
     # These two take the photo finish's place.
     assert len(judge(seed, order, [*way, *moments])) == 14
 
-seconds = resource.getrusage(resource.RUSAGE_CHILDREN).ru_utime / (3 * (LARGEST_RACES + len(LEADS) * len(WINS)))
+seconds = resource.getrusage(resource.RUSAGE_CHILDREN).ru_utime / (6 * (LARGEST_RACES + len(LEADS) * len(WINS)))
 print(f"{seconds * 1000:.0f} ms a race")
 assert seconds < 1, "planning should take only a moment"
 
