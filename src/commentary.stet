@@ -63,6 +63,30 @@ pub fn captions(race: Race, calls_second: Bool = false) -> List<Caption> {
     }
   }
 
+  // If it's asked for, second place is called once, and stays to the end.
+  claim if calls_second {
+    last = result[tick_count - 1]
+    last.call is :takes_second(_) and every tick in 0..tick_count {
+      if tick < last.since {
+        result[tick].call is not :takes_second(_)
+      } else {
+        result[tick] == last
+      }
+    }
+  }
+
+  // Nobody is paid on the wrong horse, or on one that hasn't reached the post.
+  claim every tick in 0..tick_count {
+    if result[tick].call is :takes_second(horse) {
+      horse == race.order.horses[1] and position(race.routes[horse], tick) >= track.post
+    }
+  }
+
+  // It's only called if it's asked for, and then as soon as it's due.
+  claim every tick in 0..tick_count {
+    (result[tick].call is :takes_second(_)) == (calls_second and is_second_due(race, tick))
+  }
+
   // A caption only changes at its own tick, which is when the views look for new words.
   claim result[0].since == 0
   claim every tick in 1..tick_count {
@@ -77,6 +101,7 @@ pub fn captions(race: Race, calls_second: Bool = false) -> List<Caption> {
   shown.reserve(tick_count)
   for tick in 0..tick_count {
     invariant shown.size == tick and if tick > 0 { shown[tick - 1] == caption }
+    invariant every at in 0..tick { shown[at].call is not :takes_second(_) }
     invariant if caption.call is :holds_lead(horse) { known_leader == horse }
     invariant if known_leader is some(horse) {
       0 <= named < tick
@@ -95,6 +120,21 @@ pub fn captions(race: Race, calls_second: Bool = false) -> List<Caption> {
     invariant every at in 1..tick {
       if shown[at].since == at and shown[at].call is not :silence {
         at + 7 <= tick_count and every later in at..min(at + 7, tick) { shown[later] == shown[at] }
+      }
+    }
+
+    invariant every at in 0..tick { is_honest(shown[at].call, race.routes, at) }
+    invariant every at in 0..tick { fits_gap(shown[at].call, race.routes, at) }
+    invariant every at in 0..tick { is_real_news(shown[at], race) }
+    invariant every at in 1..tick { shown[at].since == at or shown[at] == shown[at - 1] }
+    invariant every at in 0..tick {
+      if shown[at].call is :silence { at > 0 and is_lost_for_words(shown[at - 1].call, race, at) }
+    }
+
+    invariant every at in 0..tick {
+      if track.is_home(race.routes[race.order.winner()], at) {
+        shown[at].call is :wins(_, _, _)
+          and track.reaches_post(race.routes[race.order.winner()], shown[at].since)
       }
     }
 
@@ -123,6 +163,10 @@ pub fn captions(race: Race, calls_second: Bool = false) -> List<Caption> {
 
 // The first tick at which the runner-up is home, and there has been time to read the win's call.
 fn second_place_tick(race: Race) -> Tick {
+  claim never panics
+  claim result + reading_ticks <= tick_count
+  claim every tick in 0..tick_count { is_second_due(race, tick) == (tick >= result) }
+
   (winner, runner_up) = (race.routes[race.order.winner()], race.routes[race.order.runner_up()])
   for tick in reading_ticks..tick_count {
     if track.is_home(runner_up, tick) and track.is_home(winner, tick - reading_ticks) {
@@ -133,10 +177,22 @@ fn second_place_tick(race: Race) -> Tick {
   panic("a race leaves time to call second place")
 }
 
+// The runner-up is home, and the winner has been for 7 ticks.
+spec fn is_second_due(race: Race, tick: Tick) -> Bool {
+  tick >= 7
+    and track.is_home(race.routes[race.order.horses[1]], tick)
+    and track.is_home(race.routes[race.order.horses[0]], tick - 7)
+}
+
 // If a margin was asked for and kept, no other is ever called.
-pub proof fn calls_margin_asked_for(race: Race, asked: drama.Margin, tick: Tick) {
+pub proof fn calls_margin_asked_for(
+  race: Race,
+  calls_second: Bool,
+  asked: drama.Margin,
+  tick: Tick,
+) {
   require race.dramas.has(:win_by(asked))
-  claim if captions(race) returns shown {
+  claim if captions(race, calls_second) returns shown {
     if shown[tick].call is :wins(_, margin, _) { margin == asked.cells }
   }
 }
@@ -152,6 +208,14 @@ pub fn calls_made(race: Race, calls_second: Bool) -> List<Caption> {
 fn next_caption(race: Race, tick: Tick, caption: Caption, known_leader: Horse?) -> Caption {
   claim is_honest(result.call, race.routes, tick) and fits_gap(result.call, race.routes, tick)
   claim if result.call is :holds_lead(horse) { result == caption or known_leader == horse }
+  claim if result.call is :takes_second(_) { result == caption }
+  claim if caption.call is :wins(horse, _, _)
+      and horse == race.order.winner()
+      and tick > 0
+      and track.is_home(race.routes[horse], tick - 1) {
+    result == caption
+  }
+
   claim result == caption or (result.since == tick and is_real_news(result, race))
   claim if track.reaches_post(race.routes[race.order.winner()], tick) {
     result.call is :wins(_, _, _)
