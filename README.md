@@ -35,6 +35,11 @@ A moment that doesn't fit is dropped, with the reason on standard error, and the
     tmp/main --order 2,1,3 --view commentary         # just the calls
     tmp/main --order 2,1,3 --view motors             # each lane, position and speed, as CSV
     tmp/main --order 2,1,3 --view summary            # the win, the result and the moments kept
+    tmp/main --order 2,1,3 --places                  # call second place too
+
+With `--places`, or `-p`, "Tin Lizzie (#1) takes second place." takes over from the win's call, and
+stays to the end. It comes as soon as the runner-up is home and the win's call has had its 7 ticks,
+so never before tick 307. The race, the other calls, the schedule and the summary stay the same.
 
 The race lasts 320 ticks, and the motors' schedule has four more, which bring the carriages to rest.
 While a live race runs, don't press Enter or narrow the window, since either spoils the picture.
@@ -88,6 +93,9 @@ seventh. That can take 30 ms, and with every other moment too, loses one for 1 o
   is called that the race doesn't have.
 - If a `win-by` is kept, that's the margin that's called. A winner "holds on" just when a
   `leads-from` is kept and the margin is under half a length.
+- If second place is asked for, it's called once, of the horse that was ordered second, and stays to
+  the end. That's at the first tick when the horse is home and the win's call has had its 7 ticks.
+  Otherwise it isn't called.
 
 Those proofs stop at the list of dropped moments, the schedule's numbers and the calls. Putting them
 into words, such as "by a neck" for a margin, and printing them are only tested. So is calling each
@@ -99,6 +107,7 @@ It's proved that no race skips this check, and that it passes just the races tha
 - No two carriages reserve the same space at the same tick, and none jumps, reverses or lurches.
 - The horses finish in the order asked for, each on a tick of its own, and the runner-up is beaten
   by less than a length unless a `win-by` is kept. Nobody catches the winner after the post.
+- The winner is home by tick 306 and the runner-up by 313, which leaves time to call both.
 - Each moment that's kept really happens, as the table above describes it.
 
 The check is made as each moment is added. If it fails, that moment is dropped and the last race
@@ -112,12 +121,14 @@ that passed is run. If it fails for the order alone, no plan is found.
 - That nothing panics. A bug inside the search, such as a router that strayed into reserved space,
   could still stop the program before anything was shown.
 - That a resumed search finds what a fresh one would, and that a seed's race stays the same.
+- That `--places` reaches each view that has calls, and changes neither the race nor any earlier call.
+  The planner isn't told of it.
 - The command line, including the cells that each `win-by` stands for, the words, the picture, the
   summary and the CSV. Every wording of every call is read for the horses that it names, and every
   winning margin is tried.
 
 The table, the router, the planner and the picture are compared with plain versions
 (src/plain_*.tests), and the quick reading of a command line with std/cli's. test/steward.py judges
-the built program's races, moments and live commentary from its output alone. test/season.py checks
-that its 1,000 races print just what they did before, so a change that's meant to alter the races
-needs a new digest there.
+the built program's races, moments and live commentary from its output alone, with `--places` and
+without. test/season.py checks that its 1,000 races print just what they did before, so a change
+that's meant to alter the races needs a new digest there.
