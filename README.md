@@ -22,10 +22,10 @@ to produce the finish that you ask for.
 | `stumble:N` | It trips, and loses a length on every rival |
 | `breakaway:N` | It's two lengths clear at halfway |
 | `duel:N,M` | The two run neck and neck, ahead of the rest |
-| `late-charge:N` | It's last as the final furlong begins, and then gains at least a length on the pace, without easing |
+| `late-charge:N` | It's last as the final furlong begins, and then gains at least a length on the pace, without easing. It mustn't finish last |
 | `photo-finish` | The winner wins by a nose |
 | `win-by:L` | The winner is in front from tick 290, and wins by exactly L lengths, with no horse nearer. L is `0.5`, `1`, `1.5`, `2`, `2.5` or `3` |
-| `leads-from:S` | The winner is never caught from the `start` (tick 40), `halfway` (153) or the last `furlong` (247). For the last two, it isn't yet in front at tick 115 or 210 |
+| `leads-from:S` | The winner is never caught from the `start` (tick 40), `halfway` (153) or the last `furlong` (247). A rival is level or ahead at tick 115 for `halfway`, and at 210 for `furlong` |
 
 A moment that doesn't fit is dropped, with the reason on standard error, and the race still runs.
 
@@ -65,15 +65,20 @@ seventh. That can take 30 ms, and with every other moment too, loses one for 1 o
 ## What's proved
 **Moments** (src/planner.stet, src/drama.stet)
 - Each one that's asked for is kept or dropped, just once and never both, and no other is either.
-- One that's dropped for the order couldn't have happened in it, and one that's dropped for a clash
-  couldn't have happened beside the one that it names, which was asked for earlier and is in the
-  race. Any other is dropped only after its search found nothing, or found routes that broke a rule.
+- The only moment that's dropped because of the order is a late charge by the horse that has to
+  finish last. That's a rule of the table above, and not a limit of the motors.
+- One that's dropped for a clash couldn't have happened beside the moment that the message names.
+  That moment was asked for earlier, and is in the race.
+- Any other is dropped only after its search found nothing, or found routes that failed the check
+  below.
 - Planning always ends, and uses no clock or outside randomness. It only gives up on the race if
-  the order alone can't be planned.
+  the search fails for the order alone.
+
+It isn't proved that the search finds a route whenever there is one, and sometimes it doesn't.
 
 **The reservation table** (src/reservations.stet)
-- It takes a path exactly when that keeps clear of those that it has, and whenever the router is
-  given its bits, they show exactly the space that's free. The router's use of them is only tested.
+- It accepts a carriage's path exactly when that keeps clear of the paths that it already has.
+- It shows the router exactly the space that's free. That the router keeps to it is only tested.
 
 **The motors' schedule** (src/motors.stet), for any race that passes the check below
 - Every carriage ends it at rest. On the way, braking included, none jumps, reverses or lurches, and
@@ -81,21 +86,25 @@ seventh. That can take 30 ms, and with every other moment too, loses one for 1 o
 - No two touch at any fraction of a tick, if they glide evenly. One behind another always leaves a
   gap, and side by side, each one's four lanes include its clearance.
 
+That the schedule follows the race that was checked, and so has its order and moments, is only tested.
+
 **The commentary** (src/commentary.stet), at every tick
-- A horse that the call puts in the lead is strictly ahead of every horse that it doesn't.
+- A horse that's called the leader is strictly ahead of all the rest. So are both horses of a pair
+  that's called neck and neck, or in a duel.
 - A horse only "still leads" if it has been ahead ever since it was called the leader.
 - Horses that are neck and neck or in a duel are less than half a length apart, as are the first two
   when there's nothing between them. One that has broken away is at least a length clear.
 - Every call after the one at the gate stays on screen for at least 7 ticks.
-- The line is only empty if the last call has stopped being true, and "nothing between them"
-  wouldn't last.
-- The win is called as the winner reaches the post, by its real margin over the runner-up. No moment
-  is called that the race doesn't have.
+- The caption line is only empty if the last call has stopped being true, and "nothing between them"
+  couldn't stay on screen for 7 ticks.
+- The win is called as the winner reaches the post, by its real margin over the runner-up, though
+  another horse may be nearer just then.
+- No moment is called that the race doesn't have.
 - If a `win-by` is kept, that's the margin that's called. A winner "holds on" just when a
   `leads-from` is kept and the margin is under half a length.
-- If second place is asked for, it's called once, of the horse that was ordered second, and stays to
-  the end. That's at the first tick when the horse is home and the win's call has had its 7 ticks.
-  Otherwise it isn't called.
+- Second place is only called if it's asked for. Then it's called once, of the horse that was
+  ordered second, at the first tick when that horse is home and the win's call has had its 7 ticks.
+  The call stays to the end.
 
 Those proofs stop at the list of dropped moments, the schedule's numbers and the calls. Putting them
 into words, such as "by a neck" for a margin, and printing them are only tested. So is calling each
