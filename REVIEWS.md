@@ -52,3 +52,48 @@ These follow NOTES.md or the ticket, but a player or an operator could object to
 - Odd command lines: extreme seeds and ticks, repeated and joined options, and bad moments.
 - Terminals at and just under 77 by 21, TERM=dumb, NO_COLOR, signals during a live race, and a full
   or closed output for each view.
+
+## 2027-01-09, of 91c0794
+
+### Bugs
+No new bug was found. Bug 1 above is still there, and can be worse than it says. This loses a moment
+for 533 of seeds 0 to 999, though not for the default:
+
+    tmp/main --order 4,1,2,7,3,6,8,5 --view summary late-charge:8 stumble:4 win-by:3 duel:5,8 \
+      stumble:1 breakaway:6 stumble:5 fast-start:2 stumble:8 stumble:7
+
+A search for the hardest requests found losses only in fields of eight, with `win-by:2.5` or
+`win-by:3`. Outside the case that README.md names, the two worst lost a moment for 24 seeds in 1,000
+(`win-by:2.5`) and 11 in 1,000 (`win-by:3` with no late charge).
+
+### For the owner to decide
+These follow NOTES.md, but a player or an operator could object to them.
+- **A late charge can be called, and the call be over, before the horse speeds up.** Here "here comes
+  Velvet Turf (#7) with a late charge!" is on screen from tick 250 to 285. All that time, #7 runs at
+  just the pace, over four lengths behind the leader. It first speeds up at tick 289. NOTES.md
+  treats the call as one of "something that has happened". The charger gained nothing on the pace
+  during its call in 73 of 20,000 races with just that moment, and in about 1 in 85 with eight horses.
+
+      tmp/main -s 227 -o 8,2,5,1,7,3,4,6 late-charge:7
+
+- **A charger can pass nobody before the race is won.** With `-s 704 -o 4,7,3,6,2,1,5 late-charge:1`,
+  #1 is last from its call to the win, when it's still 7 cells behind the next horse. It only gets
+  by afterwards. The charger was last at the win in 67 of the same 20,000 races.
+- **The live picture can push a dropped moment's message off the screen at once.** In a terminal of
+  80 by 21, `-o 1,2,3 late-charge:3` leaves "dropped late-charge:3" only in the scrollback, and the
+  result doesn't repeat it. At 80 by 24, three messages stay in view until the result is printed. On
+  a console with no scrollback, the operator wouldn't be told, as rule 3 promises.
+
+### What was tried, and found right
+- Every order of 2 or 3 horses, with every set of moments that don't clash: 198,000 races, and none
+  lost a moment. Nor did any of 300,000 crowded races of eight with no `win-by`.
+- 10,000 requests gave the same schedule and messages from the plain, `--no-avx512` and `--dev`
+  builds, and from both readers of the command line. Asking again for just the summary's moments
+  gave the same race. So did shuffling them, unless that lost one.
+- Seeds -5,000 to 4,999 all gave different races, for each of three small requests.
+- 1,000 races in color, on a terminal, above and below the turf. Each number had its horse's color,
+  no color leaked past its line, and the text was the same as without color.
+- Each view with a slow non-blocking pipe, an output file cut short, a closed input, and a closed or
+  full standard error. A live race with its reader stalled for 70 seconds, and on terminals with no
+  size or no TERM. Ctrl-Z and `fg` leave a few stale rows above the picture, and the race goes on.
+- Arguments that aren't UTF-8 or that hold escape codes, and ticks of up to centuries.
