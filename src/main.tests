@@ -488,8 +488,8 @@ test "the operator is told of each moment that's dropped" with scenarios {
   })
 }
 
-fn screen(app: HostProcess) -> Text {
-  var pane = tui.Pane.new(80, 24, 0)
+fn screen(app: HostProcess, columns: Int = 80, rows: Int = 24) -> Text {
+  var pane = tui.Pane.new(columns, rows, 0)
   _ = pane.push(app.terminal_output().replace("\n", "\r\n").bytes)
   pane.frame(0).text()
 }
@@ -551,6 +551,21 @@ test "a terminal under 77 columns or 21 rows gets the commentary alone" with sce
     expect app.terminal_output().contains("MINIATURE DERBY") == fits
     expect app.terminal_output().contains("too small") == not fits
     expect app.terminal_output().contains("Lodestone (#2) wins by")
+  })
+}
+
+test "a dropped moment is still on screen when the race is over" with scenarios {
+  (columns, rows) = each((80, 21), (60, 20), (80, 24))
+  with_tool(() => {
+    app = start_command("-o 1,2,3,4,5,6,7,8 late-charge:8", has_terminal: true)
+    app.resize(columns, rows)
+    expect app.wait_for_exit(30s) == 0
+
+    // On the narrow terminal, the message takes two rows.
+    expect screen(app, columns, rows)
+      .trim_end()
+      .replace("\n", "")
+      .ends_with("derby: dropped late-charge:8, because that horse has to finish last")
   })
 }
 
