@@ -24,6 +24,7 @@
 10. With `--places`, every race calls second place once, of the horse that I ordered second, and never
     before that horse has reached the post.
 11. `--places` never changes the race that's run.
+12. If my terminal shows a race to its end, its dropped moments are the last thing on the screen.
 
 ## Other rules
 - A field is 2 to 8 horses, on a straight track where four carriages fit abreast.

@@ -28,6 +28,8 @@ to produce the finish that you ask for.
 | `leads-from:S` | The winner is never caught from the `start` (tick 40), `halfway` (153) or the last `furlong` (247). A rival is level or ahead at tick 115 for `halfway`, and at 210 for `furlong` |
 
 A moment that doesn't fit is dropped, with the reason on standard error, and the race still runs.
+If standard output and standard error are both terminals, those messages come last, in every view, and
+the live view shows them before the race too. Otherwise they only come first.
 
     tmp/main --order 8,7,6,5,4,3,2,1 --underside     # watch the carriages under the turf
     tmp/main --order 2,1,3 --tick 40ms duel:1,2      # at double speed
@@ -132,6 +134,7 @@ that passed is run. If it fails for the order alone, no plan is found.
 - That a resumed search finds what a fresh one would, and that a seed's race stays the same.
 - That `--places` reaches each view that has calls, and changes neither the race nor any earlier call.
   The planner isn't told of it.
+- That the messages about dropped moments come last on a terminal (test/terminals.py).
 - The command line, including the cells that each `win-by` stands for, the words, the picture, the
   summary and the CSV. Every wording of every call is read for the horses that it names, and every
   winning margin is tried.

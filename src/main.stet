@@ -5,7 +5,7 @@ import system
 import terminal
 import ./options { Options, View }
 import ./picture { Look }
-import ./planner
+import ./planner { Dropped }
 import ./report
 import ./show
 
@@ -15,6 +15,12 @@ fn default_view() -> View {
   problem = show.terminal_problem() else return :live
   io.print_error("derby: this terminal {problem}, so here is the commentary")
   :commentary
+}
+
+fn tell_of(dropped: [Dropped]) {
+  if dropped.is_empty() { return }
+
+  io.print_error(dropped.map(moment => "derby: {report.dropped(moment)}").join("\n"))
 }
 
 fn main() -> u8 {
@@ -30,9 +36,13 @@ fn main() -> u8 {
 
   plan = planner.plan(asked.seed, asked.order, asked.moments)
     else return io.report(1, "derby: no plan was found for that order, so try another seed")
-  if not plan.dropped.is_empty() {
-    io.print_error(plan.dropped.map(moment => "derby: {report.dropped(moment)}").join("\n"))
-  }
+
+  // A console may not scroll back, so there the dropped moments come last. A live race takes a
+  // while to get there, so it has them first too.
+  is_on_console = Terminal.is_terminal(:output) and Terminal.is_terminal(:error)
+  if not is_on_console { tell_of(plan.dropped) }
+  view = asked.view else default_view()
+  if is_on_console and view is :live { tell_of(plan.dropped) }
 
   race = plan.race
   look = Look {
@@ -40,7 +50,7 @@ fn main() -> u8 {
     shows_underside: asked.underside,
   }
 
-  match asked.view else default_view() {
+  match view {
     :live => show.play(race, asked.places, look, asked.tick) catch e {
       return io.report(3, "derby: output was lost: {e}")
     }
@@ -49,6 +59,8 @@ fn main() -> u8 {
     :motors => report.motor_schedule(race, bytes => Stdout.write(bytes))
     :summary => Console.print(report.summary(race))
   }
+
+  if is_on_console { tell_of(plan.dropped) }
 
   0
 }
