@@ -228,6 +228,26 @@ test "a late charger wins by three lengths in a full field" with scenarios {
   })
 }
 
+test "a crowded race keeps every moment, though a duelist charges to seventh" with scenarios {
+  (race, moments) = each(
+    (
+      "-s 1 -o 4,1,2,7,3,6,8,5",
+      "late-charge:8 stumble:4 win-by:3 duel:5,8 stumble:1 breakaway:6 stumble:5 fast-start:2 stumble:8 stumble:7",
+    ),
+    ("-s 0 -o 4,8,5,3,1,6,2,7", "win-by:3 late-charge:2 duel:2,6 breakaway:7"),
+    (
+      "-s 0 -o 4,8,5,3,1,6,2,7",
+      "win-by:3 late-charge:2 duel:2,6 breakaway:7 fast-start:4 stumble:1 stumble:2 stumble:3 stumble:4 stumble:5 stumble:6 stumble:7 stumble:8",
+    ),
+  )
+  with_tool(() => {
+    ran = run_command("{race} -v summary {moments}")
+    expect ran.exit_code == 0 and ran.stderr == ""
+    expect ran.stdout.starts_with("Penny Drop (#4) wins by three lengths!\n")
+    expect ran.stdout.ends_with("\nMoments: {moments}\n")
+  })
+}
+
 test "a winner leads through a stumble and a duel, and holds on" with scenarios {
   with_tool(() => {
     moments = ["leads-from:start", "stumble:7", "duel:7,2", "late-charge:2", "photo-finish"]
