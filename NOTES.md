@@ -39,8 +39,9 @@
   - `leads-from:start` and another horse's fast start.
 - A late charge by the horse that has to finish last is dropped. A repeated moment counts once.
 - The search is bounded, so a moment that it can't route is dropped too, though a route might exist.
-  That may happen to at most one in a hundred requests whose moments don't clash. A moment is also
-  dropped if its routes fail the checks, which would take a bug in the search.
+  That may happen to at most one in a hundred requests whose moments don't clash, and to none of them
+  for more than 2 seeds in 100. The hardest may take up to a second to plan. A moment is also dropped
+  if its routes fail the checks, which would take a bug in the search.
 - A moment that names a horse outside the field is a bad command line, and isn't just dropped.
 - Each kind of moment has a fixed time in the race, which lasts 320 ticks.
 - A stumble costs a length on every rival, so none of them eases while it lasts. The stumbles of

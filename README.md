@@ -62,7 +62,7 @@ moment about 4 ms. That's with AVX-512, and a run takes about a third longer wit
 time a season's card of 1,000 races, run `PROGRAM=tmp/main test/season.py`.
 
 The tightest fit is `win-by:3` in a field of eight, with a horse that duels and then charges to
-seventh. That can take 30 ms, and with every other moment too, loses one for 1 or 2 seeds in 100.
+seventh. With other moments too, the search may start over dozens of times, and take 0.1 s.
 
 ## What's proved
 **Moments** (src/planner.stet, src/drama.stet)
@@ -76,7 +76,7 @@ seventh. That can take 30 ms, and with every other moment too, loses one for 1 o
 - Planning always ends, and uses no clock or outside randomness. It only gives up on the race if
   the search fails for the order alone.
 
-It isn't proved that the search finds a route whenever there is one, and sometimes it doesn't.
+It isn't proved that the search finds a route whenever there is one.
 
 **The reservation table** (src/reservations.stet)
 - It accepts a carriage's path exactly when that keeps clear of the paths that it already has.
@@ -127,6 +127,8 @@ that passed is run. If it fails for the order alone, no plan is found.
 ## What's only tested
 - That a plan is found, and quickly, and that moments which don't contradict each other or the order
   are all kept. With a `win-by` or a `leads-from`, at most one request in a hundred may lose one.
+- That no such request loses a moment for more than 2 seeds in 100, or takes a second to plan.
+  test/crowded.py tries the tightest.
 - That every pair of moments which should clash does, and that the message names the earliest kept
   moment that's in the way.
 - That nothing panics. A bug inside the search, such as a router that strayed into reserved space,

@@ -5,8 +5,9 @@ import ./race { Race }
 import ./search { Search }
 import ./track { Route }
 
-// How many times a search starts the race again before it gives up.
-const max_starts = 24
+// How many times a search starts the race again before it gives up. Most requests need one start.
+// The tightest get home on about one in 25, so these all fail for about one seed in a billion.
+const max_starts = 500
 
 pub type Reason = contradicts_order | clashes_with(Drama) | no_route_found | failed_check
 pub data Dropped { drama: Drama, reason: Reason }
