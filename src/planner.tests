@@ -155,6 +155,14 @@ test "a horse that charges to a minor place still runs faster than the pace" {
   expect track.position(route, 300) - track.position(route, 250) > 50 * track.pace
 }
 
+test "a charger that could be boxed in still gains while it's being called" {
+  order = Order { horses: [7, 1, 4, 0, 6, 2, 3, 5] }
+  made = plan(227, order, [:late_charge(6)]) else panic("no plan")
+  route = made.race.routes[6]
+  expect made.dropped == []
+  expect track.position(route, 263) - track.position(route, 250) >= 13 * track.pace + 2
+}
+
 test "a horse can charge to any place but the last, even straight from a duel" {
   var rng = random.new(each(0..3))
   order = shuffled_order(8, edit rng)
