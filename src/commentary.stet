@@ -56,6 +56,16 @@ pub fn captions(race: Race, calls_second: Bool = false) -> List<Caption> {
     if result[tick].call is :holds_lead(horse) { has_kept_lead(horse, result, race.routes, tick) }
   }
 
+  // A horse that's called as charging gains 2 cells on the pace while those words are on screen.
+  claim every tick in 0..tick_count {
+    if result[tick].call is :charges(horse) {
+      result[tick].since == 250
+        and (every at in 250..264 { result[at] == result[tick] })
+        and position(race.routes[horse], 263) - position(race.routes[horse], 250)
+          >= 13 * track.pace + 2
+    }
+  }
+
   // The win is called as it happens.
   claim every tick in 0..tick_count {
     if track.reaches_post(race.routes[race.order.winner()], tick) {
@@ -120,6 +130,14 @@ pub fn captions(race: Race, calls_second: Bool = false) -> List<Caption> {
     invariant every at in 1..tick {
       if shown[at].since == at and shown[at].call is not :silence {
         at + 7 <= tick_count and every later in at..min(at + 7, tick) { shown[later] == shown[at] }
+      }
+    }
+
+    invariant every at in 0..tick {
+      if shown[at].call is :charges(_) {
+        shown[at].since == 250
+          and at >= 250
+          and every later in 250..min(264, tick) { shown[later] == shown[at] }
       }
     }
 
@@ -209,6 +227,11 @@ fn next_caption(race: Race, tick: Tick, caption: Caption, known_leader: Horse?) 
   claim is_honest(result.call, race.routes, tick) and fits_gap(result.call, race.routes, tick)
   claim if result.call is :holds_lead(horse) { result == caption or known_leader == horse }
   claim if result.call is :takes_second(_) { result == caption }
+  claim if result.call is :charges(_) { result == caption or tick == 250 }
+  claim if caption.call is :charges(_) and caption.since == 250 and 250 < tick <= 263 {
+    result == caption
+  }
+
   claim if caption.call is :wins(horse, _, _)
       and horse == race.order.winner()
       and tick > 0

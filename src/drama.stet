@@ -101,6 +101,7 @@ pub spec fn is_seen(drama: Drama, routes: [Route], order: Order) -> Bool {
         and (every tick in Stage.last_furlong.to + 1..winning_tick + 1 {
           track.speed(routes[horse], tick) >= track.pace
         })
+        and position(routes[horse], 263) - position(routes[horse], 250) >= track.pace * 13 + 2
         and position(routes[horse], winning_tick) - position(routes[horse], Stage.last_furlong.to)
           >= track.pace * (winning_tick - Stage.last_furlong.to) + horse_length
       :photo_finish => track.reaches_post(routes[order.horses[0]], winning_tick)

@@ -103,7 +103,8 @@ def happens(moment, noses, order):
     if kind == "late-charge":
         strides = [noses[tick][horses[0]] - noses[tick - 1][horses[0]] for tick in range(251, 301)]
         charges = min(strides) >= PACE and sum(stride - PACE for stride in strides) >= LENGTH
-        return lead(noses[250], rivals) > 0 and charges and horses != order[-1:]
+        starts_in_time = sum(stride - PACE for stride in strides[:13]) >= 2
+        return lead(noses[250], rivals) > 0 and charges and starts_in_time and horses != order[-1:]
     return winning_margin(noses, order) == 1
 
 
@@ -171,6 +172,9 @@ def judge_commentary(screen, kept, noses, order):
             margin = winning_margin(noses, order)
             assert margin in MARGINS[win[2]], wrong
             assert (win[1] == "holds on") == (margin < LENGTH / 2 and any(moment in LEADS for moment in kept)), wrong
+
+    if any(moment.startswith("late-charge") for moment in kept):
+        assert all("late charge" in words for words in captions[250:264]), "the charge's call should last to tick 263"
 
     return captions[-1]
 
