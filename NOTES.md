@@ -25,6 +25,8 @@
     before that horse has reached the post.
 11. `--places` never changes the race that's run.
 12. If my terminal shows a race to its end, its dropped moments are the last thing on the screen.
+13. A late charge that's kept has gained at least 2 cells on the pace by tick 263, while its call is
+    still showing.
 
 ## Other rules
 - A field is 2 to 8 horses, on a straight track where four carriages fit abreast.
@@ -48,7 +50,7 @@
   horses with neighboring numbers share a tick, and each makes up that cell during the other's.
 - The pace is 3 cells a tick. A late charge gains a length on it by the time that the race is won,
   even for a horse that finishes next to last. The horses that beat a charger finish closer together
-  if it needs them to.
+  if it needs them to. It needn't have passed anyone by the time that the race is won.
 - `win-by:L` takes 0.5, 1, 1.5, 2, 2.5 or 3 lengths, written just so. The margin is measured as the
   winner reaches the post, when another horse may be level with the runner-up. The winner is strictly
   ahead from tick 290 on.

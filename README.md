@@ -22,7 +22,7 @@ to produce the finish that you ask for.
 | `stumble:N` | It trips, and loses a length on every rival |
 | `breakaway:N` | It's two lengths clear at halfway |
 | `duel:N,M` | The two run neck and neck, ahead of the rest |
-| `late-charge:N` | It's last as the final furlong begins, and then gains at least a length on the pace, without easing. It mustn't finish last |
+| `late-charge:N` | It's last as the final furlong begins, and then gains on the pace without easing: at least 2 cells by tick 263, and a length by the win. It mustn't finish last |
 | `photo-finish` | The winner wins by a nose |
 | `win-by:L` | The winner is in front from tick 290, and wins by exactly L lengths, with no horse nearer. L is `0.5`, `1`, `1.5`, `2`, `2.5` or `3` |
 | `leads-from:S` | The winner is never caught from the `start` (tick 40), `halfway` (153) or the last `furlong` (247). A rival is level or ahead at tick 115 for `halfway`, and at 210 for `furlong` |
@@ -102,6 +102,8 @@ That the schedule follows the race that was checked, and so has its order and mo
 - The win is called as the winner reaches the post, by its real margin over the runner-up, though
   another horse may be nearer just then.
 - No moment is called that the race doesn't have.
+- A call of a late charge is on screen from tick 250 to at least 263, and in that time the horse gains
+  at least 2 cells on the pace.
 - If a `win-by` is kept, that's the margin that's called. A winner "holds on" just when a
   `leads-from` is kept and the margin is under half a length.
 - Second place is only called if it's asked for. Then it's called once, of the horse that was

@@ -186,10 +186,15 @@ fn stumbles(routes: [Route], horse: Horse) -> Bool {
     }
 }
 
-// It never eases in the run-in, and gains a length on the window before the race is won.
-fn charges(route: Route) -> Bool {
+// The last tick at which a charge's call is sure to be on screen.
+const charge_call_end = 263
+
+// It never eases in the run-in. It gains 2 cells on the window while it's being called, and a
+// length before the race is won.
+pub fn charges(route: Route) -> Bool {
   start = Stage.last_furlong.to
   (every tick in start + 1..winning_tick + 1 { route.offsets[tick] >= route.offsets[tick - 1] })
+    and route.offsets[charge_call_end] >= route.offsets[start] + 2
     and route.offsets[winning_tick] >= route.offsets[start] + horse_length
 }
 

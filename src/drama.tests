@@ -106,10 +106,15 @@ test "a way of winning clashes with just these moments, whichever comes first" {
   }
 }
 
-// One horse gains this many cells, and has gained the last of them as the race is won.
+// One horse gains this many cells: the first two at ticks 262 and 263, and the last as the race is
+// won.
 fn with_charge(horse: Horse, cells: Int, offsets: [Offset]) -> List<Route> {
   var routes = steady(offsets)
-  for step in 1..=cells { routes[horse].offsets[300 - cells + step] += u8(step) }
+  for step in 1..=cells {
+    tick = if step <= 2 { 261 + step } else { 300 - cells + step }
+    routes[horse].offsets[tick..].fill(u8(offsets[horse] + step))
+  }
+
   routes
 }
 
@@ -125,6 +130,12 @@ test "a late charge gains a whole length, and never eases" {
   var routes = with_charge(0, 12, [20, 24, 30])
   tick = each(251, 300)
   routes[0].offsets[tick] = routes[0].offsets[tick - 1] - 1
+  expect not Drama.late_charge(0).happens_in(routes, order)
+}
+
+test "a late charge has gained two cells by tick 263, and no later" {
+  var routes = with_charge(0, 8, [20, 24, 30])
+  routes[0].offsets[263] = 21
   expect not Drama.late_charge(0).happens_in(routes, order)
 }
 

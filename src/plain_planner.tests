@@ -34,22 +34,43 @@ fn search(seed: Int, order: Order, dramas: [Drama], starts: Int) -> List<Route>?
 fn route_race(order: Order, dramas: [Drama], edit rng: Rng) -> List<Route>? {
   var routes = plain_script.at_the_gate(order.horses.size)
   for stage in Stage.all {
-    routes = try route_leg(edit rng, (edit dice) => {
-      plain_script.up_to(stage, order, routes, dramas, edit dice)
-    })
+    routes = try route_leg(
+      edit rng,
+      _ => true,
+      (edit dice) => { plain_script.up_to(stage, order, routes, dramas, edit dice) },
+    )
   }
 
-  route_leg(edit rng, (edit dice) => plain_script.run_in(order, routes, dramas, edit dice))
+  route_leg(
+    edit rng,
+    found => is_good_finish(found, dramas),
+    (edit dice) => { plain_script.run_in(order, routes, dramas, edit dice) },
+  )
 }
 
-fn route_leg(edit rng: Rng, write_script: fn(edit Rng) -> Script) -> List<Route>? {
+// A charger has gained 2 cells on the pace between ticks 250 and 263.
+fn is_good_finish(routes: [Route], dramas: [Drama]) -> Bool {
+  every horse, route in routes {
+    not dramas.has(:late_charge(horse)) or route[263].offset - route[250].offset >= 2
+  }
+}
+
+fn route_leg(
+  edit rng: Rng,
+  is_good: fn([Route]) -> Bool,
+  write_script: fn(edit Rng) -> Script,
+) -> List<Route>? {
   for _ in 0..24 {
     written = write_script(edit rng)
     var priority = List.filled_by(written.parts.size, horse => Horse(horse))
     rng.shuffle(edit priority)
     for _ in 0..6 {
       var routes = written.parts.map(part => part.wish)
-      stuck = route_until_stuck(edit routes, written, priority) else return routes
+      stuck = route_until_stuck(edit routes, written, priority) else {
+        if is_good(routes) { return routes }
+        break
+      }
+
       horse = priority.remove(stuck)
       priority.insert(0, horse)
     }

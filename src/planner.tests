@@ -233,6 +233,13 @@ test "crowded requests get the plain planner's races" {
   expect_same_as_plain(seed, order, compatible_dramas(order, edit rng), each(1, 2))
 }
 
+test "a race whose first finish is turned down gets the plain planner's race" {
+  set_time_limit(120s)
+  (seed, horses, wanted): (Int, List<Horse>, List<Drama>) =
+    (227, [7, 1, 4, 0, 6, 2, 3, 5], [:late_charge(6)])
+  expect_same_as_plain(seed, Order { horses }, wanted, max_starts)
+}
+
 test "any request gets the plain planner's race" (seed: Int, size: FieldSize, count: u8) {
   set_time_limit(120s)
   var rng = random.new(seed)

@@ -118,10 +118,16 @@ fn Desk.route_leg(
 
     for at, horse in priority { @table.paths[at].copy_to(edit routes[horse], leg) }
 
-    return true
+    if number < leg_count - 1 or is_convincing_finish(cued, routes) { return true }
   }
 
   false
+}
+
+// Whether the run-in keeps the rules that its script leaves to chance. They seldom need another
+// script, and steering for them would change the races that operators have kept the seeds of.
+fn is_convincing_finish(cued: Cues, routes: [Route]) -> Bool {
+  if cued.charger is some(horse) { drama.charges(routes[horse]) } else { true }
 }
 
 // Returns whether every horse got a path. If so, `priority` is the order of the table's paths.

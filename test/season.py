@@ -12,7 +12,7 @@ VIEWS = ["live", "highlights", "commentary", "motors"]
 KINDS = ["fast-start", "stumble", "breakaway", "late-charge", "duel", "photo-finish"]
 
 # Of all that the program prints for this card.
-DIGEST = "7e3f52ee4723a054d5b71ef01b94959bd0dee22279ad2e56d54fe78082764710"
+DIGEST = "8b0a548484ec66f5a265258087d0e093933456c3e33407c06fde5e4bbc514bf8"
 
 rng = random.Random(1)
 
