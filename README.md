@@ -130,7 +130,8 @@ that passed is run. If it fails for the order alone, no plan is found.
 - That a plan is found, and quickly, and that moments which don't contradict each other or the order
   are all kept. With a `win-by` or a `leads-from`, at most one request in a hundred may lose one.
 - That no such request loses a moment for more than 2 seeds in 100, or takes a second to plan.
-  test/crowded.py tries the tightest.
+  The gate only tries the hardest that's known, and doesn't time it, so after a change to the search,
+  run `PROGRAM=tmp/main slow/crowded.py` for more.
 - That every pair of moments which should clash does, and that the message names the earliest kept
   moment that's in the way.
 - That nothing panics. A bug inside the search, such as a router that strayed into reserved space,

@@ -211,6 +211,29 @@ test "a full field loses a moment in at most one request in a hundred, however i
   expect losses <= 2
 }
 
+// slow/crowded.py does the same for many more requests.
+test "the hardest request that's known loses a moment for at most 2 seeds in 100" {
+  set_time_limit(120s)
+  order = Order { horses: [2, 4, 0, 1, 3, 7, 6, 5] }
+  wanted: List<Drama> = [
+    :stumble(1),
+    :stumble(4),
+    :stumble(5),
+    :stumble(7),
+    :fast_start(4),
+    :breakaway(7),
+    :duel(5, 6),
+    :late_charge(6),
+    :win_by(:three),
+  ]
+  var losses = 0
+  for seed in 0..100 {
+    if plan(seed, order, wanted)?.race.dramas != wanted { losses += 1 }
+  }
+
+  expect losses <= 2
+}
+
 fn poses(route: track.Route) -> [track.Pose; tick_count] {
   var all = [route.pose(0); tick_count]
   for tick in 0..tick_count { all[tick] = route.pose(tick) }
