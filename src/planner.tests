@@ -163,6 +163,33 @@ test "a charger that could be boxed in still gains while it's being called" {
   expect track.position(route, 263) - track.position(route, 250) >= 13 * track.pace + 2
 }
 
+test "the runner-up isn't shown third, at the post or as second place is called" {
+  (seed, horses, wanted): (Int, List<Horse>, List<Drama>) = each(
+    (4347, [2, 1, 3, 4, 5, 6, 7, 0], []),
+    (
+      13382,
+      [6, 4, 2, 0, 1, 5, 3],
+      [
+        :breakaway(3),
+        :duel(0, 3),
+        :stumble(6),
+        :stumble(1),
+        :stumble(4),
+        :stumble(2),
+        :late_charge(6),
+        :win_by(:half),
+        :stumble(5),
+      ],
+    ),
+  )
+  made = plan(seed, Order { horses }, wanted) else panic("no plan")
+  expect made.dropped == []
+  for tick in [300, 307] {
+    noses = horses.map(horse => track.position(made.race.routes[horse], tick))
+    expect noses.count(nose => nose > noses[1]) == 1
+  }
+}
+
 test "a horse can charge to any place but the last, even straight from a duel" {
   var rng = random.new(each(0..3))
   order = shuffled_order(8, edit rng)
