@@ -25,6 +25,14 @@ pub type Race {
   claim every tick in 0..tick_count {
     if is_home(@routes[@order.winner()], tick) { is_clear(@routes, @order.winner(), 1, tick) }
   }
+  // From tick 300, or the win if that's sooner, only the winner is ever ahead of the runner-up.
+  claim every tick in 0..tick_count {
+    if tick >= 300 or is_home(@routes[@order.winner()], tick) {
+      every rival in 0..@routes.size {
+        rival == @order.horses[0] or track.ahead_by(@routes, rival, @order.horses[1], tick) <= 0
+      }
+    }
+  }
   claim leaves_time_for_calls(@routes[@order.winner()], @routes[@order.runner_up()])
   claim every shown in @dramas { drama.is_seen(shown, @routes, @order) }
 

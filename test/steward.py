@@ -62,6 +62,8 @@ def judge_schedule(schedule, order):
 
     assert all(speed == 0 for _, _, speed in last.values()), f"the schedule ends on the move: {last}"
     assert all(home[a] < home[b] for a, b in zip(order, order[1:])), f"{home} isn't {order}"
+    for tick, now in enumerate(noses[300:], 300):
+        assert all(now[horse] <= now[order[1]] for horse in order[1:]), f"the runner-up is behind at tick {tick}: {now}"
     return noses[:RACE_TICKS]
 
 
