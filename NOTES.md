@@ -27,6 +27,7 @@
 12. If my terminal shows a race to its end, its dropped moments are the last thing on the screen.
 13. A late charge that's kept has gained at least 2 cells on the pace by tick 263, while its call is
     still showing.
+14. Once the race is won, no horse but the winner is ever ahead of the runner-up.
 
 ## Other rules
 - A field is 2 to 8 horses, on a straight track where four carriages fit abreast.
@@ -59,7 +60,6 @@
 - Any other L or S, even `win-by:1.0`, is a bad command line.
 - Unless a `win-by` is kept, the runner-up is beaten by less than a length, and a race may end in a
   photo finish unasked.
-- A winning margin is measured to the runner-up, even if the third horse is nearer at that tick.
 - A length is 8 cells. A win by 1 is called a nose, by 2 or 3 a neck, by 4 or 5 half a length, and
   by 6 or 7 three-quarters of a length. The wider margins are "a length", "a length and a half", "two
   lengths", "two and a half lengths" and "three lengths".
@@ -79,8 +79,8 @@
   always due to change.
 - With `--places` or `-p`, second place is called at the first tick when the runner-up is home and the
   win's call has had its 7 ticks, which is tick 307 at the soonest. The live view's freeze at the post
-  counts as one tick. The call stays to the end, even if another horse goes by, and no later place is
-  called. The summary leaves it out.
+  counts as one tick. The call stays to the end, even if another horse draws level, and no later place
+  is called. The summary leaves it out.
 - A call *will last* if it's true at its own tick and the next 6, and no moment or win is called
   during those 6. At each tick where the caption is due to change, the first of these applies:
   1. The state of the race is called, if that will last.

@@ -43,6 +43,9 @@ With `--places`, or `-p`, "Tin Lizzie (#1) takes second place." takes over from 
 stays to the end. It comes as soon as the runner-up is home and the win's call has had its 7 ticks,
 so never before tick 307. The race, the other calls, the schedule and the summary stay the same.
 
+With `--places` or without, no horse but the winner is ahead of the runner-up from tick 300 to the
+end of the race. A horse may still be level with it, even in the picture that's frozen at the post.
+
 The race lasts 320 ticks, and the motors' schedule has four more, which bring the carriages to rest.
 While a live race runs, don't press Enter or narrow the window, since either spoils the picture.
 
@@ -54,8 +57,9 @@ The field runs inside a moving window of 64 cells, so the reservation table hold
 lane at each tick (src/reservations.stet). For each leg of the race, the seed makes up a story
 (src/script.stet). Each carriage is routed through the space that's left, by shifts and masks that
 try every lane and position at once (src/router.stet). If one is boxed in, that leg gets another
-story (src/search.stet). Moments are added one at a time (src/planner.stet), and each search resumes
-from the first leg that the new moment changes (src/cues.stet).
+story (src/search.stet). So does the run-in, if a charger is slow to start or the runner-up is passed.
+Moments are added one at a time (src/planner.stet), and each search resumes from the first leg that
+the new moment changes (src/cues.stet).
 
 A typical run takes about 1 ms from start to exit and 0.6 MB, and eight horses with every possible
 moment about 4 ms. That's with AVX-512, and a run takes about a third longer with only AVX2. To
@@ -99,8 +103,7 @@ That the schedule follows the race that was checked, and so has its order and mo
 - Every call after the one at the gate stays on screen for at least 7 ticks.
 - The caption line is only empty if the last call has stopped being true, and "nothing between them"
   couldn't stay on screen for 7 ticks.
-- The win is called as the winner reaches the post, by its real margin over the runner-up, though
-  another horse may be nearer just then.
+- The win is called as the winner reaches the post, by its real margin over the runner-up.
 - No moment is called that the race doesn't have.
 - A call of a late charge is on screen from tick 250 to at least 263, and in that time the horse gains
   at least 2 cells on the pace.
@@ -120,6 +123,7 @@ It's proved that no race skips this check, and that it passes just the races tha
 - No two carriages reserve the same space at the same tick, and none jumps, reverses or lurches.
 - The horses finish in the order asked for, each on a tick of its own, and the runner-up is beaten
   by less than a length unless a `win-by` is kept. Nobody catches the winner after the post.
+- From tick 300, or the win if that's sooner, no other horse is ahead of the runner-up.
 - The winner is home by tick 306 and the runner-up by 313, which leaves time to call both.
 - Each moment that's kept really happens, as the table above describes it.
 

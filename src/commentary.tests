@@ -285,12 +285,12 @@ test "second place waits for the runner-up, and for the win to be read, and no l
     == [win, second]
 }
 
-test "second place stays when another horse goes by after the post" {
+test "second place stays when another horse draws level after the post" {
   var routes =
     [(0, 52), (4, 47), (8, 44)].map(((lane, offset)) => Route.parked(Pose { lane, offset }))
-  for tick in 305..tick_count { routes[2].offsets[tick] = u8(min(44 + tick - 304, 50)) }
+  for tick in 305..tick_count { routes[2].offsets[tick] = u8(min(44 + tick - 304, 47)) }
   race = Race.accept(Order { horses: [0, 1, 2] }, [], routes) else panic("not accepted")
-  expect position(race.routes[2], 308) > position(race.routes[1], 308)
+  expect position(race.routes[2], 308) == position(race.routes[1], 308)
   expect captions(race, calls_second: true)[307..]
     .all(caption => caption.words() == "Lodestone (#2) takes second place.")
 }

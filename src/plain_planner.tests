@@ -43,13 +43,19 @@ fn route_race(order: Order, dramas: [Drama], edit rng: Rng) -> List<Route>? {
 
   route_leg(
     edit rng,
-    found => is_good_finish(found, dramas),
+    found => is_good_finish(found, order, dramas),
     (edit dice) => { plain_script.run_in(order, routes, dramas, edit dice) },
   )
 }
 
-// A charger has gained 2 cells on the pace between ticks 250 and 263.
-fn is_good_finish(routes: [Route], dramas: [Drama]) -> Bool {
+// A charger has gained 2 cells on the pace between ticks 250 and 263, and from tick 300 no horse
+// but the winner is ahead of the runner-up.
+fn is_good_finish(routes: [Route], order: Order, dramas: [Drama]) -> Bool {
+  for tick in 300..320 {
+    second = routes[order.horses[1]][tick].offset
+    if order.horses[2..].any(horse => routes[horse][tick].offset > second) { return false }
+  }
+
   every horse, route in routes {
     not dramas.has(:late_charge(horse)) or route[263].offset - route[250].offset >= 2
   }

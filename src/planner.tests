@@ -286,7 +286,7 @@ test "crowded requests get the plain planner's races" {
 test "a race whose first finish is turned down gets the plain planner's race" {
   set_time_limit(120s)
   (seed, horses, wanted): (Int, List<Horse>, List<Drama>) =
-    (227, [7, 1, 4, 0, 6, 2, 3, 5], [:late_charge(6)])
+    each((227, [7, 1, 4, 0, 6, 2, 3, 5], [:late_charge(6)]), (4347, [2, 1, 3, 4, 5, 6, 7, 0], []))
   expect_same_as_plain(seed, Order { horses }, wanted, max_starts)
 }
 

@@ -37,9 +37,9 @@ pub type Race {
   claim every shown in @dramas { drama.is_seen(shown, @routes, @order) }
 
 // Returns none unless every horse has a drivable route that keeps clear of the others, and they
-// finish in order, with a winner that stays ahead, and show all of the moments. Unless one of those
-// sets the margin, there has to be less than a length between the first two, who both have to be
-// home in time to be called.
+// finish in order, with a winner that stays ahead and a runner-up that isn't passed, and show all
+// of the moments. Unless one of those sets the margin, there has to be less than a length between
+// the first two, who both have to be home in time to be called.
 pub fn Race.accept(order: Order, dramas: [Drama], take routes: List<Route>) -> Race? {
   claim if result is some(race) {
     race.order == order and race.dramas == dramas and race.routes == old routes
@@ -64,6 +64,7 @@ pub fn Race.accept(order: Order, dramas: [Drama], take routes: List<Route>) -> R
   }
 
   if not leads_after_post(routes, order.winner()) { return none }
+  if not holds_second_place(routes, order) { return none }
   if not leaves_time_for_calls(winner, runner_up) { return none }
   if not dramas.all(shown => shown.fits_field(order) and shown.happens_in(routes, order)) {
     return none
@@ -118,10 +119,25 @@ fn is_close(winner: Route, runner_up: Route, tick: Tick) -> Bool {
 
 // A rival that caught the winner would cut short the call of the win.
 fn leads_after_post(routes: [Route], winner: Horse) -> Bool {
+  require winner < routes.size
+  claim result == every tick in 0..tick_count {
+    if is_home(routes[winner], tick) { is_clear(routes, winner, 1, tick) }
+  }
+
   every rival in 0..routes.size {
     rival == winner or every tick in post_in_reach..tick_count {
       routes[rival].offsets[tick] < routes[winner].offsets[tick]
         or not is_home(routes[winner], tick)
+    }
+  }
+}
+
+// Players would dispute second place if another horse were ahead of the runner-up after the win.
+pub fn holds_second_place(routes: [Route], order: Order) -> Bool {
+  every rival in 0..routes.size {
+    rival == order.winner() or every tick in post_in_reach..tick_count {
+      routes[rival].offsets[tick] <= routes[order.runner_up()].offsets[tick]
+        or (tick < track.winning_tick and not is_home(routes[order.winner()], tick))
     }
   }
 }

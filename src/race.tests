@@ -41,6 +41,23 @@ test "a plan is refused if its winner is caught after the post" {
   expect routes[1].can_be_driven() and Race.accept(order, [], routes) is none
 }
 
+test "from tick 300, a horse may be level with the runner-up, but not ahead of it" {
+  var routes = holding([52, 47, 45])
+  (tick, offset) = (each(290, 299, 300, 307, tick_count - 1), each(47, 48))
+  routes[2].offsets[tick] = u8(offset)
+  expect holds_second_place(routes, Order { horses: [0, 1, 2] }) == (tick < 300 or offset == 47)
+}
+
+test "a plan is refused if its runner-up is passed after the post" {
+  order = Order { horses: [0, 1, 2] }
+  var routes = holding([52, 47, 45])
+  routes[2].offsets[305..].fill(46)
+  routes[2].offsets[306..].fill(47)
+  expect Race.accept(order, [], routes) is not none
+  routes[2].offsets[each(307, tick_count - 1)..].fill(48)
+  expect routes[2].can_be_driven() and Race.accept(order, [], routes) is none
+}
+
 test "a plan is refused if it's won too late to call the win and second place" {
   order = Order { horses: [0, 1] }
 

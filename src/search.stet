@@ -7,6 +7,7 @@ import ./drama { Drama }
 import ./field { Order }
 import ./part { Part }
 import ./path { Path }
+import ./race
 import ./reservations { Table }
 import ./router { Router }
 import ./script
@@ -118,7 +119,7 @@ fn Desk.route_leg(
 
     for at, horse in priority { @table.paths[at].copy_to(edit routes[horse], leg) }
 
-    if number < leg_count - 1 or is_convincing_finish(cued, routes) { return true }
+    if number < leg_count - 1 or is_convincing_finish(cued, order, routes) { return true }
   }
 
   false
@@ -126,8 +127,10 @@ fn Desk.route_leg(
 
 // Whether the run-in keeps the rules that its script leaves to chance. They seldom need another
 // script, and steering for them would change the races that operators have kept the seeds of.
-fn is_convincing_finish(cued: Cues, routes: [Route]) -> Bool {
-  if cued.charger is some(horse) { drama.charges(routes[horse]) } else { true }
+fn is_convincing_finish(cued: Cues, order: Order, routes: [Route]) -> Bool {
+  if cued.charger is some(horse) and not drama.charges(routes[horse]) { return false }
+
+  race.holds_second_place(routes, order)
 }
 
 // Returns whether every horse got a path. If so, `priority` is the order of the table's paths.

@@ -12,7 +12,7 @@ VIEWS = ["live", "highlights", "commentary", "motors"]
 KINDS = ["fast-start", "stumble", "breakaway", "late-charge", "duel", "photo-finish"]
 
 # Of all that the program prints for this card.
-DIGEST = "8b0a548484ec66f5a265258087d0e093933456c3e33407c06fde5e4bbc514bf8"
+DIGEST = "9bff98470131add95ee71a084abfbced84c15f01199c606b5c833ccb51e2c4a2"
 
 rng = random.Random(1)
 
