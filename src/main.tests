@@ -486,6 +486,148 @@ test "the option for second place takes no value, and the help lists it" with sc
   })
 }
 
+test "a photo finish is kept after a charge that needed another run-in" with scenarios {
+  with_tool(() => {
+    ran = run_command("-s 6 -o 8,2,5,1,7,3,4,6 -v summary late-charge:7 photo-finish")
+    expect ran.exit_code == 0 and ran.stderr == ""
+    expect ran.stdout == """
+      A photo finish! Last Token (#8) wins by a nose!
+      Result:
+        1. Last Token (#8)
+        2. Lodestone (#2)
+        3. Brass Tacks (#5)
+        4. Tin Lizzie (#1)
+        5. Velvet Turf (#7)
+        6. Clockwork (#3)
+        7. Penny Drop (#4)
+        8. Dynamo (#6)
+      Moments: late-charge:7 photo-finish
+
+      """
+  })
+}
+
+test "a race whose runner-up would have been passed keeps its moments" with scenarios {
+  with_tool(() => {
+    ran = run_command(
+      "-s 13382 -o 7,5,3,1,2,6,4 -v summary breakaway:4 duel:1,4 stumble:7 stumble:2 stumble:5 stumble:3 late-charge:7 win-by:0.5 stumble:6"
+    )
+    expect ran.exit_code == 0 and ran.stderr == ""
+    expect ran.stdout == """
+      Velvet Turf (#7) wins by half a length!
+      Result:
+        1. Velvet Turf (#7)
+        2. Brass Tacks (#5)
+        3. Clockwork (#3)
+        4. Tin Lizzie (#1)
+        5. Lodestone (#2)
+        6. Dynamo (#6)
+        7. Penny Drop (#4)
+      Moments: breakaway:4 duel:1,4 stumble:7 stumble:2 stumble:5 stumble:3 late-charge:7 win-by:0.5 stumble:6
+
+      """
+  })
+}
+
+test "a seed whose charge was already in time keeps its race" with scenarios {
+  with_tool(() => {
+    ran = run_command("-s 47 -o 8,2,5,1,7,3,4,6 -v commentary late-charge:7 photo-finish")
+    expect ran.exit_code == 0 and ran.stderr == ""
+    expect ran.stdout == """
+        0  They're under starter's orders...
+        1  And they're off!
+       15  Lodestone (#2) takes the lead.
+       47  Velvet Turf (#7) shows in front.
+       83  Velvet Turf (#7) shows the way.
+      119  Velvet Turf (#7) still leads.
+      141  Clockwork (#3) and Velvet Turf (#7) are neck and neck!
+      153  Clockwork (#3) shows in front.
+      189  Clockwork (#3) shows the way.
+      221  Penny Drop (#4) takes the lead.
+      250  From dead last, here comes Velvet Turf (#7) with a late charge!
+      264  Last Token (#8) hits the front!
+      275  Lodestone (#2) and Last Token (#8) are neck and neck!
+      282  Lodestone (#2) hits the front!
+      300  A photo finish! Last Token (#8) wins by a nose!
+      Result:
+        1. Last Token (#8)
+        2. Lodestone (#2)
+        3. Brass Tacks (#5)
+        4. Tin Lizzie (#1)
+        5. Velvet Turf (#7)
+        6. Clockwork (#3)
+        7. Penny Drop (#4)
+        8. Dynamo (#6)
+
+      """
+  })
+}
+
+test "a seed whose runner-up was never passed keeps its race" with scenarios {
+  with_tool(() => {
+    ran = run_command("-s 108 -o 8,2,5,1,7,3,4,6 -v commentary -p late-charge:7 win-by:1")
+    expect ran.exit_code == 0 and ran.stderr == ""
+    expect ran.stdout == """
+        0  They're under starter's orders...
+        1  And they're off!
+       15  Clockwork (#3) takes the lead.
+       45  Tin Lizzie (#1) and Clockwork (#3) are neck and neck!
+       62  Tin Lizzie (#1) shows in front.
+       98  Tin Lizzie (#1) shows the way.
+      134  Tin Lizzie (#1) still leads.
+      175  There's nothing between them up front!
+      183  Penny Drop (#4) goes on.
+      220  Penny Drop (#4) and Last Token (#8) are neck and neck!
+      232  Last Token (#8) takes the lead.
+      250  From dead last, here comes Velvet Turf (#7) with a late charge!
+      286  It's Last Token (#8) in front, with the post to come!
+      300  Last Token (#8) wins by a length!
+      307  Lodestone (#2) takes second place.
+      Result:
+        1. Last Token (#8)
+        2. Lodestone (#2)
+        3. Brass Tacks (#5)
+        4. Tin Lizzie (#1)
+        5. Velvet Turf (#7)
+        6. Clockwork (#3)
+        7. Penny Drop (#4)
+        8. Dynamo (#6)
+
+      """
+  })
+}
+
+test "a late charge by the last horse is dropped, though that horse could have made one"
+    with scenarios {
+  with_tool(() => {
+    ran = run_command("-s 458 -o 1,2,3 -v commentary late-charge:3")
+    expect ran.exit_code == 0
+      and ran.stderr == "derby: dropped late-charge:3, because that horse has to finish last\n"
+    expect ran.stdout == """
+        0  They're under starter's orders...
+        1  And they're off!
+       15  Tin Lizzie (#1) and Clockwork (#3) are neck and neck!
+       29  Clockwork (#3) takes the lead.
+       71  Tin Lizzie (#1) and Clockwork (#3) are neck and neck!
+       85  Tin Lizzie (#1) goes on.
+      121  Tin Lizzie (#1) still leads.
+      131  There's nothing between them up front!
+      145  Clockwork (#3) shows in front.
+      179  There's nothing between them up front!
+      192  Tin Lizzie (#1) goes on.
+      228  Tin Lizzie (#1) still leads.
+      266  Tin Lizzie (#1) and Lodestone (#2) are neck and neck!
+      280  Lodestone (#2) hits the front!
+      300  Tin Lizzie (#1) wins by half a length!
+      Result:
+        1. Tin Lizzie (#1)
+        2. Lodestone (#2)
+        3. Clockwork (#3)
+
+      """
+  })
+}
+
 test "a bad command line is refused" with scenarios {
   with_tool(() => {
     for arguments in [
