@@ -1,9 +1,7 @@
 # Notes
 
 ## Open questions
-- May second place cut the win's call short? It's to be called as promptly as can be, but a close
-  runner-up is home a tick after the winner, and rule 7 gives the win's call 7 ticks. Rule 7 is kept,
-  so second place waits for up to 6 ticks.
+None.
 
 ## Rules that must always hold
 1. No two carriages ever reserve the same space at the same tick, or touch between ticks.
@@ -95,7 +93,10 @@
 - A new leader, or one that was caught and has come back, "takes the lead" once it's 2 cells up, the
   caption is due to change and the call will last. That can be well after it first got its nose in
   front. A call that wasn't made doesn't count as having called a horse the leader.
-- The seed is 0 unless one is given.
+- The seed is 0 unless one is given. I keep seeds that I like, so mending a fault mustn't change a
+  race that didn't have it.
+- Each dropped moment has a line of its own, so if there are more than the terminal has rows, the
+  first of them scroll off.
 - A terminal under 77 columns or 21 rows, or with TERM=dumb, gets the commentary alone, unless
   `--view` says otherwise.
 - The live view leaves the terminal's mode alone.
