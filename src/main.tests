@@ -1,4 +1,6 @@
 // These tests run the real main on a simulated machine.
+import codec
+import sha256
 import tasks
 import extra/tui
 import server/scenarios { HostProcess, becomes_true, run_command, start_command }
@@ -625,6 +627,108 @@ test "a late charge by the last horse is dropped, though that horse could have m
         3. Clockwork (#3)
 
       """
+  })
+}
+
+test "a winner that leads from the last furlong holds on by a neck" with scenarios {
+  with_tool(() => {
+    ran = run_command("-s 0 -o 3,1,4,2 -v summary leads-from:furlong stumble:3")
+    expect ran.exit_code == 0 and ran.stderr == ""
+    expect ran.stdout == """
+      Clockwork (#3) holds on by a neck!
+      Result:
+        1. Clockwork (#3)
+        2. Tin Lizzie (#1)
+        3. Penny Drop (#4)
+        4. Lodestone (#2)
+      Moments: leads-from:furlong stumble:3
+
+      """
+  })
+}
+
+test "a close race can be won by three-quarters of a length" with scenarios {
+  with_tool(() => {
+    ran = run_command("-s 25 -o 5,2,4,1,3 -v summary duel:4,2")
+    expect ran.exit_code == 0 and ran.stderr == ""
+    expect ran.stdout == """
+      Brass Tacks (#5) wins by three-quarters of a length!
+      Result:
+        1. Brass Tacks (#5)
+        2. Lodestone (#2)
+        3. Penny Drop (#4)
+        4. Tin Lizzie (#1)
+        5. Clockwork (#3)
+      Moments: duel:2,4
+
+      """
+  })
+}
+
+test "the calls of a race with a negative seed, a lead from halfway and a margin" with scenarios {
+  with_tool(() => {
+    ran = run_command(
+      "--seed=-12 -o 2,5,1,4,3 -v commentary -p fast-start:4 stumble:2 leads-from:halfway late-charge:1 win-by:2"
+    )
+    expect ran.exit_code == 0 and ran.stderr == ""
+    expect ran.stdout == """
+        0  They're under starter's orders...
+        1  And they're off!
+       15  Penny Drop (#4) takes the lead.
+       40  A flying start, and Penny Drop (#4) has the early lead!
+       62  Oh! Lodestone (#2) stumbles!
+       94  Tin Lizzie (#1) and Penny Drop (#4) are neck and neck!
+      108  Tin Lizzie (#1) takes the lead.
+      144  Tin Lizzie (#1) and Lodestone (#2) are neck and neck!
+      152  Lodestone (#2) shows in front.
+      188  Lodestone (#2) shows the way.
+      224  Lodestone (#2) still leads.
+      250  From dead last, here comes Tin Lizzie (#1) with a late charge!
+      286  It's Lodestone (#2) in front, with the post to come!
+      300  Lodestone (#2) wins by two lengths!
+      307  Brass Tacks (#5) takes second place.
+      Result:
+        1. Lodestone (#2)
+        2. Brass Tacks (#5)
+        3. Tin Lizzie (#1)
+        4. Penny Drop (#4)
+        5. Clockwork (#3)
+
+      """
+  })
+}
+
+fn digest(text: Str) -> Text { codec.hex(sha256.sha256(text)) }
+
+test "the highlights of a race with a stumble" with scenarios {
+  with_tool(() => {
+    ran = run_command("-s 3 -o 2,1 leads-from:start stumble:1")
+    expect ran.exit_code == 0 and ran.stderr == ""
+    expect digest(ran.stdout) == "7af3c78125b48ffec0fb5c7ede537aab696e6cbcb6b8290b1df008ed616046fb"
+  })
+}
+
+test "the highlights of a race from under the turf" with scenarios {
+  with_tool(() => {
+    ran = run_command("-s 8 -o 1,2 -v highlights --underside leads-from:start")
+    expect ran.exit_code == 0 and ran.stderr == ""
+    expect digest(ran.stdout) == "34a9f373e7dfc09935a9364f0f6c5b9226e602e51fd5972c89499a3bba044d35"
+  })
+}
+
+test "a moment for a horse that isn't in the race is refused" with scenarios {
+  with_tool(() => {
+    ran = run_command("-o 2,1,3 -v summary duel:1,4")
+    expect ran.exit_code == 2 and ran.stdout == ""
+    expect ran.stderr.contains("duel:1,4 names a horse that isn't in the race")
+  })
+}
+
+test "a field of nine is refused" with scenarios {
+  with_tool(() => {
+    ran = run_command("-o 1,2,3,4,5,6,7,8,9 -v summary")
+    expect ran.exit_code == 2 and ran.stdout == ""
+    expect ran.stderr.contains("must list horses 1 to N")
   })
 }
 
