@@ -69,7 +69,7 @@ The tightest fit is `win-by:3` in a field of eight, with a horse that duels and 
 seventh. With other moments too, the search may start over dozens of times, and take 0.1 s.
 
 ## What's proved
-**Moments** (src/planner.stet, src/drama.stet)
+**Moments** (src/planner.stet, src/moment.stet)
 - Each one that's asked for is kept or dropped, just once and never both, and no other is either.
 - The only moment that's dropped because of the order is a late charge by the horse that has to
   finish last. That's a rule of the table above, and not a limit of the motors.

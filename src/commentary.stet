@@ -1,6 +1,6 @@
 // The commentator, who watches the accepted plan and only says what there's time to read.
-import ./drama { Stage, half_length }
 import ./field { name }
+import ./moment { Margin, Stage, half_length, is_seen, stumble_start }
 import ./race { Race }
 import ./track {
   Horse, Route, Tick, ahead_by, horse_length, is_clear, max_horses, position, reading_ticks,
@@ -203,13 +203,8 @@ spec fn is_second_due(race: Race, tick: Tick) -> Bool {
 }
 
 // If a margin was asked for and kept, no other is ever called.
-pub proof fn calls_margin_asked_for(
-  race: Race,
-  calls_second: Bool,
-  asked: drama.Margin,
-  tick: Tick,
-) {
-  require race.dramas.has(:win_by(asked))
+pub proof fn calls_margin_asked_for(race: Race, calls_second: Bool, asked: Margin, tick: Tick) {
+  require race.moments.has(:win_by(asked))
   claim if captions(race, calls_second) returns shown {
     if shown[tick].call is :wins(_, margin, _) { margin == asked.cells }
   }
@@ -328,14 +323,14 @@ fn news(race: Race, tick: Tick) -> Call? {
   winner = race.routes[race.order.winner()]
   if track.reaches_post(winner, tick) {
     margin = position(winner, tick) - position(race.routes[race.order.runner_up()], tick)
-    has_led = race.dramas.any(moment => moment is :leads_from(_))
+    has_led = race.moments.any(moment => moment is :leads_from(_))
     return :wins(race.order.winner(), margin, has_led and margin < half_length)
   }
 
-  for moment in race.dramas {
+  for moment in race.moments {
     match moment {
       :fast_start(horse) => if tick == Stage.opening.from { return :flies_out(horse) }
-      :stumble(horse) => if tick == drama.stumble_start(horse) + 1 { return :stumbles(horse) }
+      :stumble(horse) => if tick == stumble_start(horse) + 1 { return :stumbles(horse) }
       :breakaway(horse) => if tick == Stage.halfway.from { return :goes_clear(horse) }
       :duel(a, b) => if tick == Stage.back_straight.from { return :duel(a, b) }
       :late_charge(horse) => if tick == Stage.last_furlong.to { return :charges(horse) }
@@ -352,7 +347,7 @@ spec fn is_on_cue(call: Call, tick: Tick) -> Bool {
     :at_the_gate => tick == 0
     :off => tick == 1
     :flies_out(_) => tick == Stage.opening.from
-    :stumbles(horse) => tick == drama.stumble_start(horse) + 1
+    :stumbles(horse) => tick == stumble_start(horse) + 1
     :goes_clear(_) => tick == Stage.halfway.from
     :duel(_, _) => tick == Stage.back_straight.from
     :charges(_) => tick == Stage.last_furlong.to
@@ -376,9 +371,9 @@ proof fn news_will_last(race: Race, call: Call, tick: Tick) {
 
   // Each moment outlasts its call, and a winner that's home is never caught.
   match call {
-    :flies_out(horse) => prove drama.is_seen(:fast_start(horse), race.routes, race.order)
-    :goes_clear(horse) => prove drama.is_seen(:breakaway(horse), race.routes, race.order)
-    :duel(a, b) => prove drama.is_seen(:duel(a, b), race.routes, race.order)
+    :flies_out(horse) => prove is_seen(:fast_start(horse), race.routes, race.order)
+    :goes_clear(horse) => prove is_seen(:breakaway(horse), race.routes, race.order)
+    :duel(a, b) => prove is_seen(:duel(a, b), race.routes, race.order)
     :wins(horse, _, _) => prove every at in tick..tick + reading_ticks {
       track.is_home(race.routes[horse], at)
     }
@@ -464,17 +459,17 @@ spec fn is_real_news(caption: Caption, race: Race) -> Bool {
     :wins(horse, margin, holds_on) => horse == race.order.winner()
       and track.reaches_post(race.routes[horse], caption.since)
       and margin > 0
-      and (margin < horse_length or race.dramas.any(moment => moment is :win_by(_)))
+      and (margin < horse_length or race.moments.any(moment => moment is :win_by(_)))
       and margin == ahead_by(race.routes, horse, race.order.runner_up(), caption.since)
       and holds_on
-        == (2 * margin < horse_length and race.dramas.any(moment => moment is :leads_from(_)))
+        == (2 * margin < horse_length and race.moments.any(moment => moment is :leads_from(_)))
     :takes_second(horse) =>
       horse == race.order.horses[1] and track.is_home(race.routes[horse], caption.since)
-    :flies_out(horse) => race.dramas.has(:fast_start(horse))
-    :stumbles(horse) => race.dramas.has(:stumble(horse))
-    :goes_clear(horse) => race.dramas.has(:breakaway(horse))
-    :duel(a, b) => race.dramas.has(:duel(a, b))
-    :charges(horse) => race.dramas.has(:late_charge(horse))
+    :flies_out(horse) => race.moments.has(:fast_start(horse))
+    :stumbles(horse) => race.moments.has(:stumble(horse))
+    :goes_clear(horse) => race.moments.has(:breakaway(horse))
+    :duel(a, b) => race.moments.has(:duel(a, b))
+    :charges(horse) => race.moments.has(:late_charge(horse))
     :at_the_gate
       | :off
       | :takes_lead(_)

@@ -1,12 +1,12 @@
 import random
-import ./drama { Drama, Margin }
 import ./field { Order }
+import ./moment { Moment, Margin }
 import ./picture
 import ./planner
-import ./requests { FieldSize, dramas_with_any_win, shuffled_order }
+import ./requests { FieldSize, moments_with_any_win, shuffled_order }
 import ./track { Offset, Pose }
 
-const everything: List<Drama> = [
+const everything: List<Moment> = [
   :fast_start(1),
   :stumble(2),
   :breakaway(3),
@@ -15,8 +15,8 @@ const everything: List<Drama> = [
   :photo_finish,
 ]
 
-fn planned(seed: Int, dramas: [Drama]) -> Race {
-  (planner.plan(seed, Order { horses: [5, 0, 3, 1, 4, 2] }, dramas) else panic("no plan")).race
+fn planned(seed: Int, moments: [Moment]) -> Race {
+  (planner.plan(seed, Order { horses: [5, 0, 3, 1, 4, 2] }, moments) else panic("no plan")).race
 }
 
 fn says(race: Race, words: Str) -> Bool {
@@ -104,7 +104,7 @@ test "each horse that's mentioned is ahead of the rest, unless it stumbles or ch
 fn any_race(seed: Int, size: FieldSize, count: u8) -> Race {
   var rng = random.new(seed)
   order = shuffled_order(size, edit rng)
-  wanted = dramas_with_any_win(order, edit rng)
+  wanted = moments_with_any_win(order, edit rng)
   (planner.plan(seed, order, wanted.first_items(count % 14)) else panic("no plan")).race
 }
 
@@ -224,7 +224,7 @@ test "a winner that was asked to lead holds on, if it wins by under half a lengt
 }
 
 // After each of these ticks, horse 0's lead over horse 1 changes by a cell a tick to the next one.
-fn calls_with_leads(moment: Drama, first_lead: Int, leads: [(Tick, Int)]) -> List<Call> {
+fn calls_with_leads(moment: Moment, first_lead: Int, leads: [(Tick, Int)]) -> List<Call> {
   var routes = [0, 4].map(lane => Route.parked(Pose { lane, offset: 40 })), lead = first_lead
   for tick in 0..tick_count {
     if leads.last_where(change => change.0 < tick) is some((_, next)) {
@@ -266,11 +266,11 @@ fn Route.arrival(self) -> Int {
 }
 
 // Two horses hold these offsets for the whole race.
-fn two_horse_race(winner: Offset, runner_up: Offset, dramas: [Drama]) -> Race {
+fn two_horse_race(winner: Offset, runner_up: Offset, moments: [Moment]) -> Race {
   routes = [Pose { lane: 0, offset: winner }, Pose { lane: 4, offset: runner_up }].map(
     pose => Route.parked(pose)
   )
-  Race.accept(Order { horses: [0, 1] }, dramas, routes) else panic("not accepted")
+  Race.accept(Order { horses: [0, 1] }, moments, routes) else panic("not accepted")
 }
 
 test "second place waits for the runner-up, and for the win to be read, and no longer" {

@@ -1,6 +1,6 @@
 // What the dramatic moments ask of each leg. A script sees only its own leg's cues, so a leg whose
 // cues and start are unchanged comes out the same, and needn't be routed again.
-import ./drama { Drama, Landmark, Margin, Stage, breakaway_margin, half_length }
+import ./moment { Moment, Landmark, Margin, Stage, breakaway_margin, half_length }
 import ./path { Leg }
 import ./track { Horse, Offset, Tick, max_offset, min_offset, tick_count }
 
@@ -39,10 +39,10 @@ pub data Cues {
 pub type CueSheet = [Cues; leg_count]
 
 // No two of the moments may clash.
-pub fn sheet(dramas: [Drama], winner: Horse) -> CueSheet {
+pub fn sheet(moments: [Moment], winner: Horse) -> CueSheet {
   var legs = [Cues {}; leg_count]
-  for drama in dramas {
-    match drama {
+  for moment in moments {
+    match moment {
       :fast_start(horse) => cast(edit legs, :opening, horse)
       :stumble(horse) => legs[Int(Stage.settling)].stumblers |= u8(1) << horse
       :breakaway(horse) => cast(edit legs, :halfway, horse)
@@ -56,7 +56,7 @@ pub fn sheet(dramas: [Drama], winner: Horse) -> CueSheet {
       }
       :photo_finish => legs[leg_count - 1].is_photo_finish = true
       :win_by(margin) => for edit cued in legs[Int(Stage.last_furlong)..] { cued.margin = margin }
-      :leads_from(mark) => cue_lead(edit legs, mark, will_stumble: dramas.has(:stumble(winner)))
+      :leads_from(mark) => cue_lead(edit legs, mark, will_stumble: moments.has(:stumble(winner)))
     }
   }
 

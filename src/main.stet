@@ -20,7 +20,7 @@ fn default_view() -> View {
 fn tell_of(dropped: [Dropped]) {
   if dropped.is_empty() { return }
 
-  io.print_error(dropped.map(moment => "derby: {report.dropped(moment)}").join("\n"))
+  io.print_error(dropped.map(drop => "derby: {report.dropped(drop)}").join("\n"))
 }
 
 fn main() -> u8 {

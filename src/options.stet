@@ -1,7 +1,7 @@
 // The command line.
 import cli
-import ./drama { Drama }
 import ./field { Order }
+import ./moment { Moment }
 
 pub type View = live | highlights | commentary | motors | summary
 pub type TickTime = Duration where it >= 0s, "can't be negative"
@@ -18,7 +18,7 @@ pub type TickTime = Duration where it >= 0s, "can't be negative"
 //   win-by:L        it wins by L lengths: 0.5, 1, 1.5, 2, 2.5 or 3
 //   leads-from:S    it's never caught from S on: start, halfway or furlong
 pub data Options {
-  moments: List<Drama>,
+  moments: List<Moment>,
   order: Order,           // the finishing order, winner first, such as 3,1,4,2
   seed: Int = 0,          // the same seed gives the same race
   view: View?,            // live on a terminal, and highlights elsewhere, by default
@@ -52,7 +52,7 @@ pub fn read_plain(words: [Str]) -> Options? {
   while words.get(at) is some(word) {
     at += 1
     if not word.starts_with("-") {
-      options.moments.push(try Drama.read(word))
+      options.moments.push(try Moment.read(word))
     } else if word is "-u" | "--underside" {
       options.underside = true
     } else if word is "-p" | "--places" {

@@ -1,8 +1,8 @@
 // Draws one tick of a race as text. A column is one cell of the track and a row is one lane, so the
 // horse that looks ahead is the one that is.
 import masks
-import ./drama { stumble_ticks }
 import ./field
+import ./moment { stumble_start, stumble_ticks }
 import ./race { Race }
 import ./sheet { Sheet }
 import ./track { Horse, Pose, Tick, lane_count, post, tick_count }
@@ -127,7 +127,7 @@ const bare_newline: [u8; 4] = ['\n', 0, 0, 0]
 inline fn posture(race: Race, horse: Horse, tick: Tick) -> Posture {
   route = race.routes[horse]
   if track.speed(route, tick) == 0 { return :standing }
-  if 0 < tick - drama.stumble_start(horse) <= stumble_ticks and race.dramas.has(:stumble(horse)) {
+  if 0 < tick - stumble_start(horse) <= stumble_ticks and race.moments.has(:stumble(horse)) {
     return :stumbling
   }
 

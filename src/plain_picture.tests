@@ -1,7 +1,7 @@
 // The picture as it was drawn before tuning, a spot at a time, for the tests to compare with.
 import ./commentary { Caption }
-import ./drama { stumble_ticks }
 import ./field
+import ./moment { stumble_start, stumble_ticks }
 import ./picture { Look, columns }
 import ./race { Race }
 import ./track { Horse, Tick, lane_count, post }
@@ -53,7 +53,7 @@ pub fn frame(race: Race, tick: Tick, caption: Caption, look: Look) -> List<Text>
 fn posture(race: Race, horse: Horse, tick: Tick) -> Posture {
   route = race.routes[horse]
   if track.speed(route, tick) == 0 { return :standing }
-  if race.dramas.has(:stumble(horse)) and 0 < tick - drama.stumble_start(horse) <= stumble_ticks {
+  if race.moments.has(:stumble(horse)) and 0 < tick - stumble_start(horse) <= stumble_ticks {
     return :stumbling
   }
 

@@ -1,8 +1,8 @@
 // The scripts, written with no thought for speed, for the plain planner.
 import random { Rng }
 import ./cells
-import ./drama { Drama, Stage, breakaway_margin, half_length, stumble_ticks }
 import ./field { Order }
+import ./moment { Moment, Stage, breakaway_margin, half_length, stumble_start, stumble_ticks }
 import ./plain_router { Leg, Part, Route }
 import ./track {
   Horse, Lane, Offset, Pose, Tick, carriage_lanes, lane_count, max_offset, min_offset, pace,
@@ -32,7 +32,7 @@ pub fn up_to(
   stage: Stage,
   order: Order,
   so_far: [Route],
-  dramas: [Drama],
+  moments: [Moment],
   edit rng: Rng,
 ) -> Script {
   leg = Leg { from: if stage is :opening { 0 } else { Stage.all[Int(stage) - 1].to }, to: stage.to }
@@ -42,16 +42,16 @@ pub fn up_to(
 
   // A horse that has to be at the front or the back goes there, or gets ready for the next stage.
   if Stage.all.get(Int(stage) + 1) is some(coming) {
-    running.sort_by(horse => -band_at(coming, horse, dramas).low)
+    running.sort_by(horse => -band_at(coming, horse, moments).low)
   }
 
-  running.sort_by(horse => -band_at(stage, horse, dramas).high)
+  running.sort_by(horse => -band_at(stage, horse, moments).high)
 
   // A winner that leads goes first, and one that mustn't lead yet waits from second to fourth.
   winner = order.winner()
-  is_leading = must_lead(stage.to, dramas)
-  is_headed = (stage.to == 115 and dramas.has(:leads_from(:halfway)))
-    or (stage.to == 210 and dramas.has(:leads_from(:furlong)))
+  is_leading = must_lead(stage.to, moments)
+  is_headed = (stage.to == 115 and moments.has(:leads_from(:halfway)))
+    or (stage.to == 210 and moments.has(:leads_from(:furlong)))
   if is_leading or is_headed {
     was = running.find(winner) else panic("the winner is running")
     running.retain(horse => horse != winner)
@@ -60,23 +60,23 @@ pub fn up_to(
 
   var next = rng.between(if is_leading { 55 } else { 53 }, 59)
   for horse in running {
-    band = band_at(stage, horse, dramas)
-    is_waiting = stage is :last_furlong and dramas.has(:late_charge(horse))
+    band = band_at(stage, horse, moments)
+    is_waiting = stage is :last_furlong and moments.has(:late_charge(horse))
     place = order.place_of(horse)
     var offset = next.clamp(band.low, band.high - if is_waiting { place } else { 0 })
-    if is_waiting and place > 0 and margin_in(dramas) is some(margin) {
+    if is_waiting and place > 0 and margin_in(moments) is some(margin) {
       offset = min(offset, max(post_offset(winning_tick + place - 1) - margin - 8, min_offset))
     }
 
     next = offset - rng.between(3, 5)
-    if horse == winner and is_leading and stage.to <= 115 and dramas.has(:stumble(winner)) {
+    if horse == winner and is_leading and stage.to <= 115 and moments.has(:stumble(winner)) {
       next = offset - 10
     }
 
     edit part = parts[horse]
     head_for(edit part, offset, leg.from, stage.from)
     part.corridor[stage.from..stage.to + 1].fill(cells.span(band.low, band.high))
-    if stage is :settling { play_stumbles(edit part, horse, dramas, leg) }
+    if stage is :settling { play_stumbles(edit part, horse, moments, leg) }
   }
 
   if is_headed {
@@ -85,17 +85,17 @@ pub fn up_to(
     parts[winner].corridor[stage.to] &= cells.span(0, line)
   }
 
-  keep_in_front(edit parts, winner, leg, dramas)
+  keep_in_front(edit parts, winner, leg, moments)
   Script { leg, parts }
 }
 
 // The last leg, in which each horse reaches the post at a tick of its own.
-pub fn run_in(order: Order, so_far: [Route], dramas: [Drama], edit rng: Rng) -> Script {
+pub fn run_in(order: Order, so_far: [Route], moments: [Moment], edit rng: Rng) -> Script {
   leg = Leg { from: Stage.last_furlong.to, to: tick_count - 1 }
   var parts = parts_with_lanes(so_far, leg, edit rng), arrival = winning_tick
   for place, horse in order.horses {
     edit part = parts[horse]
-    if place == 1 and margin_in(dramas) is some(margin) {
+    if place == 1 and margin_in(moments) is some(margin) {
       while post_offset(arrival) > 54 - margin { arrival += 1 }
     }
 
@@ -107,29 +107,29 @@ pub fn run_in(order: Order, so_far: [Route], dramas: [Drama], edit rng: Rng) -> 
 
     // The runner-up looks like winning until the last strides, and is beaten by just one tick.
     feint = match place {
-      0 if must_lead(feint_tick, dramas) => 0
-      1 if must_lead(feint_tick, dramas) => -3
+      0 if must_lead(feint_tick, moments) => 0
+      1 if must_lead(feint_tick, moments) => -3
       0 => -3
-      1 => if dramas.has(:late_charge(horse)) { 0 } else { 6 }
+      1 => if moments.has(:late_charge(horse)) { 0 } else { 6 }
       else => 0
     }
 
-    if margin_in(dramas) is some(margin) {
-      finish_by(margin, edit part, place, arrival, is_charging: dramas.has(:late_charge(horse)))
+    if margin_in(moments) is some(margin) {
+      finish_by(margin, edit part, place, arrival, is_charging: moments.has(:late_charge(horse)))
     } else {
       head_for(edit part, post_offset(arrival) + feint, leg.from, feint_tick)
-      overshoot = if dramas.has(:photo_finish) and place < 2 { 2 * place } else { rng.below(pace) }
+      overshoot = if moments.has(:photo_finish) and place < 2 { 2 * place } else { rng.below(pace) }
       head_for(edit part, post_offset(arrival) + overshoot, feint_tick, winning_tick)
     }
 
-    if dramas.has(:late_charge(horse)) {
+    if moments.has(:late_charge(horse)) {
       part.least[leg.from + 1..winning_tick + 1].fill(0)
       part.corridor[winning_tick] &= cells.span(part.wish[leg.from].offset + 8, max_offset)
     }
 
     // A gap of two ticks mustn't leave a charger with less than a length to gain.
     is_hurried = any ticks, later in order.horses[place + 1..] {
-      dramas.has(:late_charge(later))
+      moments.has(:late_charge(later))
         and post_offset(arrival + 2 + ticks) - so_far[later][leg.from].offset < 8
     }
 
@@ -138,18 +138,18 @@ pub fn run_in(order: Order, so_far: [Route], dramas: [Drama], edit rng: Rng) -> 
     arrival += if place == 0 or is_hurried or is_crowded or rng.below(4) == 0 { 1 } else { 2 }
   }
 
-  if dramas.has(:photo_finish) {
+  if moments.has(:photo_finish) {
     parts[order.winner()].corridor[winning_tick] &= cells.only(winning_offset)
     parts[order.runner_up()].corridor[winning_tick] &= cells.only(winning_offset - 1)
   }
 
-  keep_in_front(edit parts, order.winner(), leg, dramas)
+  keep_in_front(edit parts, order.winner(), leg, moments)
   Script { leg, parts }
 }
 
-fn margin_in(dramas: [Drama]) -> Int? {
-  for wanted in dramas {
-    if wanted is :win_by(margin) { return margin.cells }
+fn margin_in(moments: [Moment]) -> Int? {
+  for moment in moments {
+    if moment is :win_by(margin) { return margin.cells }
   }
 
   none
@@ -174,16 +174,16 @@ fn finish_by(margin: Int, edit part: Part, place: Int, arrival: Tick, is_chargin
   }
 }
 
-fn must_lead(tick: Tick, dramas: [Drama]) -> Bool {
-  (tick >= 40 and dramas.has(:leads_from(:start)))
-    or (tick >= 153 and dramas.has(:leads_from(:halfway)))
-    or (tick >= 247 and dramas.has(:leads_from(:furlong)))
-    or (tick >= 290 and margin_in(dramas) is not none)
+fn must_lead(tick: Tick, moments: [Moment]) -> Bool {
+  (tick >= 40 and moments.has(:leads_from(:start)))
+    or (tick >= 153 and moments.has(:leads_from(:halfway)))
+    or (tick >= 247 and moments.has(:leads_from(:furlong)))
+    or (tick >= 290 and margin_in(moments) is not none)
 }
 
-fn keep_in_front(edit parts: [Part], winner: Horse, leg: Leg, dramas: [Drama]) {
+fn keep_in_front(edit parts: [Part], winner: Horse, leg: Leg, moments: [Moment]) {
   for tick in leg.from..=leg.to {
-    if not must_lead(tick, dramas) { continue }
+    if not must_lead(tick, moments) { continue }
 
     line = parts[winner].wish[tick].offset
     for horse, edit part in parts {
@@ -228,9 +228,9 @@ fn jostled_order(stage: Stage, order: Order, before: [Horse], edit rng: Rng) -> 
 }
 
 // A motor gains or loses at most a cell a tick, so each band has to be in reach of those before it.
-fn band_at(stage: Stage, horse: Horse, dramas: [Drama]) -> Band {
-  for wanted in dramas {
-    (stars, others) = match (wanted, stage) {
+fn band_at(stage: Stage, horse: Horse, moments: [Moment]) -> Band {
+  for moment in moments {
+    (stars, others) = match (moment, stage) {
       (:fast_start(_), :opening) => (Band { low: 52 }, Band { high: 52 - half_length })
       (:breakaway(_), :halfway) => (Band { low: 60 }, Band { high: 60 - breakaway_margin })
       (:duel(_, _), :back_straight) => (Band { low: 54, high: 55 }, Band { high: 54 - half_length })
@@ -238,7 +238,7 @@ fn band_at(stage: Stage, horse: Horse, dramas: [Drama]) -> Band {
       else => continue
     }
 
-    return if wanted.horses().has(horse) { stars } else { others }
+    return if moment.horses().has(horse) { stars } else { others }
   }
 
   Band {}
@@ -254,23 +254,23 @@ fn head_for(edit part: Part, offset: Offset, from: Tick, to: Tick) {
   }
 }
 
-fn is_stumbling(horse: Horse, tick: Tick, dramas: [Drama]) -> Bool {
-  dramas.has(:stumble(horse)) and 0 < tick - drama.stumble_start(horse) <= stumble_ticks
+fn is_stumbling(horse: Horse, tick: Tick, moments: [Moment]) -> Bool {
+  moments.has(:stumble(horse)) and 0 < tick - stumble_start(horse) <= stumble_ticks
 }
 
-fn play_stumbles(edit part: Part, horse: Horse, dramas: [Drama], leg: Leg) {
+fn play_stumbles(edit part: Part, horse: Horse, moments: [Moment], leg: Leg) {
   for tick in leg.from + 1..=leg.to {
     for rival in 0..track.max_horses {
-      if rival == horse or not is_stumbling(rival, tick, dramas) { continue }
+      if rival == horse or not is_stumbling(rival, tick, moments) { continue }
 
-      if is_stumbling(horse, tick, dramas) {
-        part.least[drama.stumble_start(rival) + 4] = 1
+      if is_stumbling(horse, tick, moments) {
+        part.least[stumble_start(rival) + 4] = 1
       } else {
         part.least[tick] = max(part.least[tick], 0)
       }
     }
 
-    if is_stumbling(horse, tick, dramas) { part.most[tick] = -1 }
+    if is_stumbling(horse, tick, moments) { part.most[tick] = -1 }
   }
 
   unbent = copy part.wish

@@ -1,7 +1,7 @@
 import random
-import ./drama { Landmark, Margin }
+import ./moment { Landmark, Margin }
 import ./plain_planner
-import ./requests { FieldSize, compatible_dramas, dramas_with_any_win, shuffled_order }
+import ./requests { FieldSize, compatible_moments, moments_with_any_win, shuffled_order }
 import ./track { Horse, tick_count }
 
 // Judges a race from its positions alone, as a steward would.
@@ -35,15 +35,15 @@ test "moments that don't contradict each other are all kept" {
   seed = each(0..4)
   var rng = random.new(seed)
   order = shuffled_order(each(2, 5, 8), edit rng)
-  dramas = compatible_dramas(order, edit rng)
-  made = plan(seed, order, dramas) else panic("no plan")
-  expect made.dropped == [] and made.race.dramas == dramas
+  moments = compatible_moments(order, edit rng)
+  made = plan(seed, order, moments) else panic("no plan")
+  expect made.dropped == [] and made.race.moments == moments
   expect_fair_and_close(made.race, order)
 }
 
 test "a moment gives way to the order and to earlier moments, and a repeat counts once" {
   order = Order { horses: [2, 0, 1] }
-  wanted: List<Drama> = [
+  wanted: List<Moment> = [
     :late_charge(1),
     :breakaway(0),
     :breakaway(2),
@@ -52,10 +52,10 @@ test "a moment gives way to the order and to earlier moments, and a repeat count
     :late_charge(2),
   ]
   made = plan(1, order, wanted) else panic("no plan")
-  expect made.race.dramas == [:breakaway(0), :late_charge(2)]
+  expect made.race.moments == [:breakaway(0), :late_charge(2)]
   expect made.dropped == [
-    Dropped { drama: :late_charge(1), reason: :contradicts_order },
-    Dropped { drama: :breakaway(2), reason: :clashes_with(:breakaway(0)) },
+    Dropped { moment: :late_charge(1), reason: :contradicts_order },
+    Dropped { moment: :breakaway(2), reason: :clashes_with(:breakaway(0)) },
   ]
   expect_fair_and_close(made.race, order)
 }
@@ -66,14 +66,14 @@ test "a moment that the search can't fit in is dropped, and the order is kept" {
   var dropped = List<Dropped>()
   for seed in 0..6 {
     var rng = random.new(seed)
-    wanted = compatible_dramas(order, edit rng)
+    wanted = compatible_moments(order, edit rng)
     made = plan(seed, order, wanted, starts: 1) else panic("no plan")
-    expect made.race.dramas.size + made.dropped.size == wanted.size
+    expect made.race.moments.size + made.dropped.size == wanted.size
     expect_fair_and_close(made.race, order)
     dropped.extend(made.dropped)
   }
 
-  expect dropped.size > 0 and dropped.all(moment => moment.reason == :no_route_found)
+  expect dropped.size > 0 and dropped.all(drop => drop.reason == :no_route_found)
 }
 
 expect plan(0, Order { horses: [0, 1] }, [], starts: 0) is none
@@ -81,8 +81,8 @@ expect plan(0, Order { horses: [0, 1] }, [], starts: 0) is none
 // What a search might return in place of the right routes.
 type Fault = works | finds_nothing | forgets_moment | collides | swaps_winner | jumps
 
-fn faulty_routes(edit finder: Search, dramas: [Drama], fault: Fault) -> List<Route>? {
-  searched = if fault is :forgets_moment { dramas.first_items(dramas.size - 1) } else { dramas }
+fn faulty_routes(edit finder: Search, moments: [Moment], fault: Fault) -> List<Route>? {
+  searched = if fault is :forgets_moment { moments.first_items(moments.size - 1) } else { moments }
   var routes = copy try finder.routes(searched)
   match fault {
     :works | :forgets_moment => {}
@@ -97,32 +97,32 @@ fn faulty_routes(edit finder: Search, dramas: [Drama], fault: Fault) -> List<Rou
 
 test "whatever goes wrong in the search for a moment, it's dropped and the race still runs" {
   order = Order { horses: [1, 0, 2] }
-  wanted: List<Drama> = [:stumble(2), :breakaway(2)]
+  wanted: List<Moment> = [:stumble(2), :breakaway(2)]
   faults = [each(Fault.all), each(Fault.all)]
   var finder = Search.new(1, order, max_starts), searches = 0
-  made = choose(order, wanted, dramas => {
+  made = choose(order, wanted, moments => {
     searches += 1
-    faulty_routes(edit finder, dramas, if searches == 1 { :works } else { faults[searches - 2] })
+    faulty_routes(edit finder, moments, if searches == 1 { :works } else { faults[searches - 2] })
   }) else panic("no plan")
 
-  var kept = List<Drama>(), dropped = List<Dropped>()
-  for at, drama in wanted {
+  var kept = List<Moment>(), dropped = List<Dropped>()
+  for at, moment in wanted {
     match faults[at] {
-      :works => kept.push(drama)
-      :finds_nothing => dropped.push(Dropped { drama, reason: :no_route_found })
-      else => dropped.push(Dropped { drama, reason: :failed_check })
+      :works => kept.push(moment)
+      :finds_nothing => dropped.push(Dropped { moment, reason: :no_route_found })
+      else => dropped.push(Dropped { moment, reason: :failed_check })
     }
   }
 
   expect made.dropped == dropped
-  expect made.race.routes == plan(1, order, kept)?.race.routes and made.race.dramas == kept
+  expect made.race.routes == plan(1, order, kept)?.race.routes and made.race.moments == kept
 }
 
 test "there's no plan if the routes for the order alone fail their check" {
   order = Order { horses: [1, 0, 2] }
   fault: Fault = each(:collides, :swaps_winner, :jumps)
   var finder = Search.new(1, order, max_starts)
-  expect choose(order, [], dramas => faulty_routes(edit finder, dramas, fault)) is none
+  expect choose(order, [], moments => faulty_routes(edit finder, moments, fault)) is none
 }
 
 test "in a photo finish, the winner comes from behind and doesn't brake for the post" {
@@ -136,7 +136,7 @@ test "a stumble loses a length on every rival, even one that stumbles just befor
   var rng = random.new(each(0..3))
   order = shuffled_order(each(2, 3, 8), edit rng)
   stumblers = order.horses.first_items(each(1, 2, 8))
-  made = plan(1, order, stumblers.map(horse => Drama.stumble(horse))) else panic("no plan")
+  made = plan(1, order, stumblers.map(horse => Moment.stumble(horse))) else panic("no plan")
   for horse in stumblers {
     start = 54 + 7 * horse
     run = made.race.routes.map(
@@ -147,7 +147,7 @@ test "a stumble loses a length on every rival, even one that stumbles just befor
 }
 
 test "a horse that charges to a minor place still runs faster than the pace" {
-  (seed, horses, others, horse): (Int, List<Horse>, List<Drama>, Horse) =
+  (seed, horses, others, horse): (Int, List<Horse>, List<Moment>, Horse) =
     each((39, [6, 2, 4, 1, 3, 0, 5, 7], [], 0), (436, [0, 1, 7, 4, 6, 5, 2, 3], [:duel(0, 6)], 2))
   made = plan(seed, Order { horses }, others + [:late_charge(horse)]) else panic("no plan")
   route = made.race.routes[horse]
@@ -164,7 +164,7 @@ test "a charger that could be boxed in still gains while it's being called" {
 }
 
 test "the runner-up isn't shown third, at the post or as second place is called" {
-  (seed, horses, wanted): (Int, List<Horse>, List<Drama>) = each(
+  (seed, horses, wanted): (Int, List<Horse>, List<Moment>) = each(
     (4347, [2, 1, 3, 4, 5, 6, 7, 0], []),
     (
       13382,
@@ -194,8 +194,8 @@ test "a horse can charge to any place but the last, even straight from a duel" {
   var rng = random.new(each(0..3))
   order = shuffled_order(8, edit rng)
   (horse, rival) = (order.horses[each(0..7)], order.horses[7])
-  wanted: List<Drama> = [:duel(min(horse, rival), max(horse, rival)), :late_charge(horse)]
-  expect plan(1, order, wanted)?.race.dramas == wanted
+  wanted: List<Moment> = [:duel(min(horse, rival), max(horse, rival)), :late_charge(horse)]
+  expect plan(1, order, wanted)?.race.moments == wanted
 }
 
 test "a late charger can win by any margin, or be beaten by it, even straight from a duel" {
@@ -204,24 +204,24 @@ test "a late charger can win by any margin, or be beaten by it, even straight fr
   var rng = random.new(place)
   order = shuffled_order(8, edit rng)
   (horse, rival) = (order.horses[place], order.horses[7])
-  wanted: List<Drama> = [
+  wanted: List<Moment> = [
     :duel(min(horse, rival), max(horse, rival)),
     :late_charge(horse),
     :win_by(margin),
   ]
-  expect plan(1, order, wanted)?.race.dramas == wanted
+  expect plan(1, order, wanted)?.race.moments == wanted
 }
 
 test "a winner from either row can lead from any point, though it stumbles and fights a duel" {
   winner: Horse = each(0..8)
   order = Order { horses: List.filled_by(8, place => Horse((winner + place) % 8)) }
   rival = order.horses[each(1, 7)]
-  wanted: List<Drama> = [
+  wanted: List<Moment> = [
     :leads_from(each(Landmark.all)),
     :stumble(winner),
     :duel(min(winner, rival), max(winner, rival)),
   ]
-  expect plan(1, order, wanted)?.race.dramas == wanted
+  expect plan(1, order, wanted)?.race.moments == wanted
 }
 
 test "a full field loses a moment in at most one request in a hundred, however it's won" {
@@ -230,8 +230,8 @@ test "a full field loses a moment in at most one request in a hundred, however i
   for seed in 0..200 {
     var rng = random.new(seed)
     order = shuffled_order(8, edit rng)
-    made = plan(seed, order, dramas_with_any_win(order, edit rng)) else panic("no plan")
-    expect made.dropped.all(moment => moment.reason is :no_route_found)
+    made = plan(seed, order, moments_with_any_win(order, edit rng)) else panic("no plan")
+    expect made.dropped.all(drop => drop.reason is :no_route_found)
     if not made.dropped.is_empty() { losses += 1 }
   }
 
@@ -242,7 +242,7 @@ test "a full field loses a moment in at most one request in a hundred, however i
 test "the hardest request that's known loses a moment for at most 2 seeds in 100" {
   set_time_limit(120s)
   order = Order { horses: [2, 4, 0, 1, 3, 7, 6, 5] }
-  wanted: List<Drama> = [
+  wanted: List<Moment> = [
     :stumble(1),
     :stumble(4),
     :stumble(5),
@@ -255,7 +255,7 @@ test "the hardest request that's known loses a moment for at most 2 seeds in 100
   ]
   var losses = 0
   for seed in 0..100 {
-    if plan(seed, order, wanted)?.race.dramas != wanted { losses += 1 }
+    if plan(seed, order, wanted)?.race.moments != wanted { losses += 1 }
   }
 
   expect losses <= 2
@@ -267,10 +267,10 @@ fn poses(route: track.Route) -> [track.Pose; tick_count] {
   all
 }
 
-fn expect_same_as_plain(seed: Int, order: Order, wanted: [Drama], starts: Int) {
+fn expect_same_as_plain(seed: Int, order: Order, wanted: [Moment], starts: Int) {
   made = plan(seed, order, wanted, starts)
   plain = plain_planner.plan(seed, order, wanted, starts)
-  expect made?.race.dramas == plain?.kept
+  expect made?.race.moments == plain?.kept
   expect made.map(found => found.race.routes.map(route => poses(route))) == plain?.routes
 }
 
@@ -280,12 +280,12 @@ test "crowded requests get the plain planner's races" {
   seed = each(0..4)
   var rng = random.new(seed)
   order = shuffled_order(8, edit rng)
-  expect_same_as_plain(seed, order, compatible_dramas(order, edit rng), each(1, 2))
+  expect_same_as_plain(seed, order, compatible_moments(order, edit rng), each(1, 2))
 }
 
 test "a race whose first finish is turned down gets the plain planner's race" {
   set_time_limit(120s)
-  (seed, horses, wanted): (Int, List<Horse>, List<Drama>) =
+  (seed, horses, wanted): (Int, List<Horse>, List<Moment>) =
     each((227, [7, 1, 4, 0, 6, 2, 3, 5], [:late_charge(6)]), (4347, [2, 1, 3, 4, 5, 6, 7, 0], []))
   expect_same_as_plain(seed, Order { horses }, wanted, max_starts)
 }
@@ -294,7 +294,7 @@ test "any request gets the plain planner's race" (seed: Int, size: FieldSize, co
   set_time_limit(120s)
   var rng = random.new(seed)
   order = shuffled_order(size, edit rng)
-  offered = compatible_dramas(order, edit rng) + compatible_dramas(order, edit rng)
+  offered = compatible_moments(order, edit rng) + compatible_moments(order, edit rng)
   expect_same_as_plain(seed, order, rng.sample(offered, count % 8), max_starts)
 }
 
@@ -302,8 +302,8 @@ test "any way of winning gets the plain planner's race" (seed: Int, size: FieldS
   set_time_limit(120s)
   var rng = random.new(seed)
   order = shuffled_order(size, edit rng)
-  offered = dramas_with_any_win(order, edit rng) + dramas_with_any_win(order, edit rng)
-  var wanted = rng.sample(offered, count % 6) + offered.filter(drama => drama.horses().is_empty())
+  offered = moments_with_any_win(order, edit rng) + moments_with_any_win(order, edit rng)
+  var wanted = rng.sample(offered, count % 6) + offered.filter(moment => moment.horses().is_empty())
   rng.shuffle(edit wanted)
   expect_same_as_plain(seed, order, wanted, max_starts)
 }

@@ -1,7 +1,7 @@
 // An accepted plan. Only `Race.accept` can make one, so whatever the planner tries, a race that's
 // shown keeps the rules below.
-import ./drama { Drama, Margin }
 import ./field { Order }
+import ./moment { Margin, Moment, is_seen }
 import ./track {
   Horse, Route, Tick, are_apart, horse_length, is_clear, is_drivable, is_home, position,
   reaches_post, reading_ticks, tick_count,
@@ -10,7 +10,7 @@ import ./track {
 // `routes[horse]` is that horse's route.
 pub type Race {
   pub readonly order: Order,
-  pub readonly dramas: List<Drama>,
+  pub readonly moments: List<Moment>,
   pub readonly routes: List<Route>,
 }
   claim @routes.size == @order.horses.size
@@ -19,7 +19,7 @@ pub type Race {
   }
   claim every route in @routes { is_drivable(route) }
   claim finishes_in_order(@routes, @order)
-  claim @dramas.any(shown => shown is :win_by(_)) or every tick in 0..tick_count {
+  claim @moments.any(moment => moment is :win_by(_)) or every tick in 0..tick_count {
     is_close(@routes[@order.winner()], @routes[@order.runner_up()], tick)
   }
   claim every tick in 0..tick_count {
@@ -34,20 +34,20 @@ pub type Race {
     }
   }
   claim leaves_time_for_calls(@routes[@order.winner()], @routes[@order.runner_up()])
-  claim every shown in @dramas { drama.is_seen(shown, @routes, @order) }
+  claim every moment in @moments { is_seen(moment, @routes, @order) }
 
 // Returns none unless every horse has a drivable route that keeps clear of the others, and they
 // finish in order, with a winner that stays ahead and a runner-up that isn't passed, and show all
 // of the moments. Unless one of those sets the margin, there has to be less than a length between
 // the first two, who both have to be home in time to be called.
-pub fn Race.accept(order: Order, dramas: [Drama], take routes: List<Route>) -> Race? {
+pub fn Race.accept(order: Order, moments: [Moment], take routes: List<Route>) -> Race? {
   claim if result is some(race) {
-    race.order == order and race.dramas == dramas and race.routes == old routes
+    race.order == order and race.moments == moments and race.routes == old routes
   }
 
   // It refuses nothing that keeps the rules.
   claim every race: Race {
-    if race.order == order and race.dramas == dramas and race.routes == old routes {
+    if race.order == order and race.moments == moments and race.routes == old routes {
       result is not none
     }
   }
@@ -58,7 +58,7 @@ pub fn Race.accept(order: Order, dramas: [Drama], take routes: List<Route>) -> R
   }
 
   (winner, runner_up) = (routes[order.winner()], routes[order.runner_up()])
-  if not dramas.any(shown => shown is :win_by(_))
+  if not moments.any(moment => moment is :win_by(_))
       and not every tick in post_in_reach..tick_count { is_close(winner, runner_up, tick) } {
     return none
   }
@@ -66,11 +66,11 @@ pub fn Race.accept(order: Order, dramas: [Drama], take routes: List<Route>) -> R
   if not leads_after_post(routes, order.winner()) { return none }
   if not holds_second_place(routes, order) { return none }
   if not leaves_time_for_calls(winner, runner_up) { return none }
-  if not dramas.all(shown => shown.fits_field(order) and shown.happens_in(routes, order)) {
+  if not moments.all(moment => moment.fits_field(order) and moment.happens_in(routes, order)) {
     return none
   }
 
-  Race { order, dramas, routes }
+  Race { order, moments, routes }
 }
 
 simd fn are_all_apart(routes: [Route]) -> Bool {
@@ -184,7 +184,7 @@ pub proof fn no_place_is_shared_or_swapped(race: Race, better: Size, worse: Size
 }
 
 pub proof fn margin_is_as_asked(race: Race, margin: Margin, tick: Tick) {
-  require race.dramas.has(:win_by(margin)), reaches_post(race.routes[race.order.winner()], tick)
+  require race.moments.has(:win_by(margin)), reaches_post(race.routes[race.order.winner()], tick)
   claim track.ahead_by(race.routes, race.order.winner(), race.order.runner_up(), tick)
     == margin.cells
   claim is_clear(race.routes, race.order.winner(), margin.cells, tick)
@@ -195,7 +195,7 @@ pub proof fn leader_is_never_caught(race: Race, rival: Horse, tick: Tick) {
 
   spec is_behind =
     position(race.routes[rival], tick) < position(race.routes[race.order.winner()], tick)
-  claim if race.dramas.has(:leads_from(:start)) and tick >= 40 { is_behind }
-  claim if race.dramas.has(:leads_from(:halfway)) and tick >= 153 { is_behind }
-  claim if race.dramas.has(:leads_from(:furlong)) and tick >= 247 { is_behind }
+  claim if race.moments.has(:leads_from(:start)) and tick >= 40 { is_behind }
+  claim if race.moments.has(:leads_from(:halfway)) and tick >= 153 { is_behind }
+  claim if race.moments.has(:leads_from(:furlong)) and tick >= 247 { is_behind }
 }

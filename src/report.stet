@@ -37,19 +37,19 @@ pub fn summary(race: Race) -> Text {
   calls = commentary.calls_made(race, calls_second: false)
   win = calls.first_where(caption => caption.call is :wins(_, _, _))
     else panic("every win is called")
-  moments = race.dramas.map(moment => "{moment}").join(" ")
-  "{win.words()}\n{result(race)}\nMoments: {if moments.is_empty() { "none" } else { moments }}"
+  kept = race.moments.map(moment => "{moment}").join(" ")
+  "{win.words()}\n{result(race)}\nMoments: {if kept.is_empty() { "none" } else { kept }}"
 }
 
-pub fn dropped(moment: Dropped) -> Text {
-  why: Text = match moment.reason {
+pub fn dropped(drop: Dropped) -> Text {
+  why: Text = match drop.reason {
     :contradicts_order => "that horse has to finish last"
     :clashes_with(kept) => "it clashes with {kept}"
     :no_route_found => "no way was found to steer the carriages through it"
     :failed_check => "the routes that were found for it failed the cabinet's checks"
   }
 
-  "dropped {moment.drama}, because {why}"
+  "dropped {drop.moment}, because {why}"
 }
 
 // Five numbers, each of up to four digits and a comma.

@@ -41,6 +41,6 @@ test "each reason for dropping a moment has its own words" {
     (:no_route_found, "no way was found to steer the carriages through it"),
     (:failed_check, "the routes that were found for it failed the cabinet's checks"),
   )
-  expect dropped(Dropped { drama: :late_charge(0), reason })
+  expect dropped(Dropped { moment: :late_charge(0), reason })
     == "dropped late-charge:1, because {why}"
 }

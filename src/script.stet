@@ -3,8 +3,8 @@
 import random { Rng }
 import ./cells
 import ./cues { Band, Cues, Horses, LegNumber, band }
-import ./drama { Margin, Stage, stumble_ticks }
 import ./field { Order }
+import ./moment { Margin, Stage, drawing_clear_tick, stumble_start, stumble_ticks }
 import ./moves { easing, gaining, steady }
 import ./part { Part }
 import ./path { Leg }
@@ -157,7 +157,7 @@ fn draw_clear(margin: Margin, cued: Cues, order: Order, edit parts: [Part], edit
   winner.confine(cells.only(first), winning_tick, winning_tick)
   winner.head_for(first - 3, winner.leg.from, feint_tick)
   winner.head_for(first, feint_tick, winning_tick)
-  keep_in_front(edit parts, order.winner(), drama.drawing_clear_tick)
+  keep_in_front(edit parts, order.winner(), drawing_clear_tick)
 
   second = first - margin.cells
   var arrival = arrival_from(second)
@@ -286,7 +286,7 @@ fn play_stumbles(edit part: Part, horse: Horse, stumblers: Horses) {
   for stumbler in 0..max_horses {
     if not cues.includes(stumblers, stumbler) { continue }
 
-    start = drama.stumble_start(stumbler)
+    start = stumble_start(stumbler)
     (first, last) = (start + 1, start + stumble_ticks)
     if stumbler == horse {
       part.limit_drifts(easing, first, last)

@@ -3,8 +3,8 @@
 // matters, since a crowded race almost never works out in a single try.
 import random { Rng }
 import ./cues { CueSheet, Cues, LegNumber, leg_count }
-import ./drama { Drama }
 import ./field { Order }
+import ./moment { Moment, charges }
 import ./part { Part }
 import ./path { Path }
 import ./race
@@ -42,8 +42,8 @@ pub fn Search.new(seed: Int, order: Order, max_starts: Int) -> Search {
 }
 
 // Returns each horse's route, from the first start that gets them all home with these moments.
-pub fn Search.routes(edit self, dramas: [Drama]) -> edit [Route]? {
-  sheet = cues.sheet(dramas, @order.winner())
+pub fn Search.routes(edit self, moments: [Moment]) -> edit [Route]? {
+  sheet = cues.sheet(moments, @order.winner())
   for number in 0..leg_count {
     if sheet[number] != @sheet[number] {
       for edit attempt in @attempts { attempt.go_back_to(number) }
@@ -128,7 +128,7 @@ fn Desk.route_leg(
 // Whether the run-in keeps the rules that its script leaves to chance. They seldom need another
 // script, and steering for them would change the races that operators have kept the seeds of.
 fn is_convincing_finish(cued: Cues, order: Order, routes: [Route]) -> Bool {
-  if cued.charger is some(horse) and not drama.charges(routes[horse]) { return false }
+  if cued.charger is some(horse) and not charges(routes[horse]) { return false }
 
   race.holds_second_place(routes, order)
 }

@@ -1,4 +1,4 @@
-const offered: List<Drama> = [
+const offered: List<Moment> = [
   :fast_start(7),
   :stumble(0),
   :stumble(5),
@@ -17,13 +17,13 @@ test "a search doesn't depend on those before it" (seed: Int, requests: [[Bool; 
   order = Order { horses: [3, 1, 4, 0, 5, 2, 7, 6] }
   var used = Search.new(seed, order, 2)
   for wants in requests {
-    var dramas = List<Drama>(), fresh = Search.new(seed, order, 2)
-    for at, drama in offered {
-      if wants[at] and not dramas.any(earlier => earlier.clashes_with(drama, order)) {
-        dramas.push(drama)
+    var moments = List<Moment>(), fresh = Search.new(seed, order, 2)
+    for at, moment in offered {
+      if wants[at] and not moments.any(earlier => earlier.clashes_with(moment, order)) {
+        moments.push(moment)
       }
     }
 
-    expect used.routes(dramas) == fresh.routes(dramas)
+    expect used.routes(moments) == fresh.routes(moments)
   }
 }

@@ -4,7 +4,8 @@ import ./track {
   Horse, Route, Tick, ahead_by, horse_length, is_clear, position, tick_count, winning_tick,
 }
 
-pub type Drama =
+// This hides the prelude's Moment, which is a time on the clock.
+pub type Moment =
   | fast_start(Horse)
   | stumble(Horse)
   | breakaway(Horse)
@@ -50,7 +51,7 @@ pub const stumble_ticks = 8
 // The last tick before a horse's stumble. Each has its own, so that several don't trip together.
 pub fn stumble_start(horse: Horse) -> Tick { 54 + 7 * horse }
 
-pub fn Drama.horses(self) -> List<Horse> {
+pub fn Moment.horses(self) -> List<Horse> {
   match self {
     :fast_start(horse) | :stumble(horse) | :breakaway(horse) | :late_charge(horse) => [horse]
     :duel(horse, rival) => [horse, rival]
@@ -58,15 +59,15 @@ pub fn Drama.horses(self) -> List<Horse> {
   }
 }
 
-pub fn Drama.fits_field(self, order: Order) -> Bool {
+pub fn Moment.fits_field(self, order: Order) -> Bool {
   @horses().all(horse => horse < order.horses.size)
 }
 
 // What a spectator sees of each moment, in a race that finishes in this order.
-pub spec fn is_seen(drama: Drama, routes: [Route], order: Order) -> Bool {
-  drama.horses().all(horse => horse < routes.size)
+pub spec fn is_seen(moment: Moment, routes: [Route], order: Order) -> Bool {
+  moment.horses().all(horse => horse < routes.size)
     and routes.size == order.horses.size
-    and match drama {
+    and match moment {
       :fast_start(horse) => every tick in Stage.opening.from..Stage.opening.to + 1 {
         is_clear(routes, horse, half_length, tick)
       }
@@ -122,7 +123,7 @@ pub spec fn is_seen(drama: Drama, routes: [Route], order: Order) -> Bool {
 }
 
 // The planner's check of the same.
-pub fn Drama.happens_in(self, routes: [Route], order: Order) -> Bool {
+pub fn Moment.happens_in(self, routes: [Route], order: Order) -> Bool {
   claim if routes.size == order.horses.size and @fits_field(order) {
     result == is_seen(self, routes, order)
   }
@@ -212,19 +213,19 @@ fn gap(routes: [Route], horse: Horse, rival: Horse, tick: Tick) -> Int {
 }
 
 // Whether no race that finishes in this order can show the moment.
-pub fn Drama.contradicts(self, order: Order) -> Bool {
+pub fn Moment.contradicts(self, order: Order) -> Bool {
   self is :late_charge(horse) and order.horses.last() == horse
 }
 
 // Whether no race that finishes in this order can show both.
-pub fn Drama.clashes_with(self, other: Drama, order: Order) -> Bool {
+pub fn Moment.clashes_with(self, other: Moment, order: Order) -> Bool {
   if @kind() == other.kind() { return self != other and self is not :stumble(_) }
 
   @rules_out(other, order.winner()) or other.rules_out(self, order.winner())
 }
 
 // Whether this says how the race is won, in a way that leaves no room for a moment of another kind.
-fn Drama.rules_out(self, other: Drama, winner: Horse) -> Bool {
+fn Moment.rules_out(self, other: Moment, winner: Horse) -> Bool {
   match (self, other) {
     (:win_by(_), :photo_finish) => true
     (:leads_from(_), :late_charge(horse)) => horse == winner
@@ -236,15 +237,15 @@ fn Drama.rules_out(self, other: Drama, winner: Horse) -> Bool {
 }
 
 // No moment is refused that could have happened. A duel's horses are read in order.
-pub proof fn objections_are_true(drama: Drama, other: Drama, routes: [Route], order: Order) {
-  require [drama, other].all(moment => if moment is :duel(a, b) { a < b } else { true })
-  claim if drama.contradicts(order) { not is_seen(drama, routes, order) }
-  claim if drama.clashes_with(other, order) {
-    not (is_seen(drama, routes, order) and is_seen(other, routes, order))
+pub proof fn objections_are_true(moment: Moment, other: Moment, routes: [Route], order: Order) {
+  require [moment, other].all(either => if either is :duel(a, b) { a < b } else { true })
+  claim if moment.contradicts(order) { not is_seen(moment, routes, order) }
+  claim if moment.clashes_with(other, order) {
+    not (is_seen(moment, routes, order) and is_seen(other, routes, order))
   }
 }
 
-fn Drama.kind(self) -> Str {
+fn Moment.kind(self) -> Str {
   match self {
     :fast_start(_) => "fast-start"
     :stumble(_) => "stumble"
@@ -257,7 +258,7 @@ fn Drama.kind(self) -> Str {
   }
 }
 
-pub Drama is Shown {
+pub Moment is Shown {
   fn text(self) -> Text {
     if self is :win_by(margin) { return "{@kind()}:{margin.lengths}" }
     if self is :leads_from(mark) { return "{@kind()}:{mark.name}" }
@@ -267,12 +268,12 @@ pub Drama is Shown {
   }
 }
 
-pub Drama is FromText {
+pub Moment is FromText {
   misfit = "must be fast-start:N, stumble:N, breakaway:N, duel:N,M, late-charge:N, photo-finish, win-by:0.5|1|1.5|2|2.5|3 or leads-from:start|halfway|furlong"
 
-  fn read(text: Str) -> Drama? {
+  fn read(text: Str) -> Moment? {
     // A duel has just one form, so it can't be taken to clash with itself.
-    claim if result is some(drama) and drama is :duel(a, b) { a < b }
+    claim if result is some(moment) and moment is :duel(a, b) { a < b }
 
     if text == "photo-finish" { return :photo_finish }
 
