@@ -1,10 +1,10 @@
 // Draws one tick of a race as text. A column is one cell of the track and a row is one lane, so the
 // horse that looks ahead is the one that is.
 import masks
+import ./buffer { Buffer }
 import ./field
 import ./moment { stumble_start, stumble_ticks }
 import ./race { Race }
-import ./sheet { Sheet }
 import ./track { Horse, Pose, Tick, lane_count, post, tick_count }
 
 // The camera follows the window, and sees a little way in front of it.
@@ -89,7 +89,14 @@ const progress_bar = ">".repeat(progress_cells) + ".".repeat(progress_cells)
 
 // Adds `rows` lines, each at most `columns` wide. The caption's words are on the last. A live frame
 // also erases what the frame before it left at the end of each line.
-pub simd fn draw(edit page: Sheet, race: Race, tick: Tick, words: Str, look: Look, is_live: Bool) {
+pub simd fn draw(
+  edit buffer: Buffer,
+  race: Race,
+  tick: Tick,
+  words: Str,
+  look: Look,
+  is_live: Bool,
+) {
   camera = track.window_start(tick)
   var lanes = [[u8(0); row_size]; lane_count]
   if look.shows_underside {
@@ -100,24 +107,24 @@ pub simd fn draw(edit page: Sheet, race: Race, tick: Tick, words: Str, look: Loo
   }
 
   (ending, ending_size) = if is_live { (erasing_newline, 4) } else { (bare_newline, 1) }
-  add_heading(edit page, race, tick)
-  page.add_first(ending, ending_size)
-  page.add_first(rail[camera..camera + row_size], columns)
-  page.add_first(ending, ending_size)
+  add_heading(edit buffer, race, tick)
+  buffer.add_first(ending, ending_size)
+  buffer.add_first(rail[camera..camera + row_size], columns)
+  buffer.add_first(ending, ending_size)
   for lane, row in lanes[..] {
     if look.has_color {
-      paint(edit page, row[..width(row)], silks_in(race, tick, lane))
+      paint(edit buffer, row[..width(row)], silks_in(race, tick, lane))
     } else {
-      page.add_first(row, width(row))
+      buffer.add_first(row, width(row))
     }
 
-    page.add_first(ending, ending_size)
+    buffer.add_first(ending, ending_size)
   }
 
-  page.add_first(rail[camera..camera + row_size], columns)
-  page.add_first(ending, ending_size)
-  page.add(words)
-  page.add_first(ending, ending_size)
+  buffer.add_first(rail[camera..camera + row_size], columns)
+  buffer.add_first(ending, ending_size)
+  buffer.add(words)
+  buffer.add_first(ending, ending_size)
 }
 
 const erasing_newline: [u8; 4] = [0x1b, '[', 'K', '\n']
@@ -170,15 +177,15 @@ inline fn width(row: Row) -> Int {
 }
 
 // The bar shows how much of the way to the post the leader has come.
-inline fn add_heading(edit page: Sheet, race: Race, tick: Tick) {
+inline fn add_heading(edit buffer: Buffer, race: Race, tick: Tick) {
   start = track.position(race.routes[0], 0)
   var front = start
   for route in race.routes { front = max(front, track.position(route, tick)) }
   left = progress_cells - (min(front, post) - start) * progress_cells / (post - start)
-  page.add("MINIATURE DERBY   [")
-  page.add(progress_bar.bytes[left..left + progress_cells])
-  page.add("]   tick ")
-  page.add_number(tick)
+  buffer.add("MINIATURE DERBY   [")
+  buffer.add(progress_bar.bytes[left..left + progress_cells])
+  buffer.add("]   tick ")
+  buffer.add_number(tick)
 }
 
 // The color of the horse whose carriage is under each column of a lane, if there is one.
@@ -194,7 +201,7 @@ fn silks_in(race: Race, tick: Tick, lane: Int) -> [Color; row_size] {
   colors
 }
 
-fn paint(edit page: Sheet, symbols: [u8], colors: [Color; row_size]) {
+fn paint(edit buffer: Buffer, symbols: [u8], colors: [Color; row_size]) {
   var current = plain
   for column, symbol in symbols {
     color = match symbol {
@@ -204,16 +211,16 @@ fn paint(edit page: Sheet, symbols: [u8], colors: [Color; row_size]) {
       else => colors[column]
     }
 
-    if color != current { add_color(edit page, color) }
+    if color != current { add_color(edit buffer, color) }
     current = color
-    page.add([symbol])
+    buffer.add([symbol])
   }
 
-  if current != plain { add_color(edit page, plain) }
+  if current != plain { add_color(edit buffer, plain) }
 }
 
-fn add_color(edit page: Sheet, color: Color) {
-  page.add("\u{1b}[")
-  page.add_number(color)
-  page.add("m")
+fn add_color(edit buffer: Buffer, color: Color) {
+  buffer.add("\u{1b}[")
+  buffer.add_number(color)
+  buffer.add("m")
 }

@@ -8,15 +8,16 @@ fn full_race() -> Race {
   (planner.plan(3, order, [:stumble(0), :duel(4, 6), :late_charge(6)]) else panic("no plan")).race
 }
 
-fn written(fill: fn(edit Sheet)) -> Text {
-  var page = Sheet.new(), text = ""
-  fill(edit page)
-  page.flush(bytes => text.add(bytes.utf8() else panic("not text")))
+fn written(fill: fn(edit Buffer)) -> Text {
+  var buffer = Buffer.new(), text = ""
+  fill(edit buffer)
+  buffer.flush(bytes => text.add(bytes.utf8() else panic("not text")))
   text
 }
 
 fn frame(race: Race, tick: Tick, caption: Caption, look: Look) -> List<Text> {
-  text = written((edit page) => draw(edit page, race, tick, caption.words(), look, is_live: false))
+  text =
+    written((edit buffer) => draw(edit buffer, race, tick, caption.words(), look, is_live: false))
   text.lines().map(line => copy line)
 }
 
@@ -26,7 +27,8 @@ test "every frame is drawn as the plain version draws it" {
   for tick, caption in commentary.captions(race) {
     lines = plain_picture.frame(race, tick, caption, look)
     expect frame(race, tick, caption, look) == lines
-    live = written((edit page) => draw(edit page, race, tick, caption.words(), look, is_live: true))
+    live =
+      written((edit buffer) => draw(edit buffer, race, tick, caption.words(), look, is_live: true))
     expect live == lines.map(line => "{line}\u{1b}[K\n").join("")
     expect live.size + row_size <= max_frame_size(look)
   }
@@ -76,6 +78,6 @@ test "a horse stands at the gate, gallops, and stumbles only while it's slowing 
 }
 
 test "a colored line ends in the plain color" {
-  expect written((edit page) => paint(edit page, " 1>", [silks[0]; row_size]))
+  expect written((edit buffer) => paint(edit buffer, " 1>", [silks[0]; row_size]))
     == " \u{1b}[91m1>\u{1b}[39m"
 }

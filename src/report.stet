@@ -1,11 +1,11 @@
 // The plain text that's printed about a race.
+import ./buffer { Buffer }
 import ./commentary
 import ./field
 import ./motors { Motion }
 import ./picture { Look }
 import ./planner { Dropped }
 import ./race { Race }
-import ./sheet { Sheet }
 
 // Each call on a line of its own, after the tick at which it's made.
 pub fn transcript(race: Race, calls_second: Bool) -> Text {
@@ -15,15 +15,15 @@ pub fn transcript(race: Race, calls_second: Bool) -> Text {
 
 // A frame for each call that the commentator makes, and then the result.
 pub fn highlights(race: Race, calls_second: Bool, look: Look, write: fn([u8])) {
-  var page = Sheet.new()
+  var buffer = Buffer.new()
   for caption in commentary.calls_made(race, calls_second) {
-    picture.draw(edit page, race, caption.since, caption.words(), look, is_live: false)
-    page.add("\n")
-    page.make_room(picture.max_frame_size(look), write)
+    picture.draw(edit buffer, race, caption.since, caption.words(), look, is_live: false)
+    buffer.add("\n")
+    buffer.make_room(picture.max_frame_size(look), write)
   }
 
-  page.add("{result(race)}\n")
-  page.flush(write)
+  buffer.add("{result(race)}\n")
+  buffer.flush(write)
 }
 
 pub fn result(race: Race) -> Text {
@@ -57,20 +57,20 @@ const max_line_size = 25
 
 // What each motor does at each tick, as CSV.
 pub fn motor_schedule(race: Race, write: fn([u8])) {
-  var page = Sheet.new()
-  page.add("tick,horse,lane,position,speed\n")
+  var buffer = Buffer.new()
+  buffer.add("tick,horse,lane,position,speed\n")
   for tick in 0..motors.schedule_ticks {
     for horse, route in race.routes {
       Motion { lane, position, speed } = motors.motion(route, tick)
-      page.add_field(tick, ',')
-      page.add_field(field.number(horse), ',')
-      page.add_field(lane, ',')
-      page.add_field(position, ',')
-      page.add_field(speed, '\n')
+      buffer.add_field(tick, ',')
+      buffer.add_field(field.number(horse), ',')
+      buffer.add_field(lane, ',')
+      buffer.add_field(position, ',')
+      buffer.add_field(speed, '\n')
     }
 
-    page.make_room(max_line_size * race.routes.size, write)
+    buffer.make_room(max_line_size * race.routes.size, write)
   }
 
-  page.flush(write)
+  buffer.flush(write)
 }

@@ -2,7 +2,7 @@ import ./field { Order }
 import ./planner
 import ./track { Pose, Route, tick_count }
 
-test "the schedule is whole, though it fills more than a sheet" {
+test "the schedule is whole, though it fills the buffer more than once" {
   order = Order { horses: [6, 4, 0, 7, 2, 1, 5, 3] }
   race = (planner.plan(3, order, [:stumble(0)]) else panic("no plan")).race
   var plain = "tick,horse,lane,position,speed\n", printed = List<u8>()

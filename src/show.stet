@@ -1,11 +1,11 @@
 // Plays a race on the terminal. Each frame is drawn over the last, and no terminal mode is changed,
 // so Ctrl-C leaves nothing to restore.
 import io
+import ./buffer { Buffer }
 import ./commentary
 import ./picture { Look }
 import ./race { Race }
 import ./report
-import ./sheet { Sheet }
 import ./track { winning_tick }
 
 // The picture freezes for this many ticks at the gate, and for the photo at the post.
@@ -26,23 +26,23 @@ const back_to_top = "\r\u{1b}[{picture.rows}A"
 
 // Ends with the result. With no time between ticks, it writes many frames at once.
 pub fn play(race: Race, calls_second: Bool, look: Look, tick_time: Duration) {
-  var page = Sheet.new(), words = ""
+  var buffer = Buffer.new(), words = ""
   for tick, caption in commentary.captions(race, calls_second) {
     if caption.since == tick { words = caption.words() }
-    if tick > 0 { page.add(back_to_top) }
-    picture.draw(edit page, race, tick, words, look, is_live: true)
+    if tick > 0 { buffer.add(back_to_top) }
+    picture.draw(edit buffer, race, tick, words, look, is_live: true)
     if tick_time == 0s {
-      page.make_room(picture.max_frame_size(look), bytes => io.write_stdout(bytes))
+      buffer.make_room(picture.max_frame_size(look), bytes => io.write_stdout(bytes))
       continue
     }
 
-    page.flush(bytes => io.write_stdout(bytes))
+    buffer.flush(bytes => io.write_stdout(bytes))
     is_held = tick == 0 or tick == winning_tick
 
     // `tasks.sleep` would bring in the runtime for tasks, which takes twice as long to start.
     if Timer.sleep(if is_held { tick_time * held_ticks } else { tick_time }) is not :woke { return }
   }
 
-  page.add("{report.result(race)}\n")
-  page.flush(bytes => io.write_stdout(bytes))
+  buffer.add("{report.result(race)}\n")
+  buffer.flush(bytes => io.write_stdout(bytes))
 }

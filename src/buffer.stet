@@ -6,14 +6,14 @@ const capacity = 26 * 1024
 
 type Filled = Int where 0 <= it <= capacity
 
-pub type Sheet { bytes: Box<[u8; capacity]>, size: Filled = 0 }
+pub type Buffer { bytes: Box<[u8; capacity]>, size: Filled = 0 }
 
-pub inline fn Sheet.new() -> Sheet { Sheet { bytes: Box.of([u8(0); capacity]) } }
+pub inline fn Buffer.new() -> Buffer { Buffer { bytes: Box.of([u8(0); capacity]) } }
 
-pub inline fn Sheet.add(edit self, text: [u8]) { @add_first(text, text.size) }
+pub inline fn Buffer.add(edit self, text: [u8]) { @add_first(text, text.size) }
 
 // Adds the start of a block. Copying a whole block of a fixed size is quicker than copying part.
-pub inline fn Sheet.add_first(edit self, block: [u8], count: Int) {
+pub inline fn Buffer.add_first(edit self, block: [u8], count: Int) {
   require 0 <= count <= block.size
 
   at = @size
@@ -33,22 +33,22 @@ const numerals: List<Numeral> = List.filled_by(1024, number => {
   Numeral { digits, size: u8(text.size) }
 })
 
-pub inline fn Sheet.add_number(edit self, number: Number) {
+pub inline fn Buffer.add_number(edit self, number: Number) {
   @add_first(numerals[number].digits, numerals[number].size)
 }
 
 // Adds a number and the symbol that ends it.
-pub inline fn Sheet.add_field(edit self, number: Number, end: u8) {
+pub inline fn Buffer.add_field(edit self, number: Number, end: u8) {
   @add_number(number)
   @add([end])
 }
 
 // Writes what's been gathered, unless there's room for this many more bytes.
-pub inline fn Sheet.make_room<E>(edit self, bytes: Size, write: fn([u8]) fails E) {
+pub inline fn Buffer.make_room<E>(edit self, bytes: Size, write: fn([u8]) fails E) {
   if @size > capacity - bytes { @flush(write) }
 }
 
-pub fn Sheet.flush<E>(edit self, write: fn([u8]) fails E) {
+pub fn Buffer.flush<E>(edit self, write: fn([u8]) fails E) {
   if @size > 0 { write(@bytes.value[..@size]) }
   @size = 0
 }
