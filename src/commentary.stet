@@ -1,4 +1,7 @@
 // The commentator, who watches the accepted plan and only says what there's time to read.
+// This file chooses the calls. Its parts say what makes a call true, and put it into words.
+part commentary/truth, commentary/wording
+
 import ./field { name }
 import ./moment { Margin, Stage, half_length, is_seen, stumble_start }
 import ./race { Race }
@@ -284,30 +287,6 @@ fn is_fresh(caption: Caption, routes: [Route], tick: Tick, known_leader: Horse?)
   age < max_ticks and (state is :holds_lead(_) or state == caption.call)
 }
 
-// The first two horses, and the cells between them. Those that are level go by their numbers.
-data Front { first: Horse, second: Horse, lead: Int }
-
-fn front(routes: [Route], tick: Tick) -> Front {
-  require 2 <= routes.size <= max_horses
-  claim result.first < routes.size and result.second < routes.size and result.first != result.second
-  claim result.lead == ahead_by(routes, result.first, result.second, tick) and result.lead >= 0
-  claim every rival in 0..routes.size {
-    rival == result.first or ahead_by(routes, result.second, rival, tick) >= 0
-  }
-
-  var first: Horse = 0, second: Horse = 0, best = 0, next_best = 0
-  for horse, route in routes {
-    offset = Int(route.offsets[tick])
-    if offset > best {
-      (first, best, second, next_best) = (horse, offset, first, best)
-    } else if offset > next_best {
-      (second, next_best) = (horse, offset)
-    }
-  }
-
-  Front { first, second, lead: best - next_best }
-}
-
 // The start, the finish or a dramatic moment, if one happens at this tick.
 fn news(race: Race, tick: Tick) -> Call? {
   claim if result is some(call) { is_real_news(Caption { call, since: tick }, race) }
@@ -402,31 +381,6 @@ fn state_of_race(routes: [Route], tick: Tick, known_leader: Horse?) -> Call {
   if names_real_leaders(pair, routes, tick) { pair } else { :bunched }
 }
 
-// Each horse that the call puts in the lead is strictly ahead of every horse that it doesn't.
-spec fn is_honest(call: Call, routes: [Route], tick: Tick) -> Bool {
-  every leader in call.leaders() {
-    every rival in 0..routes.size {
-      call.leaders().any(named => named == rival)
-        or (leader < routes.size
-          and routes[leader].pose(tick).offset > routes[rival].pose(tick).offset)
-    }
-  }
-}
-
-// Horses that are called level are less than half a length apart, and one that has broken away is
-// at least a length clear.
-spec fn fits_gap(call: Call, routes: [Route], tick: Tick) -> Bool {
-  match call {
-    :neck_and_neck(a, b) | :duel(a, b) => a != b
-      and a < routes.size
-      and b < routes.size
-      and ahead_by(routes, a, b, tick).abs() < half_length
-    :bunched => not any horse in 0..routes.size { is_clear(routes, horse, half_length, tick) }
-    :goes_clear(horse) => horse < routes.size and is_clear(routes, horse, horse_length, tick)
-    else => true
-  }
-}
-
 // A call is true at its own tick and the next 6, and there's no news during those 6.
 spec fn lasts(call: Call, race: Race, tick: Tick) -> Bool {
   tick + 7 <= tick_count and every at in tick..tick + 7 {
@@ -451,123 +405,3 @@ spec fn has_kept_lead(horse: Horse, shown: [Caption], routes: [Route], tick: Tic
 spec fn leads_throughout(routes: [Route], horse: Horse, from: Tick, to: Tick) -> Bool {
   horse < routes.size and every tick in from..to + 1 { is_clear(routes, horse, 1, tick) }
 }
-
-// A win is only called of the winner as it reaches the post, by its real margin, second place only
-// of the runner-up once it's home, and a moment only if the race has it.
-spec fn is_real_news(caption: Caption, race: Race) -> Bool {
-  match caption.call {
-    :wins(horse, margin, holds_on) => horse == race.order.winner()
-      and track.reaches_post(race.routes[horse], caption.since)
-      and margin > 0
-      and (margin < horse_length or race.moments.any(moment => moment is :win_by(_)))
-      and margin == ahead_by(race.routes, horse, race.order.runner_up(), caption.since)
-      and holds_on
-        == (2 * margin < horse_length and race.moments.any(moment => moment is :leads_from(_)))
-    :takes_second(horse) =>
-      horse == race.order.horses[1] and track.is_home(race.routes[horse], caption.since)
-    :flies_out(horse) => race.moments.has(:fast_start(horse))
-    :stumbles(horse) => race.moments.has(:stumble(horse))
-    :goes_clear(horse) => race.moments.has(:breakaway(horse))
-    :duel(a, b) => race.moments.has(:duel(a, b))
-    :charges(horse) => race.moments.has(:late_charge(horse))
-    :at_the_gate
-      | :off
-      | :takes_lead(_)
-      | :holds_lead(_)
-      | :neck_and_neck(_, _)
-      | :bunched
-      | :silence => true
-  }
-}
-
-fn can_say(call: Call, routes: [Route], tick: Tick) -> Bool {
-  claim result == (is_honest(call, routes, tick) and fits_gap(call, routes, tick))
-
-  names_real_leaders(call, routes, tick) and match call {
-    :neck_and_neck(a, b) | :duel(a, b) => a != b and front(routes, tick).lead < half_length
-    :bunched => front(routes, tick).lead < half_length
-    :goes_clear(_) => front(routes, tick).lead >= horse_length
-    else => true
-  }
-}
-
-fn names_real_leaders(call: Call, routes: [Route], tick: Tick) -> Bool {
-  claim result == is_honest(call, routes, tick)
-
-  (first, last) = call.front_runners() else return true
-  slower = min(routes[first].offsets[tick], routes[last].offsets[tick])
-  every rival in 0..routes.size {
-    rival == first or rival == last or routes[rival].offsets[tick] < slower
-  }
-}
-
-// The first and the last of the call's leaders, which are the same horse if it has only one.
-inline fn Call.front_runners(self) -> (Horse, Horse)? {
-  match self {
-    :takes_lead(horse)
-      | :holds_lead(horse)
-      | :flies_out(horse)
-      | :goes_clear(horse)
-      | :wins(horse, _, _) => (horse, horse)
-    :neck_and_neck(a, b) | :duel(a, b) => (a, b)
-    :at_the_gate | :off | :bunched | :stumbles(_) | :charges(_) | :takes_second(_) | :silence =>
-      none
-  }
-}
-
-// The horses that the call's words put in the lead.
-spec fn Call.leaders(self) -> [Horse] {
-  match self {
-    :takes_lead(horse)
-      | :holds_lead(horse)
-      | :flies_out(horse)
-      | :goes_clear(horse)
-      | :wins(horse, _, _) => [horse]
-    :neck_and_neck(a, b) | :duel(a, b) => [a, b]
-    :at_the_gate | :off | :bunched | :stumbles(_) | :charges(_) | :takes_second(_) | :silence => []
-  }
-}
-
-pub fn Caption.words(self) -> Text {
-  is_late = @since > Stage.last_furlong.to
-  match @call {
-    :at_the_gate => "They're under starter's orders..."
-    :off => "And they're off!"
-    :takes_lead(horse) if is_late => "{name(horse)} hits the front!"
-    :takes_lead(horse) =>
-      "{name(horse)} {@one_of(["takes the lead", "shows in front", "goes on"])}."
-    :holds_lead(horse) if is_late => "It's {name(horse)} in front, with the post to come!"
-    :holds_lead(horse) =>
-      "{name(horse)} {@one_of(["still leads", "sets the pace", "shows the way"])}."
-    :neck_and_neck(a, b) => "{name(a)} and {name(b)} are neck and neck!"
-    :bunched => "There's nothing between them up front!"
-    :flies_out(horse) => "A flying start, and {name(horse)} has the early lead!"
-    :stumbles(horse) => "Oh! {name(horse)} stumbles!"
-    :goes_clear(horse) => "{name(horse)} has broken away from the field!"
-    :duel(a, b) => "What a duel! {name(a)} and {name(b)} fight it out!"
-    :charges(horse) => "From dead last, here comes {name(horse)} with a late charge!"
-    :wins(horse, margin, holds_on) => {
-      win = "{name(horse)} {if holds_on { "holds on" } else { "wins" }} by {distance(margin)}!"
-      if margin == 1 { "A photo finish! {win}" } else { win }
-    }
-    :takes_second(horse) => "{name(horse)} takes second place."
-    :silence => ""
-  }
-}
-
-// A race is only won by a length or more if that's a `Margin` that was asked for.
-table distance(cells: Int) -> Str {
-  1     => "a nose"
-  2..=3 => "a neck"
-  4..=5 => "half a length"
-  6..=7 => "three-quarters of a length"
-  8     => "a length"
-  12    => "a length and a half"
-  16    => "two lengths"
-  20    => "two and a half lengths"
-  24    => "three lengths"
-  else  => panic("no race is won by that margin")
-}
-
-// Varies the wording, without changing it while the caption is on screen.
-fn Caption.one_of(self, phrases: [Str]) -> Text { phrases[@since / max_ticks % phrases.size] }
