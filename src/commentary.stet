@@ -36,8 +36,7 @@ const max_ticks = 36
 // Returns the caption that's on screen at each tick.
 pub fn captions(race: Race, calls_second: Bool = false) -> List<Caption> {
   claim result.size == tick_count
-  claim every tick in 0..tick_count { is_honest(result[tick].call, race.routes, tick) }
-  claim every tick in 0..tick_count { fits_gap(result[tick].call, race.routes, tick) }
+  claim every tick in 0..tick_count { is_true(result[tick].call, race.routes, tick) }
   claim every tick in 0..tick_count { is_real_news(result[tick], race) }
 
   // Every call after the one at the gate is on screen for at least 7 ticks.
@@ -144,8 +143,7 @@ pub fn captions(race: Race, calls_second: Bool = false) -> List<Caption> {
       }
     }
 
-    invariant every at in 0..tick { is_honest(shown[at].call, race.routes, at) }
-    invariant every at in 0..tick { fits_gap(shown[at].call, race.routes, at) }
+    invariant every at in 0..tick { is_true(shown[at].call, race.routes, at) }
     invariant every at in 0..tick { is_real_news(shown[at], race) }
     invariant every at in 1..tick { shown[at].since == at or shown[at] == shown[at - 1] }
     invariant every at in 0..tick {
@@ -222,7 +220,7 @@ pub fn calls_made(race: Race, calls_second: Bool) -> List<Caption> {
 }
 
 fn next_caption(race: Race, tick: Tick, caption: Caption, known_leader: Horse?) -> Caption {
-  claim is_honest(result.call, race.routes, tick) and fits_gap(result.call, race.routes, tick)
+  claim is_true(result.call, race.routes, tick)
   claim if result.call is :holds_lead(horse) { result == caption or known_leader == horse }
   claim if result.call is :takes_second(_) { result == caption }
   claim if result.call is :charges(_) { result == caption or tick == 250 }
@@ -293,7 +291,7 @@ fn news(race: Race, tick: Tick) -> Call? {
   claim if result is some(call) { is_on_cue(call, tick) }
   claim if tick == 0 { result == :at_the_gate }
   claim if track.reaches_post(race.routes[race.order.winner()], tick) {
-    result is some(call) and call is :wins(_, _, _) and is_honest(call, race.routes, tick)
+    result is some(call) and call is :wins(_, _, _) and is_true(call, race.routes, tick)
   }
 
   if tick == 0 { return :at_the_gate }
@@ -359,15 +357,11 @@ proof fn news_will_last(race: Race, call: Call, tick: Tick) {
     else => {}
   }
 
-  prove every at in tick..tick + reading_ticks { is_honest(call, race.routes, at) } by {
-    cases call
-  }
-
-  prove every at in tick..tick + reading_ticks { fits_gap(call, race.routes, at) } by { cases call }
+  prove every at in tick..tick + reading_ticks { is_true(call, race.routes, at) } by { cases call }
 }
 
 fn state_of_race(routes: [Route], tick: Tick, known_leader: Horse?) -> Call {
-  claim is_honest(result, routes, tick) and fits_gap(result, routes, tick)
+  claim is_true(result, routes, tick)
 
   Front { first, second, lead } = front(routes, tick)
   if names_real_leaders(:holds_lead(first), routes, tick) {
@@ -384,15 +378,12 @@ fn state_of_race(routes: [Route], tick: Tick, known_leader: Horse?) -> Call {
 // A call is true at its own tick and the next 6, and there's no news during those 6.
 spec fn lasts(call: Call, race: Race, tick: Tick) -> Bool {
   tick + 7 <= tick_count and every at in tick..tick + 7 {
-    is_honest(call, race.routes, at)
-      and fits_gap(call, race.routes, at)
-      and (at == tick or news(race, at) is none)
+    is_true(call, race.routes, at) and (at == tick or news(race, at) is none)
   }
 }
 
 spec fn is_lost_for_words(last: Call, race: Race, tick: Tick) -> Bool {
-  is_true = is_honest(last, race.routes, tick) and fits_gap(last, race.routes, tick)
-  (last is :silence or not is_true) and not lasts(:bunched, race, tick)
+  (last is :silence or not is_true(last, race.routes, tick)) and not lasts(:bunched, race, tick)
 }
 
 // A horse was called the leader before this tick, and has been ahead of all the rest from then on.

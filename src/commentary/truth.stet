@@ -2,8 +2,13 @@
 // the commentator's own check, which is proved to agree.
 part of commentary
 
+// What the call says of the horses' places is so at this tick.
+spec fn is_true(call: Call, routes: [Route], tick: Tick) -> Bool {
+  leaders_are_ahead(call, routes, tick) and fits_gap(call, routes, tick)
+}
+
 // Each horse that the call puts in the lead is strictly ahead of every horse that it doesn't.
-spec fn is_honest(call: Call, routes: [Route], tick: Tick) -> Bool {
+spec fn leaders_are_ahead(call: Call, routes: [Route], tick: Tick) -> Bool {
   every leader in call.leaders() {
     every rival in 0..routes.size {
       call.leaders().any(named => named == rival)
@@ -69,7 +74,7 @@ spec fn is_real_news(caption: Caption, race: Race) -> Bool {
 }
 
 fn can_say(call: Call, routes: [Route], tick: Tick) -> Bool {
-  claim result == (is_honest(call, routes, tick) and fits_gap(call, routes, tick))
+  claim result == is_true(call, routes, tick)
 
   names_real_leaders(call, routes, tick) and match call {
     :neck_and_neck(a, b) | :duel(a, b) => a != b and front(routes, tick).lead < half_length
@@ -80,7 +85,7 @@ fn can_say(call: Call, routes: [Route], tick: Tick) -> Bool {
 }
 
 fn names_real_leaders(call: Call, routes: [Route], tick: Tick) -> Bool {
-  claim result == is_honest(call, routes, tick)
+  claim result == leaders_are_ahead(call, routes, tick)
 
   (first, last) = call.front_runners() else return true
   slower = min(routes[first].offsets[tick], routes[last].offsets[tick])
