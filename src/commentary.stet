@@ -1,6 +1,7 @@
 // The commentator, who watches the accepted plan and only says what there's time to read.
-// This file chooses the calls. Its parts say what makes a call true, and put it into words.
-part commentary/truth, commentary/wording
+// This file chooses the calls. Its parts say what makes a call true, state the rules that are
+// proved of a race's calls, and put them into words.
+part commentary/truth, commentary/rules, commentary/wording
 
 import ./field { name }
 import ./moment { Margin, Stage, half_length, is_seen, stumble_start }
@@ -36,126 +37,44 @@ const max_ticks = 36
 // Returns the caption that's on screen at each tick.
 pub fn captions(race: Race, calls_second: Bool = false) -> List<Caption> {
   claim result.size == tick_count
-  claim every tick in 0..tick_count { is_true(result[tick].call, race.routes, tick) }
-  claim every tick in 0..tick_count { is_real_news(result[tick], race) }
+  claim every tick in 0..tick_count { keeps_the_rules(result, race, tick) }
 
-  // Every call after the one at the gate is on screen for at least 7 ticks.
-  claim every tick in 1..tick_count {
-    if result[tick].since == tick and result[tick].call is not :silence {
-      tick + 7 <= tick_count and every later in tick..tick + 7 { result[later] == result[tick] }
-    }
-  }
-
-  // The line is only empty if there's no true call to keep and "nothing between them" won't last.
-  claim every tick in 0..tick_count {
-    if result[tick].call is :silence {
-      tick > 0 and is_lost_for_words(result[tick - 1].call, race, tick)
-    }
-  }
-
-  // A horse only "still leads" if it hasn't been caught since it was called the leader.
-  claim every tick in 0..tick_count {
-    if result[tick].call is :holds_lead(horse) { has_kept_lead(horse, result, race.routes, tick) }
-  }
-
-  // A horse that's called as charging gains 2 cells on the pace while those words are on screen.
-  claim every tick in 0..tick_count {
-    if result[tick].call is :charges(horse) {
-      result[tick].since == 250
-        and (every at in 250..264 { result[at] == result[tick] })
-        and position(race.routes[horse], 263) - position(race.routes[horse], 250)
-          >= 13 * track.pace + 2
-    }
-  }
-
-  // The win is called as it happens.
-  claim every tick in 0..tick_count {
-    if track.reaches_post(race.routes[race.order.winner()], tick) {
-      result[tick].call is :wins(_, _, _)
-    }
-  }
-
-  // If it's asked for, second place is called once, and stays to the end.
-  claim if calls_second {
-    last = result[tick_count - 1]
-    last.call is :takes_second(_) and every tick in 0..tick_count {
-      if tick < last.since {
-        result[tick].call is not :takes_second(_)
-      } else {
-        result[tick] == last
-      }
-    }
-  }
-
-  // Nobody is paid on the wrong horse, or on one that hasn't reached the post.
-  claim every tick in 0..tick_count {
-    if result[tick].call is :takes_second(horse) {
-      horse == race.order.horses[1] and position(race.routes[horse], tick) >= track.post
-    }
-  }
-
-  // It's only called if it's asked for, and then as soon as it's due.
+  // Second place is only called if it's asked for, and then as soon as it's due.
   claim every tick in 0..tick_count {
     (result[tick].call is :takes_second(_)) == (calls_second and is_second_due(race, tick))
   }
 
-  // A caption only changes at its own tick, which is when the views look for new words.
-  claim result[0].since == 0
-  claim every tick in 1..tick_count {
-    result[tick].since == tick or result[tick] == result[tick - 1]
+  claim if calls_second { ends_with_second_place(result) }
+  claim every tick in 0..tick_count { pays_only_the_runner_up(result[tick].call, race, tick) }
+
+  var shown = call_race(race)
+
+  // Second place takes over from the win, and has no say in the calls before it.
+  if calls_second {
+    since = second_place_tick(race)
+    shown[since..].fill(Caption { call: :takes_second(race.order.runner_up()), since })
   }
+
+  shown
+}
+
+// The same without second place, so the win's call stays to the end.
+fn call_race(race: Race) -> List<Caption> {
+  claim result.size == tick_count
+  claim every tick in 0..tick_count { keeps_the_rules(result, race, tick) }
+  claim every tick in 0..tick_count { ends_on_the_win(result[tick], race, tick) }
 
   var shown = List<Caption>(), caption = Caption { call: :at_the_gate, since: 0 }
 
   // The horse that was last called the leader, for as long as it stays ahead.
   var known_leader: Horse? = none
-  spec var named = 0
   shown.reserve(tick_count)
   for tick in 0..tick_count {
     invariant shown.size == tick and if tick > 0 { shown[tick - 1] == caption }
-    invariant every at in 0..tick { shown[at].call is not :takes_second(_) }
-    invariant if caption.call is :holds_lead(horse) { known_leader == horse }
-    invariant if known_leader is some(horse) {
-      0 <= named < tick
-        and shown[named].call.leaders() == [horse]
-        and leads_throughout(race.routes, horse, named, tick - 1)
-    }
-
-    invariant every at in 0..tick {
-      if shown[at].call is :holds_lead(horse) { has_kept_lead(horse, shown, race.routes, at) }
-    }
-
-    invariant if caption.since > 0 and caption.call is not :silence {
-      caption.since < tick and lasts(caption.call, race, caption.since)
-    }
-
-    invariant every at in 1..tick {
-      if shown[at].since == at and shown[at].call is not :silence {
-        at + 7 <= tick_count and every later in at..min(at + 7, tick) { shown[later] == shown[at] }
-      }
-    }
-
-    invariant every at in 0..tick {
-      if shown[at].call is :charges(_) {
-        shown[at].since == 250
-          and at >= 250
-          and every later in 250..min(264, tick) { shown[later] == shown[at] }
-      }
-    }
-
-    invariant every at in 0..tick { is_true(shown[at].call, race.routes, at) }
-    invariant every at in 0..tick { is_real_news(shown[at], race) }
-    invariant every at in 1..tick { shown[at].since == at or shown[at] == shown[at - 1] }
-    invariant every at in 0..tick {
-      if shown[at].call is :silence { at > 0 and is_lost_for_words(shown[at - 1].call, race, at) }
-    }
-
-    invariant every at in 0..tick {
-      if track.is_home(race.routes[race.order.winner()], at) {
-        shown[at].call is :wins(_, _, _)
-          and track.reaches_post(race.routes[race.order.winner()], shown[at].since)
-      }
-    }
+    invariant every at in 0..tick { keeps_the_rules(shown, race, at) }
+    invariant every at in 0..tick { ends_on_the_win(shown[at], race, at) }
+    invariant was_sure_to_last(caption, race, tick)
+    invariant is_known_leader(known_leader, caption, shown, race.routes)
 
     if known_leader is some(horse)
         and not names_real_leaders(:holds_lead(horse), race.routes, tick) {
@@ -165,19 +84,43 @@ pub fn captions(race: Race, calls_second: Bool = false) -> List<Caption> {
     caption = next_caption(race, tick, caption, known_leader)
     if caption.call.front_runners() is some((first, last)) and first == last {
       known_leader = first
-      spec named = tick
     }
 
     shown.push(caption)
   }
 
-  // Second place takes over from the win, and has no say in the calls before it.
-  if calls_second {
-    since = second_place_tick(race)
-    shown[since..].fill(Caption { call: :takes_second(race.order.runner_up()), since })
-  }
-
   shown
+}
+
+// Second place isn't called, and from the winner's reaching the post, the caption is its win.
+spec fn ends_on_the_win(caption: Caption, race: Race, tick: Tick) -> Bool {
+  winner = race.routes[race.order.winner()]
+  caption.call is not :takes_second(_)
+    and if track.is_home(winner, tick) {
+      caption.call is :wins(_, _, _) and track.reaches_post(winner, caption.since)
+    }
+}
+
+// Any call after the one at the gate was made before this tick, and only because it would last.
+spec fn was_sure_to_last(caption: Caption, race: Race, tick: Int) -> Bool {
+  if caption.since > 0 and caption.call is not :silence {
+    caption.since < tick and lasts(caption.call, race, caption.since)
+  }
+}
+
+// The known leader has led ever since it was called so, and no other horse "still leads".
+spec fn is_known_leader(
+  leader: Horse?,
+  caption: Caption,
+  shown: [Caption],
+  routes: [Route],
+) -> Bool {
+  (if caption.call is :holds_lead(horse) { leader == horse })
+    and if leader is some(horse) {
+      any named in 0..shown.size {
+        has_led_since_call(horse, shown, routes, named, shown.size - 1)
+      }
+    }
 }
 
 // The first tick at which the runner-up is home, and there has been time to read the win's call.
@@ -194,21 +137,6 @@ fn second_place_tick(race: Race) -> Tick {
   }
 
   panic("a race leaves time to call second place")
-}
-
-// The runner-up is home, and the winner has been for 7 ticks.
-spec fn is_second_due(race: Race, tick: Tick) -> Bool {
-  tick >= 7
-    and track.is_home(race.routes[race.order.horses[1]], tick)
-    and track.is_home(race.routes[race.order.horses[0]], tick - 7)
-}
-
-// If a margin was asked for and kept, no other is ever called.
-pub proof fn calls_margin_asked_for(race: Race, calls_second: Bool, asked: Margin, tick: Tick) {
-  require race.moments.has(:win_by(asked))
-  claim if captions(race, calls_second) returns shown {
-    if shown[tick].call is :wins(_, margin, _) { margin == asked.cells }
-  }
 }
 
 // The calls that are made, each just once.
@@ -373,26 +301,4 @@ fn state_of_race(routes: [Route], tick: Tick, known_leader: Horse?) -> Call {
 
   pair = Call.neck_and_neck(min(first, second), max(first, second))
   if names_real_leaders(pair, routes, tick) { pair } else { :bunched }
-}
-
-// A call is true at its own tick and the next 6, and there's no news during those 6.
-spec fn lasts(call: Call, race: Race, tick: Tick) -> Bool {
-  tick + 7 <= tick_count and every at in tick..tick + 7 {
-    is_true(call, race.routes, at) and (at == tick or news(race, at) is none)
-  }
-}
-
-spec fn is_lost_for_words(last: Call, race: Race, tick: Tick) -> Bool {
-  (last is :silence or not is_true(last, race.routes, tick)) and not lasts(:bunched, race, tick)
-}
-
-// A horse was called the leader before this tick, and has been ahead of all the rest from then on.
-spec fn has_kept_lead(horse: Horse, shown: [Caption], routes: [Route], tick: Tick) -> Bool {
-  any named in 0..tick {
-    shown[named].call.leaders() == [horse] and leads_throughout(routes, horse, named, tick)
-  }
-}
-
-spec fn leads_throughout(routes: [Route], horse: Horse, from: Tick, to: Tick) -> Bool {
-  horse < routes.size and every tick in from..to + 1 { is_clear(routes, horse, 1, tick) }
 }
