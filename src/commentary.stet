@@ -4,7 +4,7 @@
 part commentary/truth, commentary/rules, commentary/wording
 
 import ./field { name }
-import ./moment { Margin, Stage, half_length, is_seen, stumble_start }
+import ./moment { Margin, Stage, charge_call_end, half_length, is_seen, stumble_start }
 import ./race { Race }
 import ./track {
   Horse, Route, Tick, ahead_by, horse_length, is_clear, max_horses, position, reading_ticks,
@@ -33,6 +33,10 @@ pub data Caption { call: Call, since: Tick }
 // When a caption is due to change, unless it stops being true or there's news.
 const min_ticks = 14
 const max_ticks = 36
+
+// A charge's call stays true, and no news follows it, so it's `min_ticks` that keeps it on screen
+// until the horse has had to show its gain.
+claim Stage.last_furlong.to + min_ticks > charge_call_end
 
 // Returns the caption that's on screen at each tick.
 pub fn captions(race: Race, calls_second: Bool = false) -> List<Caption> {
@@ -147,13 +151,22 @@ pub fn calls_made(race: Race, calls_second: Bool) -> List<Caption> {
   calls
 }
 
+// Returns the caption for this tick, which may be the one that's already on screen.
 fn next_caption(race: Race, tick: Tick, caption: Caption, known_leader: Horse?) -> Caption {
+  // What may be said.
   claim is_true(result.call, race.routes, tick)
+  claim result == caption or (result.since == tick and is_real_news(result, race))
   claim if result.call is :holds_lead(horse) { result == caption or known_leader == horse }
   claim if result.call is :takes_second(_) { result == caption }
   claim if result.call is :charges(_) { result == caption or tick == 250 }
-  claim if caption.call is :charges(_) and caption.since == 250 and 250 < tick <= 263 {
-    result == caption
+  claim if result.call is :silence { tick > 0 and is_lost_for_words(caption.call, race, tick) }
+  claim if tick > 0 and result != caption and result.call is not :silence {
+    lasts(result.call, race, tick)
+  }
+
+  // The win is called as it happens, and then stays.
+  claim if track.reaches_post(race.routes[race.order.winner()], tick) {
+    result.call is :wins(_, _, _)
   }
 
   claim if caption.call is :wins(horse, _, _)
@@ -163,19 +176,14 @@ fn next_caption(race: Race, tick: Tick, caption: Caption, known_leader: Horse?) 
     result == caption
   }
 
-  claim result == caption or (result.since == tick and is_real_news(result, race))
-  claim if track.reaches_post(race.routes[race.order.winner()], tick) {
-    result.call is :wins(_, _, _)
-  }
-
-  claim if result.call is :silence { tick > 0 and is_lost_for_words(caption.call, race, tick) }
-  claim if tick > 0 and result != caption and result.call is not :silence {
-    lasts(result.call, race, tick)
-  }
-
+  // A call stays until it has been read, and a charge's until the horse has gained.
   claim if caption.call is not :silence
       and caption.since < tick < caption.since + reading_ticks
       and lasts(caption.call, race, caption.since) {
+    result == caption
+  }
+
+  claim if caption.call is :charges(_) and caption.since == 250 and 250 < tick <= 263 {
     result == caption
   }
 

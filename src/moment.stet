@@ -187,8 +187,9 @@ fn stumbles(routes: [Route], horse: Horse) -> Bool {
     }
 }
 
-// The last tick at which a charge's call is sure to be on screen.
-const charge_call_end = 263
+// The last tick at which a charge's call is sure to be on screen. That rests on `min_ticks` in
+// commentary.stet, where a claim ties the two together.
+pub const charge_call_end = 263
 
 // It never eases in the run-in. It gains 2 cells on the window while it's being called, and a
 // length before the race is won.
