@@ -20,14 +20,17 @@ pub type Horses = u8
 
 pub inline fn includes(horses: Horses, horse: Horse) -> Bool { (horses >> horse) & 1 == 1 }
 
+// How the race is won. Unless more is asked for, it's by less than a length.
+pub type Finish = close | photo | by_margin(Margin)
+
 pub data Cues {
   // Those who star in this leg's stage, and in the next one's.
   stars: Horses = 0,
   next_stars: Horses = 0,
   stumblers: Horses = 0,
   charger: Horse? = none,
-  is_photo_finish: Bool = false,
-  margin: Margin? = none,
+  // Only the run-in is told, except that a margin also decides where a charger waits before it.
+  finish: Finish = :close,
   // The winner is in front from this tick to the end of the leg.
   leads_from: Tick? = none,
   // It ends the leg level with a rival, or behind it.
@@ -54,8 +57,10 @@ pub fn sheet(moments: [Moment], winner: Horse) -> CueSheet {
         cast(edit legs, :last_furlong, horse)
         legs[leg_count - 1].charger = horse
       }
-      :photo_finish => legs[leg_count - 1].is_photo_finish = true
-      :win_by(margin) => for edit cued in legs[Int(Stage.last_furlong)..] { cued.margin = margin }
+      :photo_finish => legs[leg_count - 1].finish = :photo
+      :win_by(margin) => for edit cued in legs[Int(Stage.last_furlong)..] {
+        cued.finish = :by_margin(margin)
+      }
       :leads_from(mark) => cue_lead(edit legs, mark, will_stumble: moments.has(:stumble(winner)))
     }
   }

@@ -41,9 +41,9 @@ pub fn write(
   match Stage.all.get(number) {
     some(stage) => up_to(stage, cued, order, edit parts, edit rng)
     none => {
-      match cued.margin {
-        some(margin) => draw_clear(margin, cued, order, edit parts, edit rng)
-        none => run_in(cued, order, edit parts, edit rng)
+      match cued.finish {
+        :by_margin(margin) => draw_clear(margin, cued, order, edit parts, edit rng)
+        :close | :photo => run_in(cued, order, edit parts, edit rng)
       }
 
       if cued.charger is some(horse) { play_charge(edit parts[horse]) }
@@ -95,7 +95,7 @@ fn up_to(stage: Stage, cued: Cues, order: Order, edit parts: [Part], edit rng: R
     if stage is :last_furlong and cues.includes(cued.stars, horse) {
       place = order.place_of(horse)
       offset = min(offset, high - place)
-      if cued.margin is some(margin) and place > 0 {
+      if cued.finish is :by_margin(margin) and place > 0 {
         finish = winning_offset - margin.cells - pace * (place - 1)
         offset = (finish - horse_length).clamp(min_offset, offset)
       }
@@ -136,13 +136,13 @@ fn run_in(cued: Cues, order: Order, edit parts: [Part], edit rng: Rng) {
     }
 
     part.head_for(post_offset(arrival) + feint, leg.from, feint_tick)
-    overshoot = if cued.is_photo_finish and place < 2 { 2 * place } else { rng.below(pace) }
+    overshoot = if cued.finish is :photo and place < 2 { 2 * place } else { rng.below(pace) }
     part.head_for(post_offset(arrival) + overshoot, feint_tick, winning_tick)
     can_straggle = place > 0 and leaves_room_to_charge(cued, order, parts, place + 1, arrival + 2)
     arrival += if not can_straggle or rng.below(4) == 0 { 1 } else { 2 }
   }
 
-  if cued.is_photo_finish {
+  if cued.finish is :photo {
     parts[order.winner()].confine(cells.only(winning_offset), winning_tick, winning_tick)
     parts[order.runner_up()].confine(cells.only(winning_offset - 1), winning_tick, winning_tick)
   }
