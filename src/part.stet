@@ -2,7 +2,7 @@
 import ./cells { Cells }
 import ./moves { Drifts, any_drift, easing, gaining, steady }
 import ./path { Leg, Path, Step, max_leg_ticks, row_size }
-import ./track { Lane, LaneByte, Offset, OffsetByte, Pose, Tick, pace }
+import ./track { Horse, Lane, LaneByte, Offset, OffsetByte, Pose, Tick, max_offset, pace }
 
 pub data Part {
   leg: Leg = Leg { from: 0, to: 1 },
@@ -69,13 +69,25 @@ pub inline fn Part.limit_drifts(edit self, drifts: Drifts, from: Tick, to: Tick)
   for edit allowed in @drifts[@leg.step_at(from)..@leg.step_at(to) + 1] { allowed &= drifts }
 }
 
+// Keeps a horse strictly ahead, from a tick to the end of the leg. Each carriage is routed alone,
+// so the leader's wish is a line that it can't fall behind and the rest can't reach.
+pub fn keep_in_front(edit parts: [Part], leader: Horse, from: Tick) {
+  leg = parts[leader].leg
+  for tick in from..=leg.to {
+    front = cells.span(parts[leader].wish[leg.step_at(tick)], max_offset)
+    for horse, edit part in parts {
+      part.confine(if horse == leader { front } else { ~front }, tick, tick)
+    }
+  }
+}
+
 // Changes each of the wish's moves to the nearest drift that's allowed.
 pub fn Part.bend_wish(edit self) {
   var before = Int(@wish[0]), bent = before
   for step in 1..@leg.last_step() + 1 {
     wished = Int(@wish[step])
     bent += moves.nearest(0, @drifts[step], 0, 0, moves.direction(wished - before)).drift
-    bent = bent.clamp(track.min_offset, track.max_offset)
+    bent = bent.clamp(track.min_offset, max_offset)
     (before, @wish[step]) = (wished, OffsetByte(bent))
   }
 

@@ -4,20 +4,15 @@ import random { Rng }
 import ./cells
 import ./cues { Band, Cues, Horses, LegNumber, band }
 import ./field { Order }
-import ./moment { Margin, Stage, drawing_clear_tick, stumble_start, stumble_ticks }
+import ./moment { Stage, stumble_start, stumble_ticks }
 import ./moves { easing, gaining, steady }
-import ./part { Part }
+import ./part { Part, keep_in_front }
 import ./path { Leg }
+import ./run_in
 import ./track {
-  Horse, Lane, Offset, Pose, Tick, carriage_lanes, horse_length, lane_count, max_horses, max_offset,
-  min_offset, pace, tick_count, winning_offset, winning_tick,
+  Horse, Lane, Pose, abreast, carriage_lanes, horse_length, max_horses, max_offset, min_offset,
+  pace, winning_offset,
 }
-
-const abreast = lane_count / carriage_lanes
-const feint_tick = winning_tick - 16
-
-// By this tick the post has passed the back of the window, so every horse is home.
-const last_arrival = arrival_from(min_offset)
 
 // Only four carriages fit abreast, so the rest start in a second row. A small field is centered.
 pub fn at_the_gate(field_size: Size) -> List<Pose> {
@@ -40,14 +35,7 @@ pub fn write(
   pick_lanes(starts, cues.leg(number), edit parts, edit rng)
   match Stage.all.get(number) {
     some(stage) => up_to(stage, cued, order, edit parts, edit rng)
-    none => {
-      match cued.finish {
-        :by_margin(margin) => draw_clear(margin, cued, order, edit parts, edit rng)
-        :close | :photo => run_in(cued, order, edit parts, edit rng)
-      }
-
-      if cued.charger is some(horse) { play_charge(edit parts[horse]) }
-    }
+    none => run_in.write(cued, order, edit parts, edit rng)
   }
 
   if cued.leads_from is some(tick) { keep_in_front(edit parts, order.winner(), tick) }
@@ -117,125 +105,6 @@ fn up_to(stage: Stage, cued: Cues, order: Order, edit parts: [Part], edit rng: R
     parts[winner].confine(cells.span(0, line), stage.to, stage.to)
   }
 }
-
-// The last leg, in which each horse reaches the post at a tick of its own.
-fn run_in(cued: Cues, order: Order, edit parts: [Part], edit rng: Rng) {
-  leg = cues.leg(cues.leg_count - 1)
-  var arrival = winning_tick
-  for place, horse in order.horses {
-    edit part = parts[horse]
-    get_home_at(edit part, arrival)
-
-    // The runner-up looks like winning until the last strides, and is beaten by just one tick. If
-    // it mustn't get in front, it closes in those strides instead.
-    feint = match place {
-      0 | 1 if cued.leads_from is not none => -3 * place
-      0 => -3
-      1 if cued.charger != horse => 6
-      else => 0
-    }
-
-    part.head_for(post_offset(arrival) + feint, leg.from, feint_tick)
-    overshoot = if cued.finish is :photo and place < 2 { 2 * place } else { rng.below(pace) }
-    part.head_for(post_offset(arrival) + overshoot, feint_tick, winning_tick)
-    can_straggle = place > 0 and leaves_room_to_charge(cued, order, parts, place + 1, arrival + 2)
-    arrival += if not can_straggle or rng.below(4) == 0 { 1 } else { 2 }
-  }
-
-  if cued.finish is :photo {
-    parts[order.winner()].confine(cells.only(winning_offset), winning_tick, winning_tick)
-    parts[order.runner_up()].confine(cells.only(winning_offset - 1), winning_tick, winning_tick)
-  }
-}
-
-// The last leg of a race that's won by a set margin.
-fn draw_clear(margin: Margin, cued: Cues, order: Order, edit parts: [Part], edit rng: Rng) {
-  // The winner is as far past the post as it can be, which leaves the most room for the rest.
-  first = winning_offset + pace - 1
-  edit winner = parts[order.winner()]
-  get_home_at(edit winner, winning_tick)
-  winner.confine(cells.only(first), winning_tick, winning_tick)
-  winner.head_for(first - 3, winner.leg.from, feint_tick)
-  winner.head_for(first, feint_tick, winning_tick)
-  keep_in_front(edit parts, order.winner(), drawing_clear_tick)
-
-  second = first - margin.cells
-  var arrival = arrival_from(second)
-  for place in 1..order.horses.size {
-    horse = order.horses[place]
-    edit part = parts[horse]
-    get_home_at(edit part, arrival)
-    beaten = if place == 1 { cells.only(second) } else { cells.span(0, second) }
-    part.confine(beaten, winning_tick, winning_tick)
-
-    // A full field only fits in two rows, so the first keeps forward and the second keeps back.
-    overshoot = if place < abreast { pace - 1 } else { 0 }
-    offset = if place == 1 { second } else { post_offset(arrival) + overshoot }
-    if cued.charger == horse {
-      // If its charge takes it past its place, it fades once the race is won.
-      part.head_for(max(offset, part.start.offset + horse_length), part.leg.from, winning_tick)
-      part.head_for(offset, winning_tick, max(arrival - 1, winning_tick + 3))
-    } else {
-      part.head_for(offset + margin.cells / 4, part.leg.from, feint_tick)
-      part.head_for(offset, feint_tick, winning_tick)
-    }
-
-    can_straggle = arrival + order.horses.size - place <= last_arrival
-      and leaves_room_to_charge(cued, order, parts, place + 1, arrival + 2)
-    arrival += if not can_straggle or rng.below(4) == 0 { 1 } else { 2 }
-  }
-}
-
-// Has a horse reach the post at just this tick.
-inline fn get_home_at(edit part: Part, arrival: Tick) {
-  // Nobody passes the winner after the post, which would confuse the result.
-  past_post = cells.span(winning_offset, max_offset)
-  part.confine(
-    if arrival == winning_tick { past_post } else { ~past_post },
-    winning_tick,
-    part.leg.to,
-  )
-  part.confine(cells.span(0, post_offset(arrival - 1) - 1), arrival - 1, arrival - 1)
-  part.confine(cells.span(post_offset(arrival), max_offset), arrival, arrival)
-}
-
-// A charger never eases until the race is won, and has gained a length by then.
-fn play_charge(edit part: Part) {
-  part.limit_drifts(steady | gaining, part.leg.from + 1, winning_tick)
-  part.confine(cells.span(part.start.offset + horse_length, max_offset), winning_tick, winning_tick)
-}
-
-// Keeps a horse strictly ahead, from a tick to the end of the leg. Each carriage is routed alone,
-// so the leader's wish is a line that it can't fall behind and the rest can't reach.
-fn keep_in_front(edit parts: [Part], leader: Horse, from: Tick) {
-  leg = parts[leader].leg
-  for tick in from..=leg.to {
-    front = cells.span(parts[leader].wish[leg.step_at(tick)], max_offset)
-    for horse, edit part in parts {
-      part.confine(if horse == leader { front } else { ~front }, tick, tick)
-    }
-  }
-}
-
-// Whether a charger that's still to come can gain its length, if this place is filled at this tick
-// and the rest follow a tick apart.
-fn leaves_room_to_charge(
-  cued: Cues,
-  order: Order,
-  parts: [Part],
-  place: Int,
-  arrival: Int,
-) -> Bool {
-  charger = cued.charger else return true
-  places_back = order.place_of(charger) - place
-  places_back < 0
-    or post_offset(arrival + places_back) >= parts[charger].start.offset + horse_length
-}
-
-fn post_offset(tick: Tick) -> Int { winning_offset - pace * (tick - winning_tick) }
-
-// When a horse that holds this offset reaches the post.
-fn arrival_from(offset: Offset) -> Int { winning_tick + (winning_offset - offset).ceil_div(pace) }
 
 // Each horse picks a lane that leaves room for three others abreast, and now and then moves over.
 simd fn pick_lanes(starts: [Pose], leg: Leg, edit parts: [Part], edit rng: Rng) {

@@ -14,6 +14,9 @@ pub const max_horses = 8
 pub const horse_length = 8
 pub const carriage_lanes = 4
 
+// How many carriages fit side by side.
+pub const abreast = lane_count / carriage_lanes
+
 // A carriage also reserves some cells behind it, since a gap can close by two cells in a tick.
 const clearance = 3
 pub const reserved_cells = horse_length + clearance
