@@ -87,6 +87,8 @@ fn cast(edit legs: CueSheet, stage: Stage, horse: Horse) {
 // The offsets that a horse has to keep to, including both ends.
 pub data Band { low: Offset = min_offset, high: Offset = max_offset }
 
+pub const duel_band = Band { low: 54, high: 55 }
+
 // A motor gains or loses at most a cell a tick, so each band has to be in reach of those before it.
 pub fn band(stage: Stage, stars: Horses, horse: Horse) -> Band {
   if stars == 0 { return Band {} }
@@ -95,7 +97,7 @@ pub fn band(stage: Stage, stars: Horses, horse: Horse) -> Band {
     :opening => (Band { low: 52 }, Band { high: 52 - half_length })
     :settling => (Band {}, Band {})
     :halfway => (Band { low: 60 }, Band { high: 60 - breakaway_margin })
-    :back_straight => (Band { low: 54, high: 55 }, Band { high: 54 - half_length })
+    :back_straight => (duel_band, Band { high: duel_band.low - half_length })
     :last_furlong => (Band { high: 24 }, Band { low: 24 + half_length })
   }
 

@@ -2,7 +2,7 @@
 // has to be. A script ignores the other carriages, and leaves it to the router to get around them.
 import random { Rng }
 import ./cells
-import ./cues { Band, Cues, Horses, LegNumber, band }
+import ./cues { Band, Cues, Finish, Horses, LegNumber, band, duel_band }
 import ./field { Order }
 import ./moment { Stage, stumble_start, stumble_ticks }
 import ./moves { easing, gaining, steady }
@@ -10,16 +10,34 @@ import ./part { Part, keep_in_front }
 import ./path { Leg }
 import ./run_in
 import ./track {
-  Horse, Lane, Pose, abreast, carriage_lanes, horse_length, max_horses, max_offset, min_offset,
-  pace, winning_offset,
+  Horse, Lane, Offset, Pose, abreast, carriage_lanes, horse_length, max_horses, max_offset,
+  min_offset, pace, winning_offset,
 }
+
+// The offsets of the two rows at the gate.
+const front_row = 42
+const back_row = 30
+
+// A stage's leader heads for an offset from the first of these to the second.
+const min_leader_offset = 53
+const max_leader_offset = 59
+
+// Each other horse heads for this many cells behind the one before it.
+const min_spacing = 3
+const max_spacing = 5
+
+// A stumble costs a length, so a leader that has to stay in front through one keeps a little more.
+const cushion = horse_length + 2
+
+// The most places that a horse moves up when it's jostled.
+const max_jostle = 3
 
 // Only four carriages fit abreast, so the rest start in a second row. A small field is centered.
 pub fn at_the_gate(field_size: Size) -> List<Pose> {
   spare = max(abreast - field_size, 0) / 2
   List.filled_by(field_size, horse => {
     lane = (spare + horse % abreast) * carriage_lanes
-    Pose { lane, offset: if horse < abreast { 42 } else { 30 } }
+    Pose { lane, offset: if horse < abreast { front_row } else { back_row } }
   })
 }
 
@@ -53,6 +71,25 @@ pub fn is_hopeless(number: LegNumber, cued: Cues, starts: [Pose]) -> Bool {
 
 // The leg that ends with this stage.
 fn up_to(stage: Stage, cued: Cues, order: Order, edit parts: [Part], edit rng: Rng) {
+  running = running_order(stage, cued, order, parts, edit rng)
+  space_out(running, stage, cued, order, edit parts, edit rng)
+  if cued.stumblers != 0 {
+    for horse, edit part in parts { play_stumbles(edit part, horse, cued.stumblers) }
+  }
+
+  if cued.is_headed {
+    keep_behind(edit parts, order.winner(), pacemaker: running[0])
+  }
+}
+
+// The horses from first to last, as they should run through a stage.
+fn running_order(
+  stage: Stage,
+  cued: Cues,
+  order: Order,
+  parts: [Part],
+  edit rng: Rng,
+) -> List<Horse> {
   var running = copy order.horses
   if stage is not :last_furlong {
     rank(edit running, horse => parts[horse].start.offset * max_horses - horse)
@@ -69,41 +106,66 @@ fn up_to(stage: Stage, cued: Cues, order: Order, edit parts: [Part], edit rng: R
     rank(edit running, horse => band(stage, cued.stars, horse).high)
   }
 
-  winner = order.winner()
-  if cued.leads_from is not none { place_between(edit running, winner, 0, 0) }
-  if cued.is_headed { place_between(edit running, winner, 1, abreast - 1) }
+  // A winner that leads goes first, and one that mustn't lead yet waits close behind.
+  if cued.leads_from is not none { place_between(edit running, order.winner(), 0, 0) }
+  if cued.is_headed { place_between(edit running, order.winner(), 1, abreast - 1) }
 
-  // A winner that's leading takes the front of a duel's band, to keep its nose ahead.
-  var next = rng.between(if cued.leads_from is none { 53 } else { 55 }, 59)
+  running
+}
+
+// Has each horse head for a little behind the one before it, and keep to its band.
+fn space_out(
+  running: [Horse],
+  stage: Stage,
+  cued: Cues,
+  order: Order,
+  edit parts: [Part],
+  edit rng: Rng,
+) {
+  var next = leader_offset(cued, edit rng)
   for horse in running {
     Band { low, high } = band(stage, cued.stars, horse)
     var offset = next.clamp(low, high)
-
-    // The lower a charger has to finish, the further back it waits, so that it has ground to gain.
     if stage is :last_furlong and cues.includes(cued.stars, horse) {
-      place = order.place_of(horse)
-      offset = min(offset, high - place)
-      if cued.finish is :by_margin(margin) and place > 0 {
-        finish = winning_offset - margin.cells - pace * (place - 1)
-        offset = (finish - horse_length).clamp(min_offset, offset)
-      }
+      offset = min(offset, waiting_offset(high, order.place_of(horse), cued.finish))
     }
-
-    next = offset - rng.between(3, 5)
-    if cued.needs_cushion and horse == winner { next = offset - horse_length - 2 }
 
     edit part = parts[horse]
     part.head_for(offset, part.leg.from, stage.from)
     part.confine(cells.span(low, high), stage.from, stage.to)
-    if cued.stumblers != 0 { play_stumbles(edit part, horse, cued.stumblers) }
+    next = offset - spacing_behind(horse, cued, order, edit rng)
+  }
+}
+
+// A winner that's leading takes at least the front of a duel's band, to keep its nose ahead.
+fn leader_offset(cued: Cues, edit rng: Rng) -> Int {
+  lowest = if cued.leads_from is none { min_leader_offset } else { duel_band.high }
+  rng.between(lowest, max_leader_offset)
+}
+
+fn spacing_behind(horse: Horse, cued: Cues, order: Order, edit rng: Rng) -> Int {
+  // This is drawn even if it isn't used, since skipping it would change each seed's race.
+  drawn = rng.between(min_spacing, max_spacing)
+  if cued.needs_cushion and horse == order.winner() { cushion } else { drawn }
+}
+
+// The furthest forward that a charger waits, in a band with this front. The lower it has to finish,
+// the further back that is, so that it has ground to gain.
+fn waiting_offset(front: Offset, place: Int, finish: Finish) -> Int {
+  if finish is :by_margin(margin) and place > 0 {
+    finishing_offset = winning_offset - margin.cells - pace * (place - 1)
+    return (finishing_offset - horse_length).clamp(min_offset, front - place)
   }
 
-  if cued.is_headed {
-    pacemaker = running[0]
-    line = parts[pacemaker].wish[parts[pacemaker].leg.last_step()]
-    parts[pacemaker].confine(cells.span(line, max_offset), stage.to, stage.to)
-    parts[winner].confine(cells.span(0, line), stage.to, stage.to)
-  }
+  front - place
+}
+
+// Has a horse end the leg level with the pacemaker, or behind it.
+fn keep_behind(edit parts: [Part], horse: Horse, pacemaker: Horse) {
+  leg = parts[pacemaker].leg
+  line = parts[pacemaker].wish[leg.last_step()]
+  parts[pacemaker].confine(cells.span(line, max_offset), leg.to, leg.to)
+  parts[horse].confine(cells.span(0, line), leg.to, leg.to)
 }
 
 // Each horse picks a lane that leaves room for three others abreast, and now and then moves over.
@@ -124,7 +186,7 @@ fn jostle(stage: Stage, edit running: [Horse], edit rng: Rng) {
   if stage is :opening { rng.shuffle(edit running) }
   for _ in 0..=running.size / 2 {
     place = rng.below(running.size)
-    promote(edit running, place, max(place - rng.between(1, 3), 0))
+    promote(edit running, place, max(place - rng.between(1, max_jostle), 0))
   }
 }
 
