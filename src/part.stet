@@ -41,7 +41,7 @@ pub inline fn Part.has_no_forced_drift(self, step: Step) -> Bool {
 }
 
 // Wishes to move evenly to an offset between two ticks, and then to stay there.
-pub fn Part.head_for(edit self, offset: Offset, from: Tick, to: Tick) {
+pub inline fn Part.head_for(edit self, offset: Offset, from: Tick, to: Tick) {
   // The router counts on a wish that moves less than 20 cells in a tick.
   require to - from >= 3
 
