@@ -1,10 +1,10 @@
 import random
 import ./field { Order }
+import ./fixtures { accepted, parked, planned }
 import ./moment { Moment, Margin }
 import ./picture
-import ./planner
 import ./requests { FieldSize, moments_with_any_win, shuffled_order }
-import ./track { Offset, Pose }
+import ./track { Offset }
 
 const everything: List<Moment> = [
   :fast_start(1),
@@ -15,8 +15,8 @@ const everything: List<Moment> = [
   :photo_finish,
 ]
 
-fn planned(seed: Int, moments: [Moment]) -> Race {
-  (planner.plan(seed, Order { horses: [5, 0, 3, 1, 4, 2] }, moments) else panic("no plan")).race
+fn six_horse_race(seed: Int, moments: [Moment]) -> Race {
+  planned(seed, Order { horses: [5, 0, 3, 1, 4, 2] }, moments).race
 }
 
 fn says(race: Race, words: Str) -> Bool {
@@ -98,14 +98,14 @@ fn expect_true_words(race: Race) {
 }
 
 test "each horse that's mentioned is ahead of the rest, unless it stumbles or charges" {
-  expect_true_words(planned(each(0..5), everything[..each(0, 6)]))
+  expect_true_words(six_horse_race(each(0..5), everything[..each(0, 6)]))
 }
 
 fn any_race(seed: Int, size: FieldSize, count: u8) -> Race {
   var rng = random.new(seed)
   order = shuffled_order(size, edit rng)
   wanted = moments_with_any_win(order, edit rng)
-  (planner.plan(seed, order, wanted.first_items(count % 14)) else panic("no plan")).race
+  planned(seed, order, wanted.first_items(count % 14)).race
 }
 
 test "the words are true of any field, in any order" (seed: Int, size: FieldSize, count: u8) {
@@ -130,30 +130,25 @@ test "every kept moment is called, and no other" {
     "duel! Tin Lizzie (#1) and Brass Tacks (#5)",
     "Dynamo (#6) with a late charge",
   )
-  expect says(planned(1, everything), words) and not says(planned(1, []), words)
+  expect says(six_horse_race(1, everything), words) and not says(six_horse_race(1, []), words)
 }
 
 test "the win is called from the moment it happens, and not before" {
-  for tick, caption in captions(planned(each(0..5), [:photo_finish])) {
+  for tick, caption in captions(six_horse_race(each(0..5), [:photo_finish])) {
     expect (caption.words() == "A photo finish! Dynamo (#6) wins by a nose!") == (tick >= 300)
   }
 }
 
 // Three horses are level, apart from the first one's spell in front, from tick 40 to `last`.
 fn tied_race(last: Tick) -> Race {
-  var routes = List<Route>()
-  for horse in 0..3 {
-    var route = Route.parked(Pose { lane: 4 * horse, offset: 40 })
+  var routes = parked([40, 40, 40])
+  for horse, edit route in routes {
     for tick in 200..tick_count { route.offsets[tick] = u8(40 - min(tick - 200, 3 * horse)) }
-    if horse == 0 {
-      route.offsets[40..last + 1].fill(41)
-      route.offsets[41..last].fill(42)
-    }
-
-    routes.push(route)
   }
 
-  Race.accept(Order { horses: [0, 1, 2] }, [], routes) else panic("not accepted")
+  routes[0].offsets[40..last + 1].fill(41)
+  routes[0].offsets[41..last].fill(42)
+  accepted(Order { horses: [0, 1, 2] }, [], routes)
 }
 
 test "a tie has no leader, and a caption goes as soon as its leader is caught" {
@@ -169,7 +164,7 @@ test "a lead that would be called for six ticks or fewer isn't called at all" {
 
 test "a horse that was passed and has come back takes the lead, and doesn't still have it" {
   order = Order { horses: [3, 4, 2, 6, 0, 1, 5] }
-  shown = captions((planner.plan(177, order, [:breakaway(2)]) else panic("no plan")).race)
+  shown = captions(planned(177, order, [:breakaway(2)]).race)
   expect shown[218].call == :neck_and_neck(2, 4)
   expect shown[218..].first_where(caption => mentioned(caption.words()) == [3])?.call
     == :takes_lead(3)
@@ -186,10 +181,7 @@ test "the winning margin is called as it is, to the quarter of a length below" {
     (6, "three-quarters of a length"),
     (7, "three-quarters of a length"),
   )
-  routes = [Pose { lane: 0, offset: 52 - margin }, Pose { lane: 4, offset: 52 }].map(
-    pose => Route.parked(pose)
-  )
-  race = Race.accept(Order { horses: [1, 0] }, [], routes) else panic("not accepted")
+  race = accepted(Order { horses: [1, 0] }, [], parked([52 - margin, 52]))
   expect captions(race)[300].words().ends_with("Lodestone (#2) wins by {words}!")
 }
 
@@ -202,7 +194,7 @@ test "a margin that was asked for is called in lengths" {
     (:two_and_a_half, "two and a half lengths"),
     (:three, "three lengths"),
   )
-  for tick, caption in captions(planned(1, [:win_by(margin)])) {
+  for tick, caption in captions(six_horse_race(1, [:win_by(margin)])) {
     expect (caption.words() == "Dynamo (#6) wins by {words}!") == (tick >= 300)
   }
 }
@@ -215,17 +207,13 @@ test "a winner that was asked to lead holds on, if it wins by under half a lengt
     (4, "Lodestone (#2) wins by half a length!"),
     (7, "Lodestone (#2) wins by three-quarters of a length!"),
   )
-  routes = [Pose { lane: 0, offset: 52 - margin }, Pose { lane: 4, offset: 52 }].map(
-    pose => Route.parked(pose)
-  )
-  race =
-    Race.accept(Order { horses: [1, 0] }, [:leads_from(:start)], routes) else panic("not accepted")
+  race = accepted(Order { horses: [1, 0] }, [:leads_from(:start)], parked([52 - margin, 52]))
   expect captions(race)[300].words() == words
 }
 
 // After each of these ticks, horse 0's lead over horse 1 changes by a cell a tick to the next one.
 fn calls_with_leads(moment: Moment, first_lead: Int, leads: [(Tick, Int)]) -> List<Call> {
-  var routes = [0, 4].map(lane => Route.parked(Pose { lane, offset: 40 })), lead = first_lead
+  var routes = parked([40, 40]), lead = first_lead
   for tick in 0..tick_count {
     if leads.last_where(change => change.0 < tick) is some((_, next)) {
       lead += (next - lead).sign()
@@ -234,7 +222,7 @@ fn calls_with_leads(moment: Moment, first_lead: Int, leads: [(Tick, Int)]) -> Li
     routes[0].offsets[tick] = u8(40 + lead)
   }
 
-  race = Race.accept(Order { horses: [0, 1] }, [moment], routes) else panic("not accepted")
+  race = accepted(Order { horses: [0, 1] }, [moment], routes)
   captions(race).map(caption => caption.call)
 }
 
@@ -265,31 +253,23 @@ fn Route.arrival(self) -> Int {
   List.filled_by(tick_count, tick => position(self, tick)).count(nose => nose < 949)
 }
 
-// Two horses hold these offsets for the whole race.
-fn two_horse_race(winner: Offset, runner_up: Offset, moments: [Moment]) -> Race {
-  routes = [Pose { lane: 0, offset: winner }, Pose { lane: 4, offset: runner_up }].map(
-    pose => Route.parked(pose)
-  )
-  Race.accept(Order { horses: [0, 1] }, moments, routes) else panic("not accepted")
-}
-
 test "second place waits for the runner-up, and for the win to be read, and no longer" {
-  (race, win, second) = each(
-    (two_horse_race(52, 51, [:photo_finish]), 300, 307),
-    (two_horse_race(52, 32, [:win_by(:two_and_a_half)]), 300, 307),
-    (two_horse_race(52, 28, [:win_by(:three)]), 300, 308),
-    (two_horse_race(63, 60, []), 297, 304),
-    (two_horse_race(34, 27, []), 306, 313),
+  (offsets, moments, win, second): (List<Offset>, List<Moment>, Int, Int) = each(
+    ([52, 51], [:photo_finish], 300, 307),
+    ([52, 32], [:win_by(:two_and_a_half)], 300, 307),
+    ([52, 28], [:win_by(:three)], 300, 308),
+    ([63, 60], [], 297, 304),
+    ([34, 27], [], 306, 313),
   )
+  race = accepted(Order { horses: [0, 1] }, moments, parked(offsets))
   expect calls_made(race, calls_second: true).last_items(2).map(caption => caption.since)
     == [win, second]
 }
 
 test "second place stays when another horse draws level after the post" {
-  var routes =
-    [(0, 52), (4, 47), (8, 44)].map(((lane, offset)) => Route.parked(Pose { lane, offset }))
+  var routes = parked([52, 47, 44])
   for tick in 305..tick_count { routes[2].offsets[tick] = u8(min(44 + tick - 304, 47)) }
-  race = Race.accept(Order { horses: [0, 1, 2] }, [], routes) else panic("not accepted")
+  race = accepted(Order { horses: [0, 1, 2] }, [], routes)
   expect position(race.routes[2], 308) == position(race.routes[1], 308)
   expect captions(race, calls_second: true)[307..]
     .all(caption => caption.words() == "Lodestone (#2) takes second place.")

@@ -1,12 +1,9 @@
-import ./track { Offset, Pose }
+import ./fixtures { parked }
+import ./track { Offset }
 
 const order = Order { horses: [0, 1, 2] }
 
-fn steady(offsets: [Offset]) -> List<Route> {
-  offsets.map(offset => Route.parked(Pose { lane: 0, offset }))
-}
-
-fn shows(moment: Moment, offsets: [Offset]) -> Bool { moment.happens_in(steady(offsets), order) }
+fn shows(moment: Moment, offsets: [Offset]) -> Bool { moment.happens_in(parked(offsets), order) }
 
 test "a moment reads back as it was written" {
   text =
@@ -57,7 +54,7 @@ test "a margin is exact as the winner reaches the post, and no horse is nearer" 
 }
 
 test "a winner by a margin is strictly ahead from tick 290" {
-  var routes = steady([52, 44, 30])
+  var routes = parked([52, 44, 30])
   tick = each(289, 290, 319)
   routes[each(1, 2)].offsets[tick] = 52
   expect Moment.win_by(:one).happens_in(routes, order) == (tick < 290)
@@ -65,7 +62,7 @@ test "a winner by a margin is strictly ahead from tick 290" {
 
 test "a lead is strict from its tick to the end of the race" {
   (mark, from): (Landmark, Int) = each((:start, 40), (:halfway, 153), (:furlong, 247))
-  var routes = steady([52, 51, 51])
+  var routes = parked([52, 51, 51])
   rival = each(1, 2)
   routes[rival].offsets[..from].fill(52)
   expect Moment.leads_from(mark).happens_in(routes, order)
@@ -75,7 +72,7 @@ test "a lead is strict from its tick to the end of the race" {
 
 test "a later lead needs a rival level or ahead before it" {
   (mark, tick): (Landmark, Int) = each((:halfway, 115), (:furlong, 210))
-  var routes = steady([52, 51, 51])
+  var routes = parked([52, 51, 51])
   expect not Moment.leads_from(mark).happens_in(routes, order)
   routes[each(1, 2)].offsets[tick] = each(52, 53)
   expect Moment.leads_from(mark).happens_in(routes, order)
@@ -109,7 +106,7 @@ test "a way of winning clashes with just these moments, whichever comes first" {
 // One horse gains this many cells: the first two at ticks 262 and 263, and the last as the race is
 // won.
 fn with_charge(horse: Horse, cells: Int, offsets: [Offset]) -> List<Route> {
-  var routes = steady(offsets)
+  var routes = parked(offsets)
   for step in 1..=cells {
     tick = if step <= 2 { 261 + step } else { 300 - cells + step }
     routes[horse].offsets[tick..].fill(u8(offsets[horse] + step))
@@ -140,7 +137,7 @@ test "a late charge has gained two cells by tick 263, and no later" {
 }
 
 test "a stumble loses ground for eight ticks running" {
-  var routes = steady([40, 40, 40])
+  var routes = parked([40, 40, 40])
   for step in 1..=7 { routes[0].offsets[54 + step] = u8(40 - step) }
   expect not Moment.stumble(0).happens_in(routes, order)
   routes[0].offsets[62] = 32
@@ -148,7 +145,7 @@ test "a stumble loses ground for eight ticks running" {
 }
 
 test "a stumble loses a length on every rival, and not just on the window" {
-  var routes = steady([40, 40, 40])
+  var routes = parked([40, 40, 40])
   for step in 1..=8 { routes[0].offsets[54 + step] = u8(40 - step) }
   routes[each(1, 2)].offsets[62] = 39
   expect not Moment.stumble(0).happens_in(routes, order)

@@ -1,11 +1,11 @@
 import ./commentary { Caption }
 import ./field { Order }
+import ./fixtures { planned }
 import ./plain_picture
-import ./planner
 
 fn full_race() -> Race {
   order = Order { horses: [6, 4, 0, 7, 2, 1, 5, 3] }
-  (planner.plan(3, order, [:stumble(0), :duel(4, 6), :late_charge(6)]) else panic("no plan")).race
+  planned(3, order, [:stumble(0), :duel(4, 6), :late_charge(6)]).race
 }
 
 fn written(fill: fn(edit Buffer)) -> Text {

@@ -1,4 +1,5 @@
 import random
+import ./fixtures { planned }
 import ./moment { Landmark, Margin }
 import ./plain_planner
 import ./requests { FieldSize, compatible_moments, moments_with_any_win, shuffled_order }
@@ -22,7 +23,7 @@ test "every size of field gets a close race, in the order asked for" {
   seed = each(0..6)
   var rng = random.new(seed)
   order = shuffled_order(each(2..9), edit rng)
-  expect_fair_and_close((plan(seed, order, []) else panic("no plan")).race, order)
+  expect_fair_and_close(planned(seed, order, []).race, order)
 }
 
 test "a seed repeats its race, and another seed doesn't" {
@@ -36,7 +37,7 @@ test "moments that don't contradict each other are all kept" {
   var rng = random.new(seed)
   order = shuffled_order(each(2, 5, 8), edit rng)
   moments = compatible_moments(order, edit rng)
-  made = plan(seed, order, moments) else panic("no plan")
+  made = planned(seed, order, moments)
   expect made.dropped == [] and made.race.moments == moments
   expect_fair_and_close(made.race, order)
 }
@@ -51,7 +52,7 @@ test "a moment gives way to the order and to earlier moments, and a repeat count
     :late_charge(1),
     :late_charge(2),
   ]
-  made = plan(1, order, wanted) else panic("no plan")
+  made = planned(1, order, wanted)
   expect made.race.moments == [:breakaway(0), :late_charge(2)]
   expect made.dropped == [
     Dropped { moment: :late_charge(1), reason: :contradicts_order },
@@ -126,7 +127,7 @@ test "there's no plan if the routes for the order alone fail their check" {
 }
 
 test "in a photo finish, the winner comes from behind and doesn't brake for the post" {
-  made = plan(each(0..8), Order { horses: [1, 0] }, [:photo_finish]) else panic("no plan")
+  made = planned(each(0..8), Order { horses: [1, 0] }, [:photo_finish])
   [second, winner] = made.race.routes else panic("two horses ran")
   expect winner.pose(284).offset < second.pose(284).offset
     and track.speed(winner, 300) >= track.pace
@@ -136,7 +137,7 @@ test "a stumble loses a length on every rival, even one that stumbles just befor
   var rng = random.new(each(0..3))
   order = shuffled_order(each(2, 3, 8), edit rng)
   stumblers = order.horses.first_items(each(1, 2, 8))
-  made = plan(1, order, stumblers.map(horse => Moment.stumble(horse))) else panic("no plan")
+  made = planned(1, order, stumblers.map(horse => Moment.stumble(horse)))
   for horse in stumblers {
     start = 54 + 7 * horse
     run = made.race.routes.map(
@@ -149,7 +150,7 @@ test "a stumble loses a length on every rival, even one that stumbles just befor
 test "a horse that charges to a minor place still runs faster than the pace" {
   (seed, horses, others, horse): (Int, List<Horse>, List<Moment>, Horse) =
     each((39, [6, 2, 4, 1, 3, 0, 5, 7], [], 0), (436, [0, 1, 7, 4, 6, 5, 2, 3], [:duel(0, 6)], 2))
-  made = plan(seed, Order { horses }, others + [:late_charge(horse)]) else panic("no plan")
+  made = planned(seed, Order { horses }, others + [:late_charge(horse)])
   route = made.race.routes[horse]
   expect made.dropped == []
   expect track.position(route, 300) - track.position(route, 250) > 50 * track.pace
@@ -157,7 +158,7 @@ test "a horse that charges to a minor place still runs faster than the pace" {
 
 test "a charger that could be boxed in still gains while it's being called" {
   order = Order { horses: [7, 1, 4, 0, 6, 2, 3, 5] }
-  made = plan(227, order, [:late_charge(6)]) else panic("no plan")
+  made = planned(227, order, [:late_charge(6)])
   route = made.race.routes[6]
   expect made.dropped == []
   expect track.position(route, 263) - track.position(route, 250) >= 13 * track.pace + 2
@@ -182,7 +183,7 @@ test "the runner-up isn't shown third, at the post or as second place is called"
       ],
     ),
   )
-  made = plan(seed, Order { horses }, wanted) else panic("no plan")
+  made = planned(seed, Order { horses }, wanted)
   expect made.dropped == []
   for tick in [300, 307] {
     noses = horses.map(horse => track.position(made.race.routes[horse], tick))
@@ -230,7 +231,7 @@ test "a full field loses a moment in at most one request in a hundred, however i
   for seed in 0..200 {
     var rng = random.new(seed)
     order = shuffled_order(8, edit rng)
-    made = plan(seed, order, moments_with_any_win(order, edit rng)) else panic("no plan")
+    made = planned(seed, order, moments_with_any_win(order, edit rng))
     expect made.dropped.all(drop => drop.reason is :no_route_found)
     if not made.dropped.is_empty() { losses += 1 }
   }

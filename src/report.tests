@@ -1,10 +1,11 @@
 import ./field { Order }
+import ./fixtures { accepted, parked, planned }
 import ./planner
-import ./track { Pose, Route, tick_count }
+import ./track { tick_count }
 
 test "the schedule is whole, though it fills the buffer more than once" {
   order = Order { horses: [6, 4, 0, 7, 2, 1, 5, 3] }
-  race = (planner.plan(3, order, [:stumble(0)]) else panic("no plan")).race
+  race = planned(3, order, [:stumble(0)]).race
   var plain = "tick,horse,lane,position,speed\n", printed = List<u8>()
   for tick in 0..tick_count {
     for horse, route in race.routes {
@@ -25,10 +26,7 @@ test "the schedule is whole, though it fills the buffer more than once" {
 }
 
 test "a carriage can brake from the very front of the window" {
-  routes = [Pose { lane: 0, offset: track.max_offset }, Pose { lane: 4, offset: 56 }].map(
-    pose => Route.parked(pose)
-  )
-  race = Race.accept(Order { horses: [0, 1] }, [], routes) else panic("not accepted")
+  race = accepted(Order { horses: [0, 1] }, [], parked([track.max_offset, 56]))
   var printed = List<u8>()
   motor_schedule(race, bytes => printed.extend(bytes))
   expect printed.ends_with("\n323,1,0,1023,0\n323,2,4,1016,0\n")
