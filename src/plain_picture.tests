@@ -1,4 +1,4 @@
-// The picture as it was drawn before tuning, a spot at a time, for the tests to compare with.
+// A plain version of the picture, drawn a spot at a time. The real one has to draw just the same.
 import ./commentary { Caption }
 import ./field
 import ./moment { stumble_start, stumble_ticks }

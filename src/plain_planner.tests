@@ -1,5 +1,5 @@
-// The planner as it was before tuning, which starts afresh for each moment and takes no shortcuts.
-// The real one has to make exactly the same plans.
+// A plain version of the planner, which starts afresh for each moment and takes no shortcuts. The
+// real one has to make exactly the same plans, so a new rule has to be written into both.
 import random { Rng }
 import ./field { Order }
 import ./moment { Moment, Stage }

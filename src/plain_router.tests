@@ -1,4 +1,5 @@
-// The table and the router as they were before tuning, for the tests to compare the real ones with.
+// Plain versions of the table and the router, which take a lane and a tick at a time. The real ones
+// have to find exactly the same routes, so a new rule has to be written into both.
 import ./cells { Cells }
 import ./track { Lane, Pose, Tick, carriage_lanes, lane_count, last_lane, pace, tick_count }
 

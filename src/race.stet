@@ -150,7 +150,8 @@ fn leaves_time_for_calls(winner: Route, runner_up: Route) -> Bool {
 // The first tick at which the post is inside the window.
 const post_in_reach = track.winning_tick - (track.max_offset - track.winning_offset) / track.pace
 
-// The rest say what those claims mean on the cabinet, for any two horses in any race.
+// The lemmas from here on follow from the claims on the type `Race`, and say what any race that was
+// accepted is like on the cabinet.
 pub proof fn winner_is_home_first(race: Race, tick: Tick) {
   claim if reaches_post(race.routes[race.order.winner()], tick) {
     every rival in 0..race.routes.size {
