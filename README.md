@@ -82,8 +82,8 @@ You can add any of these moments to the command line. N and M are horses' number
 | `duel:N,M` | The two horses run neck and neck, ahead of the rest. |
 | `late-charge:N` | The horse is last as the final furlong begins, at ticks 247 to 250. Then it gains on the pace without easing, by at least 2 cells by tick 263, and a length by the win. It mustn't finish last. |
 | `photo-finish` | The winner wins by a nose, which is one cell. |
-| `win-by:L` | The winner is in front from tick 290, and reaches the post exactly L lengths ahead of the runner-up, with no horse nearer. L is `0.5`, `1`, `1.5`, `2`, `2.5` or `3`. |
-| `leads-from:S` | The winner is never caught from the `start` (tick 40), `halfway` (tick 153) or the last `furlong` (tick 247). A rival is level or ahead at tick 115 for `halfway`, and at tick 210 for `furlong`. |
+| `win-by:L` | The winner is strictly ahead from tick 290 on, and reaches the post exactly L lengths ahead of the runner-up, with no horse nearer. L is `0.5`, `1`, `1.5`, `2`, `2.5` or `3`. |
+| `leads-from:S` | No horse draws level with the winner from the `start` (tick 40), `halfway` (tick 153) or the last `furlong` (tick 247) to the end of the race. A rival is level or ahead at tick 115 for `halfway`, and at tick 210 for `furlong`. |
 
 A moment that doesn't fit is dropped, with the reason on standard error, and the race still runs. That
 happens if it contradicts the order, if it clashes with an earlier moment, or if no way is found to

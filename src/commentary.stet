@@ -34,8 +34,8 @@ pub data Caption { call: Call, since: Tick }
 const min_ticks = 14
 const max_ticks = 36
 
-// A charge's call stays true, and no news follows it, so it's `min_ticks` that keeps it on screen
-// until the horse has had to show its gain.
+// A charge's call stays true, and the next news is the win, so it's `min_ticks` that keeps it on
+// screen until the horse has had to show its gain.
 claim Stage.last_furlong.to + min_ticks > charge_call_end
 
 // Returns the caption that's on screen at each tick.
